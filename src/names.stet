@@ -1,0 +1,20 @@
+// The names that people type.
+import unicode
+
+const max_chars = 100
+
+pub type Name = Text where is_name(it), "must be 1 to 100 characters, with no control characters"
+
+fn is_name(text: Str) -> Bool {
+  text.char_count() <= max_chars
+    and not unicode.trim(text).is_empty()
+    and not text.chars.any(char => char.is_unsafe_to_print())
+}
+
+// Two names mean the same thing if their keys are equal, so "Mug " is the same object as "mug".
+pub fn key(name: Name) -> Text { unicode.name_key(name) }
+
+expect key("Mug ") == key("mug")
+expect key("Zu\u{308}rich") == key("ZÜRICH")
+expect is_name("é".repeat(100)) and not is_name("é".repeat(101))
+expect not is_name("") and not is_name(" ") and not is_name("two\nlines")
