@@ -21,3 +21,18 @@ test "an account needs a role, and a name of its own" {
     expect admin().post("/accounts", `{"name":"bo"}`).status() == 400
   })
 }
+
+test "a new token ends the last one" {
+  with_server(() => {
+    prof = enroll("prof", "supervisor")
+    expect prof.get("/accounts").text_at("items.1.name") == "prof"
+    expect enroll("ann").post("/accounts/2/token", "").status() == 403
+
+    token = admin().post("/accounts/2/token", "").text_at("token")
+    expect prof.get("/accounts").status() == 401
+    expect lab.with_token("prof", token).get("/accounts").status() == 200
+
+    expect admin().post("/accounts/1/token", "").status() == 409
+    expect admin().post("/accounts/99/token", "").status() == 404
+  })
+}
