@@ -5,7 +5,8 @@ import json { Json }
 import keys
 import sql { Row }
 import server/auth
-import server/http { Staff }
+import server/http { SignedIn, Staff }
+import server/row_ids
 import server/tables
 
 // ## Callers
@@ -15,6 +16,7 @@ pub type Role = student | supervisor
 pub Role is Json
 pub Role is Row
 
+pub type Member = SignedIn<Text>  // Anyone in the lab, whatever their role.
 pub type Supervisor = Staff<Text>
 
 // The first migration adds this account, which is a supervisor.
@@ -38,6 +40,10 @@ pub fn sign_in(request: http.SignInRequest, admin_token: keys.Key) -> auth.SignI
   })
 }
 
+pub fn account_id(member: Member) -> Int {
+  member.id.to_int() else panic("sign_in gives each caller their account's id")
+}
+
 // ## Tables
 
 pub type Accounts {}
@@ -49,4 +55,33 @@ Accounts is tables.OfMember {
 
 pub fn all_accounts(supervisor: Supervisor) -> sql.Writable<Accounts, sql.Everyone> {
   Accounts.whole().for_staff(supervisor)
+}
+
+// Everyone sees every method and version, but only its owner adds to it.
+pub type Methods {}
+Methods is tables.Shared { name = "method" }
+
+pub Methods is row_ids.Table {
+  Key = Int
+  fn column() -> row_ids.Column { Methods.whole().ids_in("id") }
+}
+
+pub fn methods() -> sql.Rows<Methods> { Methods.rows().read_only() }
+
+pub fn own_methods(member: Member) -> sql.Writable<Methods, sql.Everyone> {
+  Methods.rows().restrict_to("owner_id = {account_id(member)}")
+}
+
+pub type Versions {}
+Versions is tables.Shared { name = "version" }
+
+pub Versions is row_ids.Table {
+  Key = Int
+  fn column() -> row_ids.Column { Versions.whole().ids_in("id") }
+}
+
+pub fn versions() -> sql.Rows<Versions> { Versions.rows().read_only() }
+
+pub fn own_versions(member: Member) -> sql.Writable<Versions, sql.Everyone> {
+  Versions.rows().restrict_to("owner_id = {account_id(member)}")
 }

@@ -23,5 +23,25 @@ pub Migrations is db.Schema {
         insert into account (name, name_key, role) values ('admin', 'admin', 'supervisor')
         """,
     ),
+    db.step(
+      "create_method",
+      """
+        create table method (
+          id bigserial primary key,
+          owner_id bigint not null references account,
+          name text not null,
+          name_key text not null unique,
+          unique (id, owner_id));
+        create table version (
+          id bigserial primary key,
+          method_id bigint not null,
+          owner_id bigint not null,
+          name text not null,
+          name_key text not null,
+          foreign key (method_id, owner_id) references method (id, owner_id),
+          unique (method_id, name_key),
+          unique (owner_id, id))
+        """,
+    ),
   ]
 }

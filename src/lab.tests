@@ -27,3 +27,11 @@ pub fn enroll(name: Str, role: Str = "student") -> TestClient {
   body = json.object().put("name", name).put("role", role).finish()
   with_token(name, admin().post("/accounts", body).text_at("token"))
 }
+
+pub fn named(name: Str) -> Text { json.object().put("name", name).finish() }
+
+// Adds a method with one version, and returns the version's id.
+pub fn add_version(owner: TestClient, method: Str) -> Int {
+  id = owner.post("/methods", named(method)).int_at("id")
+  owner.post("/methods/{id}/versions", named("v1")).int_at("id")
+}
