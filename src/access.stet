@@ -5,7 +5,7 @@ import json { Json }
 import keys
 import sql { Row }
 import server/auth
-import server/http { SignedIn, Staff }
+import server/http { MaybeStaff, SignedIn, Staff }
 import server/row_ids
 import server/tables
 
@@ -84,4 +84,23 @@ pub fn versions() -> sql.Rows<Versions> { Versions.rows().read_only() }
 
 pub fn own_versions(member: Member) -> sql.Writable<Versions, sql.Everyone> {
   Versions.rows().restrict_to("owner_id = {account_id(member)}")
+}
+
+pub type Trials {}
+Trials is tables.Shared { name = "trial" }
+
+pub Trials is row_ids.Table {
+  Key = Int
+  fn column() -> row_ids.Column { Trials.whole().ids_in("id") }
+}
+
+pub fn own_trials(member: Member) -> sql.Writable<Trials, sql.Everyone> {
+  Trials.rows().restrict_to("owner_id = {account_id(member)}")
+}
+
+// A student sees only their own trials, so that they can't look up where a rival failed and go
+// there. A supervisor sees them all.
+pub fn visible_trials(user: MaybeStaff<Text>) -> sql.Rows<Trials> {
+  if user.staff is not none { return Trials.rows().read_only() }
+  own_trials(user.caller).read_only()
 }

@@ -1,5 +1,6 @@
 // The tables, and the rules that the database keeps whichever route writes to it.
 import server/db
+import server/db_rules
 import server/idempotency_sql
 
 pub type Migrations {}
@@ -43,5 +44,26 @@ pub Migrations is db.Schema {
           unique (owner_id, id))
         """,
     ),
+    db.step(
+      "create_trial",
+      """
+        create table trial (
+          id bigserial primary key,
+          version_id bigint not null,
+          owner_id bigint not null,
+          robot text not null,
+          object text not null,
+          pose text not null,
+          attempt bigint not null check (attempt >= 1),
+          success boolean not null,
+          logged_at timestamptz not null default now(),
+          foreign key (owner_id, version_id) references version (owner_id, id),
+          unique (version_id, robot, object, pose, attempt));
+        create index trial_by_owner on trial (owner_id, id);
+        create index trial_by_setup on trial (robot, object, pose)
+        """,
+    ),
+    db_rules.on_update("trial_is_final", "trial", "false"),
+    db_rules.on_delete("trial_is_kept", "trial", "false"),
   ]
 }

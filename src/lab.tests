@@ -3,7 +3,7 @@
 import json
 import keys { FakeKeys }
 import server/db { Schema }
-import server/scenarios { TestClient, as_user }
+import server/scenarios { Reply, TestClient, as_user }
 import server/test_db
 import ./database
 import ./main
@@ -34,4 +34,10 @@ pub fn named(name: Str) -> Text { json.object().put("name", name).finish() }
 pub fn add_version(owner: TestClient, method: Str) -> Int {
   id = owner.post("/methods", named(method)).int_at("id")
   owner.post("/methods/{id}/versions", named("v1")).int_at("id")
+}
+
+// Logs a trial on the robot "panda", with the object upright.
+pub fn log_trial(owner: TestClient, version_id: Int, object: Str, success: Bool) -> Reply {
+  setup = json.object().put("robot", "panda").put("object", object).put("pose", "upright")
+  owner.post("/trials", setup.put("version_id", version_id).put("success", success).finish())
 }

@@ -3,10 +3,14 @@ import unicode
 
 const max_chars = 100
 
+// A key can be longer than its name, and a setup's three have to fit in one entry of an index.
+const max_key_bytes = 4 * max_chars
+
 pub type Name = Text where is_name(it), "must be 1 to 100 characters, with no control characters"
 
 fn is_name(text: Str) -> Bool {
   text.char_count() <= max_chars
+    and unicode.name_key(text).size <= max_key_bytes
     and not unicode.trim(text).is_empty()
     and not text.chars.any(char => char.is_unsafe_to_print())
 }

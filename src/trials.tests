@@ -1,0 +1,78 @@
+import keys
+import tasks
+import server/scenarios
+import server/test_db
+import ./lab { add_version, admin, enroll, with_server }
+
+with scenarios, Keys, keys.KeyChecks = lab.fake_keys()
+
+test "attempts are numbered for each version and setup, however the setup is spelled" {
+  with_server(() => {
+    ann = enroll("ann")
+    (pinch, scoop) = (add_version(ann, "pinch"), add_version(ann, "scoop"))
+    expect lab.log_trial(ann, pinch, "mug", false).int_at("attempt") == 1
+    expect lab.log_trial(ann, pinch, "bowl", true).int_at("attempt") == 1
+    expect lab.log_trial(ann, scoop, "mug", true).int_at("attempt") == 1
+
+    again = lab.log_trial(ann, pinch, " MUG", true)
+    expect again.int_at("attempt") == 2 and again.text_at("object") == "mug"
+  })
+}
+
+test "only a method's owner logs its trials" {
+  with_server(() => {
+    (ann, bo) = (enroll("ann"), enroll("bo"))
+    pinch = add_version(ann, "pinch")
+    expect lab.log_trial(bo, pinch, "mug", false).status() == 403
+    expect lab.log_trial(admin(), pinch, "mug", false).status() == 403
+    expect lab.log_trial(ann, 99, "mug", false).status() == 404
+    expect lab.log_trial(ann, pinch, "", false).status() == 400
+    expect admin().get("/trials").int_at("items.size") == 0
+  })
+}
+
+test "a student sees their own trials, and a supervisor everyone's" {
+  with_server(() => {
+    (ann, bo) = (enroll("ann"), enroll("bo"))
+    (pinch, scoop) = (add_version(ann, "pinch"), add_version(bo, "scoop"))
+    _ = lab.log_trial(ann, pinch, "mug", false)
+    _ = lab.log_trial(bo, scoop, "bowl", true)
+
+    expect bo.get("/trials").int_at("items.size") == 1
+    expect bo.get("/trials?version_id={pinch}").int_at("items.size") == 0
+    expect admin().get("/trials").int_at("items.size") == 2
+    expect admin().get("/trials?version_id={scoop}").text_at("items.0.object") == "bowl"
+  })
+}
+
+test "trials that are logged at once get different numbers" {
+  with_server(() => {
+    ann = enroll("ann")
+    pinch = add_version(ann, "pinch")
+    attempts = tasks.map_index(4, _ => lab.log_trial(ann, pinch, "mug", true).int_at("attempt"))
+    expect attempts.sorted() == [1, 2, 3, 4]
+  })
+}
+
+test "a retry doesn't use up a second attempt, even if a reply is lost" {
+  with_server(() => {
+    ann = enroll("ann")
+    (pinch, retrying) = (add_version(ann, "pinch"), ann.with_header("idempotency-key", "k"))
+    _ = simulate(only: [:lost_reply], () => lab.log_trial(retrying, pinch, "mug", false))
+    expect lab.log_trial(retrying, pinch, "mug", false).int_at("attempt") == 1
+    expect ann.get("/trials").int_at("items.size") == 1
+  })
+}
+
+test "the database refuses to change or delete a trial" {
+  with_server(() => {
+    ann = enroll("ann")
+    _ = lab.log_trial(ann, add_version(ann, "pinch"), "mug", false)
+    with db.Pool = db.new_pool(), db.Db = test_db.of_scene() {
+      expect db.execute("update trial set success = true") fails error.Error { status: 500, .. }
+      expect db.execute("delete from trial") fails error.Error { status: 500, .. }
+    }
+
+    expect ann.get("/trials").json_at("items.0.success") == "false"
+  })
+}
