@@ -40,8 +40,8 @@ pub fn sign_in(request: http.SignInRequest, admin_token: keys.Key) -> auth.SignI
   })
 }
 
-pub fn account_id(member: Member) -> Int {
-  member.id.to_int() else panic("sign_in gives each caller their account's id")
+pub fn account_id(caller_id: Str) -> Int {
+  caller_id.to_int() else panic("sign_in gives each caller their account's id")
 }
 
 // ## Tables
@@ -69,7 +69,7 @@ pub Methods is row_ids.Table {
 pub fn methods() -> sql.Rows<Methods> { Methods.rows().read_only() }
 
 pub fn own_methods(member: Member) -> sql.Writable<Methods, sql.Everyone> {
-  Methods.rows().restrict_to("owner_id = {account_id(member)}")
+  Methods.rows().restrict_to("owner_id = {account_id(member.id)}")
 }
 
 pub type Versions {}
@@ -83,7 +83,7 @@ pub Versions is row_ids.Table {
 pub fn versions() -> sql.Rows<Versions> { Versions.rows().read_only() }
 
 pub fn own_versions(member: Member) -> sql.Writable<Versions, sql.Everyone> {
-  Versions.rows().restrict_to("owner_id = {account_id(member)}")
+  Versions.rows().restrict_to("owner_id = {account_id(member.id)}")
 }
 
 pub type Trials {}
@@ -95,7 +95,7 @@ pub Trials is row_ids.Table {
 }
 
 pub fn own_trials(member: Member) -> sql.Writable<Trials, sql.Everyone> {
-  Trials.rows().restrict_to("owner_id = {account_id(member)}")
+  Trials.rows().restrict_to("owner_id = {account_id(member.id)}")
 }
 
 // A student sees only their own trials, so that they can't look up where a rival failed and go
@@ -104,3 +104,14 @@ pub fn visible_trials(user: MaybeStaff<Text>) -> sql.Rows<Trials> {
   if user.staff is not none { return Trials.rows().read_only() }
   own_trials(user.caller).read_only()
 }
+
+pub type Voidings {}
+Voidings is tables.Shared { name = "voiding" }
+
+pub fn voidings() -> sql.Rows<Voidings> { Voidings.rows().read_only() }
+
+pub fn own_voidings(supervisor: Supervisor) -> sql.Writable<Voidings, sql.Everyone> {
+  Voidings.rows().restrict_to("voided_by = {account_id(supervisor.id)}")
+}
+
+pub fn all_trials(_: Supervisor) -> sql.Rows<Trials> { Trials.rows().read_only() }

@@ -65,5 +65,22 @@ pub Migrations is db.Schema {
     ),
     db_rules.on_update("trial_is_final", "trial", "false"),
     db_rules.on_delete("trial_is_kept", "trial", "false"),
+    db.step(
+      "create_voiding",
+      """
+        create table voiding (
+          trial_id bigint primary key references trial,
+          voided_by bigint not null references account,
+          voided_at timestamptz not null default now(),
+          void_reason text not null)
+        """,
+    ),
+    db_rules.on_insert(
+      "voided_by_supervisor",
+      "voiding",
+      "exists (select 1 from account where id = new.voided_by and role = 'supervisor')",
+    ),
+    db_rules.on_update("voiding_is_final", "voiding", "false"),
+    db_rules.on_delete("voiding_is_kept", "voiding", "false"),
   ]
 }

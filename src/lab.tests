@@ -41,3 +41,7 @@ pub fn log_trial(owner: TestClient, version_id: Int, object: Str, success: Bool)
   setup = json.object().put("robot", "panda").put("object", object).put("pose", "upright")
   owner.post("/trials", setup.put("version_id", version_id).put("success", success).finish())
 }
+
+pub fn void(client: TestClient, trial_id: Int) -> Reply {
+  client.post("/trials/{trial_id}/void", `{"reason":"The gripper's cable was loose."}`)
+}

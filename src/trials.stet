@@ -1,20 +1,23 @@
 // The log of trials. A trial is one attempt by a version at a setup, which is a robot, an object
 // and a starting pose. It belongs to no suite, and counts in each one that lists its setup.
 import error
+import format
 import json { Json }
 import sql { Row }
+import unicode
 import server/db { Page, Tx }
 import server/http { Created, MaybeStaff }
 import server/owned
 import server/row
 import server/row_ids { Id }
 import server/verbs { Verbs }
-import ./access { Member, Trials }
+import ./access { Member, Supervisor, Trials }
 import ./names { Name }
 
 pub fn add_routes(edit router: http.Router<Text>) {
   router.change("POST /trials", log_trial)
   router.read("GET /trials", list_trials)
+  router.change("POST /trials/:id/void", void_trial)
 }
 
 data NewTrial is Json { version_id: Int, robot: Name, object: Name, pose: Name, success: Bool }
@@ -35,7 +38,7 @@ data Trial is Json, Row {
 fn log_trial(member: Member, edit tx: Tx, new: NewTrial) -> Created<Trial> {
   owner_id =
     error.found(tx.one<Int>("select owner_id from {access.versions()} where id = {new.version_id}"))
-  if owner_id != access.account_id(member) {
+  if owner_id != access.account_id(member.id) {
     fail error.forbidden("only a method's owner can log its trials")
   }
 
@@ -55,10 +58,39 @@ fn log_trial(member: Member, edit tx: Tx, new: NewTrial) -> Created<Trial> {
     """)))
 }
 
+// A trial, and its voiding if it has one.
+data Entry is Json, Row {
+  trial: format.Flat<Trial>,
+  voided_by: Int?,
+  voided_at: Moment?,
+  void_reason: Text?,
+}
+
 data Filter is http.Query { version_id: Int? = none }
 
-fn list_trials(user: MaybeStaff<Text>, filter: Filter, paging: owned.Wanted<100>) -> Page<Trial> {
-  var rows = access.visible_trials(user)
-  if filter.version_id is some(version_id) { rows = rows.where("version_id = {version_id}") }
-  db.page<Trial>(rows, "id", paging.page())
+fn list_trials(user: MaybeStaff<Text>, filter: Filter, paging: owned.Wanted<100>) -> Page<Entry> {
+  var trials = access.visible_trials(user)
+  if filter.version_id is some(version_id) { trials = trials.where("version_id = {version_id}") }
+  entries: sql.Rows<Entry> =
+    "select * from {trials} left join {access.voidings()} on voiding.trial_id = trial.id"
+  db.page<Entry>(entries, "id", paging.page())
+}
+
+type Reason = Text
+  where it.char_count() <= 1000 and not unicode.trim(it).is_empty(), "must be 1 to 1000 characters"
+
+data NewVoiding is Json { reason: Reason }
+
+// The trial stays in the log, and the version's next valid attempt at that setup takes its place.
+fn void_trial(supervisor: Supervisor, edit tx: Tx, id: Int, new: NewVoiding) {
+  _ = error.found(tx.find<Trial>(access.all_trials(supervisor), id))
+  added = tx.execute_and_count("""
+    insert into {access.own_voidings(supervisor)} (trial_id, voided_by, void_reason)
+    values ({id}, {access.account_id(supervisor.id)}, {new.reason})
+    on conflict (trial_id) do nothing
+    """)
+
+  if added == 0 {
+    fail error.conflict("that trial is already void", code: "already_void")
+  }
 }

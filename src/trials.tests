@@ -76,3 +76,41 @@ test "the database refuses to change or delete a trial" {
     expect ann.get("/trials").json_at("items.0.success") == "false"
   })
 }
+
+test "only a supervisor voids a trial, once and with a reason" {
+  with_server(() => {
+    ann = enroll("ann")
+    id = lab.log_trial(ann, add_version(ann, "pinch"), "mug", false).int_at("id")
+    expect lab.void(ann, id).status() == 403
+    expect admin().post("/trials/{id}/void", `{"reason":" "}`).status() == 400
+    expect lab.void(admin(), 99).status() == 404
+    expect not ann.get("/trials").contains("void")
+
+    supervisors = [admin(), enroll("prof", "supervisor")]
+    statuses = tasks.map_index(2, i => lab.void(supervisors[i], id).status())
+    expect statuses.sorted() == [204, 409]
+
+    listed = ann.get("/trials")
+    expect listed.int_at("items.0.voided_by") == if statuses[0] == 204 { 1 } else { 3 }
+    expect listed.text_at("items.0.void_reason") == "The gripper's cable was loose."
+  })
+}
+
+test "the database refuses a student's voiding, and keeps a supervisor's" {
+  with_server(() => {
+    ann = enroll("ann")
+    id = lab.log_trial(ann, add_version(ann, "pinch"), "mug", false).int_at("id")
+    with db.Pool = db.new_pool(), db.Db = test_db.of_scene() {
+      expect db.execute(
+        "insert into voiding values ({id}, 2, now(), 'unlucky')"
+      ) fails error.Error { status: 500, .. }
+      expect db.execute("insert into voiding values ({id}, 1, now(), 'power cut')") == 1
+      expect db.execute("update voiding set void_reason = 'no'") fails error.Error {
+        status: 500,
+        ..,
+      }
+
+      expect db.execute("delete from voiding") fails error.Error { status: 500, .. }
+    }
+  })
+}
