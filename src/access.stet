@@ -115,3 +115,25 @@ pub fn own_voidings(supervisor: Supervisor) -> sql.Writable<Voidings, sql.Everyo
 }
 
 pub fn all_trials(_: Supervisor) -> sql.Rows<Trials> { Trials.rows().read_only() }
+
+// Everyone sees the suites, and only a supervisor defines one.
+pub type Suites {}
+Suites is tables.Shared { name = "suite" }
+
+pub Suites is row_ids.Table {
+  Key = Int
+  fn column() -> row_ids.Column { Suites.whole().ids_in("id") }
+}
+
+pub type SuiteSetups {}
+SuiteSetups is tables.Shared { name = "suite_setup" }
+
+pub fn suites() -> sql.Rows<Suites> { Suites.rows().read_only() }
+
+pub fn suite_setups() -> sql.Rows<SuiteSetups> { SuiteSetups.rows().read_only() }
+
+pub fn all_suites(_: Supervisor) -> sql.Writable<Suites, sql.Everyone> { Suites.rows() }
+
+pub fn all_suite_setups(_: Supervisor) -> sql.Writable<SuiteSetups, sql.Everyone> {
+  SuiteSetups.rows()
+}

@@ -82,5 +82,25 @@ pub Migrations is db.Schema {
     ),
     db_rules.on_update("voiding_is_final", "voiding", "false"),
     db_rules.on_delete("voiding_is_kept", "voiding", "false"),
+    db.step(
+      "create_suite",
+      """
+        create table suite (
+          id bigserial primary key,
+          name text not null,
+          name_key text not null unique,
+          quota bigint not null check (quota >= 1),
+          min_shared_per_family bigint not null check (min_shared_per_family >= 1));
+        create table suite_setup (
+          suite_id bigint not null references suite,
+          position bigint not null,
+          family text not null,
+          robot text not null,
+          object text not null,
+          pose text not null,
+          primary key (suite_id, position),
+          unique (suite_id, robot, object, pose))
+        """,
+    ),
   ]
 }

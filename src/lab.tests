@@ -1,6 +1,6 @@
 // Helpers for scenes, which run the real server beside an empty database, on a simulated network
 // and clock.
-import json
+import json { Json }
 import keys { FakeKeys }
 import server/db { Schema }
 import server/scenarios { Reply, TestClient, as_user }
@@ -44,4 +44,17 @@ pub fn log_trial(owner: TestClient, version_id: Int, object: Str, success: Bool)
 
 pub fn void(client: TestClient, trial_id: Int) -> Reply {
   client.post("/trials/{trial_id}/void", `{"reason":"The gripper's cable was loose."}`)
+}
+
+data SetupBody is Json { robot: Text = "panda", object: Text, pose: Text = "upright" }
+data FamilyBody is Json { name: Text, setups: List<SetupBody> }
+
+// Each family is its name and its objects, which are set up as `log_trial` has them.
+pub fn suite_json(quota: Int, min_shared: Int, families: [(Text, List<Text>)]) -> Text {
+  bodies = families.map(((name, objects)) => {
+    FamilyBody { name, setups: objects.map(object => SetupBody { object }) }
+  })
+
+  suite = json.object().put("name", "Spring").put("quota", quota)
+  suite.put("min_shared_per_family", min_shared).put("families", bodies).finish()
 }

@@ -12,12 +12,14 @@ import ./access { Role }
 import ./accounts
 import ./database
 import ./methods
+import ./suites
 import ./trials
 
 fn add_routes(edit router: http.Router<Text>) {
   accounts.add_routes(edit router)
   methods.add_routes(edit router)
   trials.add_routes(edit router)
+  suites.add_routes(edit router)
   router.health("/healthz", () => true)
 }
 

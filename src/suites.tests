@@ -1,0 +1,56 @@
+import keys
+import server/scenarios
+import ./lab { admin, enroll, suite_json, with_server }
+
+with scenarios, Keys, keys.KeyChecks = lab.fake_keys()
+
+test "a supervisor defines a suite, and everyone can read it" {
+  with_server(() => {
+    ann = enroll("ann")
+    body = suite_json(3, 1, [("Rigid", ["Mug", "bowl"]), ("Cloth", ["towel"])])
+    expect ann.post("/suites", body).status() == 403
+    id = admin().post("/suites", body).int_at("id")
+    expect admin().post("/suites", body).text_at("code") == "name_taken"
+
+    suite = ann.get("/suites/{id}")
+    expect suite.int_at("quota") == 3 and suite.int_at("min_shared_per_family") == 1
+    expect suite.int_at("families.size") == 2 and suite.text_at("families.1.name") == "Cloth"
+    expect suite.int_at("families.0.setups.size") == 2
+    expect suite.json_at("families.0.setups.0")
+      == `{"robot":"panda","object":"mug","pose":"upright"}`
+    expect ann.get("/suites").int_at("items.size") == 1
+    expect ann.get("/suites/99").status() == 404
+  })
+}
+
+fn refusal(body: Str) -> Text {
+  reply = admin().post("/suites", body)
+  expect reply.status() == 400
+  reply.text_at("error")
+}
+
+test "a suite that couldn't be scored fairly is refused" {
+  with_server(() => {
+    expect refusal(suite_json(0, 1, [("rigid", ["mug"])])).contains("quota")
+    expect refusal(suite_json(1, 0, [("rigid", ["mug"])])).contains("min_shared_per_family")
+    expect refusal(suite_json(1, 1, [])) == "a suite has 1 to 50 families"
+    expect refusal(suite_json(1, 1, [("rigid", [])])).starts_with("families[0] has fewer setups")
+    expect refusal(suite_json(1, 2, [("rigid", ["mug", "bowl"]), ("cloth", ["towel"])]))
+      .starts_with("families[1] has fewer setups")
+    expect refusal(suite_json(1, 1, [("rigid", ["mug"]), ("Rigid", ["bowl"])]))
+      == "families[1] repeats a family's name"
+    expect refusal(suite_json(1, 1, [("rigid", ["mug"]), ("handled", ["pan", "MUG"])]))
+      == "families[1].setups[1] is already in the suite"
+    expect admin().get("/suites").int_at("items.size") == 0
+  })
+}
+
+test "a suite over the limits is refused" {
+  with_server(() => {
+    objects = List.filled_by(2001, n => "object {n}")
+    expect refusal(suite_json(1, 1, [("rigid", objects)])) == "a suite has at most 2000 setups"
+
+    families = List.filled_by(51, n => ("family {n}", copy objects[n..n + 1]))
+    expect refusal(suite_json(1, 1, families)) == "a suite has 1 to 50 families"
+  })
+}
