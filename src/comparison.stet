@@ -1,0 +1,78 @@
+// Compares two versions on a suite.
+//
+// At a setup that both attempted, their counted attempts are paired off in order, for as long as
+// both have one. Each pair is a *round*, which one wins if it succeeded where the other failed. So
+// both are judged on the same setups, and on the same number of attempts at each.
+import big { Integer }
+import json { Json }
+import ./counting { Outcomes }
+
+// One version's outcomes in a suite, by family and then by setup.
+pub type Sheet = List<List<Outcomes>>
+
+// How a version did against its opponent in one family.
+pub data Tally {
+  shared_setups: Int = 0,
+  rounds: Int = 0,
+  wins: Int = 0,
+  losses: Int = 0,
+  both_succeeded: Int = 0,
+}
+
+pub type Verdict = win | loss | tie | no_verdict
+pub Verdict is Json
+
+// Each side's success rate, averaged over the families, as exact fractions of `whole`.
+pub data Scores { own: Integer, opponent: Integer, whole: Integer }
+
+pub data Comparison {
+  families: List<Tally>,
+  scores: Scores?,  // None if there's too little overlap.
+  verdict: Verdict,
+}
+
+pub fn compare(own: Sheet, opponent: Sheet, min_shared: Int) -> Comparison {
+  require own.size == opponent.size and min_shared >= 1
+
+  families = List.filled_by(own.size, family => tally(own[family], opponent[family]))
+  if families.any(family => family.shared_setups < min_shared) {
+    return Comparison { families, scores: none, verdict: :no_verdict }
+  }
+
+  scores = weigh(families)
+  order = scores.own.compare(scores.opponent)
+  verdict: Verdict = if order > 0 { :win } else if order < 0 { :loss } else { :tie }
+  Comparison { families, scores, verdict }
+}
+
+fn tally(own: [Outcomes], opponent: [Outcomes]) -> Tally {
+  require own.size == opponent.size
+
+  var total = Tally {}
+  for setup in 0..own.size {
+    (ours, theirs) = (own[setup][..], opponent[setup][..])
+    rounds = min(ours.size, theirs.size)
+    if rounds > 0 { total.shared_setups += 1 }
+    total.rounds += rounds
+    for round in 0..rounds {
+      total.wins += Int(ours[round] and not theirs[round])
+      total.losses += Int(theirs[round] and not ours[round])
+      total.both_succeeded += Int(ours[round] and theirs[round])
+    }
+  }
+
+  total
+}
+
+// The common denominator outgrows an Int, and floats would turn some ties into wins.
+fn weigh(families: [Tally]) -> Scores {
+  var own = Integer.from_int(0), opponent = Integer.from_int(0), denominator = Integer.from_int(1)
+  for family in families {
+    own = own.mul_int(family.rounds).add(denominator.mul_int(family.wins + family.both_succeeded))
+    opponent = opponent.mul_int(family.rounds)
+      .add(denominator.mul_int(family.losses + family.both_succeeded))
+    denominator = denominator.mul_int(family.rounds)
+  }
+
+  Scores { own, opponent, whole: denominator.mul_int(families.size) }
+}
