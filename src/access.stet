@@ -105,6 +105,9 @@ pub fn visible_trials(user: MaybeStaff<Text>) -> sql.Rows<Trials> {
   own_trials(user.caller).read_only()
 }
 
+// Everyone's, with no caller. package.stet lets only entrants.stet call this.
+pub fn trials_to_score() -> sql.Rows<Trials> { Trials.rows().read_only() }
+
 pub type Voidings {}
 Voidings is tables.Shared { name = "voiding" }
 

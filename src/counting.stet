@@ -1,6 +1,8 @@
 // Which of a version's attempts at one setup count.
+import sql { Row }
 
 pub type Attempt = success | failure | voided
+pub Attempt is Row
 
 // Whether each counted attempt at a setup succeeded, in the order that they were logged.
 pub type Outcomes = List<Bool>

@@ -12,6 +12,7 @@ import ./access { Role }
 import ./accounts
 import ./database
 import ./methods
+import ./results
 import ./suites
 import ./trials
 
@@ -20,6 +21,7 @@ fn add_routes(edit router: http.Router<Text>) {
   methods.add_routes(edit router)
   trials.add_routes(edit router)
   suites.add_routes(edit router)
+  results.add_routes(edit router)
   router.health("/healthz", () => true)
 }
 

@@ -1,0 +1,104 @@
+import keys
+import server/scenarios { TestClient, anonymous, kill, start }
+import ./lab { add_version, admin, enroll, log_trial, suite_json, with_server }
+
+with scenarios, Keys, keys.KeyChecks = lab.fake_keys()
+
+// Suite 1, with a quota of 2.
+fn add_suite() {
+  families: List<(Text, List<Text>)> = [("rigid", ["mug", "bowl", "ball"]), ("cloth", ["towel"])]
+  expect admin().post("/suites", suite_json(2, 1, families)).int_at("id") == 1
+}
+
+// Logs trials that are written as "mug:FS towel:S".
+fn log_all(owner: TestClient, version_id: Int, trials: Str) {
+  for word in trials.words() {
+    (object, outcomes) = word.cut(':')
+    for letter in (outcomes else panic("a word has a colon")).bytes {
+      expect log_trial(owner, version_id, object, letter == 'S').status() == 201
+    }
+  }
+}
+
+// Adds a student and a method, both called `name`, with these trials.
+fn enter(name: Str, trials: Str) -> TestClient {
+  student = enroll(name)
+  log_all(student, add_version(student, name), trials)
+  student
+}
+
+test "the win table compares each pair from both sides" {
+  with_server(() => {
+    ann = enter("ann", "mug:SS bowl:SF ball:SS towel:F")
+    _ = enter("bo", "mug:FS bowl:FS towel:SS")
+    _ = enter("cy", "mug:S")
+    _ = enter("di", "sponge:SS")
+    add_suite()
+
+    wins = ann.get("/suites/1/win-table")
+    expect wins.int_at("rows.size") == 3 and wins.text_at("rows.1.method") == "bo"
+    expect wins.json_at("rows.0.against.0")
+      == `{"opponent_id":2,"verdict":"loss","score":0.375,`
+        + `"opponent_score":0.75,"shared_setups":3,"wins":2,"losses":2}`
+    expect wins.json_at("rows.1.against.0")
+      == `{"opponent_id":1,"verdict":"win","score":0.75,`
+        + `"opponent_score":0.375,"shared_setups":3,"wins":2,"losses":2}`
+    expect wins.json_at("rows.2.against.1")
+      == `{"opponent_id":2,"verdict":"no_verdict","score":null,`
+        + `"opponent_score":null,"shared_setups":1,"wins":1,"losses":0}`
+
+    kill()
+    start([])
+    expect ann.get("/suites/1/win-table").body == wins.body
+    expect anonymous().get("/suites/1/win-table").status() == 401
+    expect ann.get("/suites/2/win-table").status() == 404
+  })
+}
+
+test "a comparison shows each family" {
+  with_server(() => {
+    add_suite()
+    ann = enter("ann", "mug:SS bowl:SF ball:SS towel:F")
+    _ = enter("bo", "mug:FS bowl:FS")
+
+    pair = ann.get("/suites/1/comparisons/1/2")
+    expect pair.text_at("verdict") == "no_verdict" and pair.int_at("families.1.shared_setups") == 0
+    expect pair.json_at("families.0")
+      == `{"name":"rigid","shared_setups":2,"rounds":4,`
+        + `"successes":3,"opponent_successes":2,"wins":2,"losses":1}`
+    expect ann.get("/suites/1/comparisons/1/1").status() == 400
+    expect ann.get("/suites/1/comparisons/1/9").status() == 404
+  })
+}
+
+test "reruns past the quota change nothing, until a supervisor voids an earlier attempt" {
+  with_server(() => {
+    add_suite()
+    ann = enter("ann", "mug:FF towel:S")
+    _ = enter("bo", "mug:SFSS towel:S")
+    before = ann.get("/suites/1/win-table")
+    expect before.text_at("rows.0.against.0.verdict") == "loss"
+
+    log_all(ann, 1, "mug:SSS")
+    expect ann.get("/suites/1/win-table").body == before.body
+
+    expect lab.void(admin(), 1).status() == 204
+    expect ann.get("/suites/1/comparisons/1/2").text_at("verdict") == "tie"
+    expect lab.void(admin(), 2).status() == 204
+    expect ann.get("/suites/1/comparisons/1/2").text_at("verdict") == "win"
+  })
+}
+
+test "the same object on another robot or in another pose is another setup" {
+  with_server(() => {
+    add_suite()
+    ann = enter("ann", "")
+    for place in [`"robot":"ur5","pose":"upright"`, `"robot":"panda","pose":"tipped"`] {
+      expect ann.post("/trials", "\{{place},\"version_id\":1,\"object\":\"mug\",\"success\":true}")
+          .int_at("attempt")
+        == 1
+    }
+
+    expect ann.get("/suites/1/win-table").body == `{"rows":[]}`
+  })
+}
