@@ -9,11 +9,13 @@ import server/verbs { Verbs }
 import ./access { Member }
 import ./comparison { Comparison, Verdict }
 import ./entrants { Entrant, Version }
+import ./ranking
 import ./suites { Suite }
 
 pub fn add_routes(edit router: http.Router<Text>) {
   router.with(http.Options { time_limit: 2m, memory: 1 << 30 }, group => {
     group.read("GET /suites/:id/win-table", show_win_table)
+    group.read("GET /suites/:id/ranking", show_ranking)
   })
 
   router.query("GET /suites/:id/comparisons/:version_id/:opponent_id", show_comparison)
@@ -87,6 +89,53 @@ fn table_row(suite: Suite, own: Entrant, all: [Entrant]) -> TableRow {
   }
 
   TableRow { version: format.Flat(own.version), against }
+}
+
+// ## The ranking
+
+// `won`, `lost`, `tied` and `undecided` count opponents.
+data Standing {
+  rank: Int?,
+  version: format.Flat<Version>,
+  outranks: Int,
+  won: Int,
+  lost: Int,
+  tied: Int,
+  undecided: Int,
+}
+
+Standing is Json { writes_null = true }
+
+data Ranking is Json { ranking: List<Standing> }
+
+fn show_ranking(_: Member, request: http.Request, id: Int) -> http.Response {
+  respond(request, id, (suite, all) => json.encode(Ranking { ranking: standings(suite, all) }))
+}
+
+// Best first, with the unranked last. Those that share a rank are oldest first.
+fn standings(suite: Suite, all: [Entrant]) -> List<Standing> {
+  verdicts = List.filled_by(all.size, a => List.filled_by(all.size, b => {
+    if a == b { Verdict.no_verdict } else { compare(suite, all[a], all[b]).verdict }
+  }))
+
+  var rows = List<Standing>()
+  for at, place in ranking.places(verdicts) {
+    won = verdicts[at].count(verdict => verdict == :win)
+    lost = verdicts[at].count(verdict => verdict == :loss)
+    tied = verdicts[at].count(verdict => verdict == :tie)
+    rows.push(Standing {
+      rank: place.rank,
+      version: format.Flat(all[at].version),
+      outranks: place.outranks,
+      won,
+      lost,
+      tied,
+      undecided: all.size - 1 - won - lost - tied,
+    })
+  }
+
+  rows.sort_by(row => row.rank else all.size + 1)
+  rows
 }
 
 // ## One pair, family by family

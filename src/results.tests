@@ -102,3 +102,23 @@ test "the same object on another robot or in another pose is another setup" {
     expect ann.get("/suites/1/win-table").body == `{"rows":[]}`
   })
 }
+
+test "the ranking puts the best first, and those with no verdict last" {
+  with_server(() => {
+    add_suite()
+    expect admin().get("/suites/1/ranking").body == `{"ranking":[]}`
+
+    // Ann never fails, but she has only tried the easy ball.
+    ann = enter("ann", "ball:SS")
+    _ = enter("bo", "mug:SF towel:F")
+    _ = enter("cy", "mug:SF towel:S")
+
+    ranked = ann.get("/suites/1/ranking")
+    expect ranked.json_at("ranking.0")
+      == `{"rank":1,"version_id":3,"method":"cy","version":"v1",`
+        + `"owner_id":4,"outranks":1,"won":1,"lost":0,"tied":0,"undecided":1}`
+    expect ranked.text_at("ranking.1.method") == "bo" and ranked.int_at("ranking.1.rank") == 2
+    expect ranked.text_at("ranking.2.method") == "ann"
+      and ranked.json_at("ranking.2.rank") == "null"
+  })
+}

@@ -1,0 +1,40 @@
+// Turns a table of verdicts into ranks.
+//
+// A version ranks by how many others it beats, directly or through a chain of wins. Counting only
+// direct wins would let it pass a rival who beat it, just by meeting more weak opponents.
+import ./comparison { Verdict }
+
+pub data Place {
+  // 1 is best, and equals share a rank. It's none for a version with no verdict at all.
+  rank: Int?,
+  outranks: Int,  // How many others it beats, directly or through a chain of wins.
+}
+
+// `verdicts[a][b]` is how a did against b, and the result has a place for each row.
+pub fn places(verdicts: [List<Verdict>]) -> List<Place> {
+  require verdicts.all(row => row.size == verdicts.size)
+
+  outranks = chains_of_wins(verdicts).map(row => row.count(is_reached => is_reached) - 1)
+  List.filled_by(verdicts.size, at => {
+    is_ranked = verdicts[at].any(verdict => verdict != :no_verdict)
+    ahead = outranks.count(other => other > outranks[at])
+    Place { rank: if is_ranked { ahead + 1 } else { none }, outranks: outranks[at] }
+  })
+}
+
+// `result[a][b]` is true if a chain of wins leads from a to b, or a is b. It's Warshall's
+// algorithm.
+fn chains_of_wins(verdicts: [List<Verdict>]) -> List<List<Bool>> {
+  require verdicts.all(row => row.size == verdicts.size)
+
+  size = verdicts.size
+  var reaches =
+    List.filled_by(size, a => List.filled_by(size, b => a == b or verdicts[a][b] == :win))
+  for via in 0..size {
+    reaches = List.filled_by(size, a => {
+      List.filled_by(size, b => reaches[a][b] or (reaches[a][via] and reaches[via][b]))
+    })
+  }
+
+  reaches
+}
