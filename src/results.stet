@@ -9,31 +9,32 @@ import server/verbs { Verbs }
 import ./access { Member }
 import ./comparison { Comparison, Verdict }
 import ./entrants { Entrant, Version }
+import ./gaps
 import ./ranking
-import ./suites { Suite }
+import ./suites { Setup, Suite }
 
 pub fn add_routes(edit router: http.Router<Text>) {
   router.with(http.Options { time_limit: 2m, memory: 1 << 30 }, group => {
     group.read("GET /suites/:id/win-table", show_win_table)
     group.read("GET /suites/:id/ranking", show_ranking)
+    group.read("GET /suites/:id/missing-trials", show_missing_trials)
   })
 
   router.query("GET /suites/:id/comparisons/:version_id/:opponent_id", show_comparison)
 }
 
-// Loads a suite and its entrants, and replies with the JSON that `report` makes of them. That can
-// take seconds, so it holds no connection and lets other requests run.
-fn respond(
-  request: http.Request,
-  suite_id: Int,
-  report: pure fn(Suite, [Entrant]) -> Text,
-) -> http.Response {
-  (suite, all) = db.snapshot(tx => {
-    found = suites.load(edit tx, suite_id)
-    (found, entrants.load_all(edit tx, found))
-  })
+// The suite and its entrants, which include `newcomer` even if it hasn't tried the suite. A report
+// on them can take seconds, so it's made in `request.compute`, after the connection is given back.
+fn load(suite_id: Int, newcomer: Int? = none) -> (Suite, List<Entrant>) {
+  db.snapshot(tx => {
+    suite = suites.load(edit tx, suite_id)
+    var all = entrants.load_all(edit tx, suite)
+    if newcomer is some(id) and not all.any(entrant => entrant.version.version_id == id) {
+      all.push(entrants.load(edit tx, suite, id))
+    }
 
-  http.json(200, request.compute(() => report(suite, all)))
+    (suite, all)
+  })
 }
 
 fn compare(suite: Suite, own: Entrant, opponent: Entrant) -> Comparison {
@@ -75,9 +76,10 @@ data TableRow is Json { version: format.Flat<Version>, against: List<Cell> }
 data WinTable is Json { rows: List<TableRow> }
 
 fn show_win_table(_: Member, request: http.Request, id: Int) -> http.Response {
-  respond(request, id, (suite, all) => {
+  (suite, all) = load(id)
+  http.json(200, request.compute(() => {
     json.encode(WinTable { rows: all.map(own => table_row(suite, own, all)) })
-  })
+  }))
 }
 
 fn table_row(suite: Suite, own: Entrant, all: [Entrant]) -> TableRow {
@@ -109,7 +111,8 @@ Standing is Json { writes_null = true }
 data Ranking is Json { ranking: List<Standing> }
 
 fn show_ranking(_: Member, request: http.Request, id: Int) -> http.Response {
-  respond(request, id, (suite, all) => json.encode(Ranking { ranking: standings(suite, all) }))
+  (suite, all) = load(id)
+  http.json(200, request.compute(() => json.encode(Ranking { ranking: standings(suite, all) })))
 }
 
 // Best first, with the unranked last. Those that share a rank are oldest first.
@@ -136,6 +139,50 @@ fn standings(suite: Suite, all: [Entrant]) -> List<Standing> {
 
   rows.sort_by(row => row.rank else all.size + 1)
   rows
+}
+
+// ## The missing trials
+
+type Limit = Int where 1 <= it <= 1000
+data Wanted is http.Query { version_id: Int? = none, limit: Limit = 20 }
+
+data MissingTrial is Json {
+  version: format.Flat<Version>,
+  family: Text,
+  setup: format.Flat<Setup>,
+  completes: Int,
+  advances: Int,
+  shares: Int,
+}
+
+data MissingTrials is Json { missing_trials: List<MissingTrial> }
+
+fn show_missing_trials(_: Member, request: http.Request, id: Int, wanted: Wanted) -> http.Response {
+  (suite, all) = load(id, newcomer: wanted.version_id)
+  http.json(200, request.compute(() => json.encode(missing_trials(suite, all, wanted))))
+}
+
+fn missing_trials(suite: Suite, all: [Entrant], wanted: Wanted) -> MissingTrials {
+  asked_for = List.filled_by(all.size, at => at).filter(at => {
+    wanted.version_id is none or wanted.version_id == all[at].version.version_id
+  })
+
+  best = gaps.best(
+    all.map(entrant => entrant.sheet),
+    asked_for,
+    suite.min_shared_per_family,
+    wanted.limit,
+  )
+  MissingTrials {
+    missing_trials: best.map(gap => MissingTrial {
+      version: format.Flat(all[gap.entrant].version),
+      family: suite.families[gap.family].name,
+      setup: format.Flat(suite.families[gap.family].setups[gap.setup]),
+      completes: gap.completes,
+      advances: gap.advances,
+      shares: gap.shares,
+    }),
+  }
 }
 
 // ## One pair, family by family

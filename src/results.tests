@@ -122,3 +122,39 @@ test "the ranking puts the best first, and those with no verdict last" {
       and ranked.json_at("ranking.2.rank") == "null"
   })
 }
+
+test "running the first missing trial gives the verdicts that it promised" {
+  with_server(() => {
+    add_suite()
+    ann = enter("ann", "mug:S")
+    _ = enter("bo", "mug:F bowl:S towel:S")
+    _ = enter("cy", "mug:S towel:F")
+
+    missing = ann.get("/suites/1/missing-trials")
+    expect missing.int_at("missing_trials.size") == 3
+    expect missing.json_at("missing_trials.0")
+      == `{"version_id":1,"method":"ann","version":"v1",`
+        + `"owner_id":2,"family":"cloth","robot":"panda","object":"towel","pose":"upright",`
+        + `"completes":2,"advances":2,"shares":2}`
+    expect ann.get("/suites/1/missing-trials?limit=1").int_at("missing_trials.size") == 1
+
+    log_all(ann, 1, "towel:S")
+    expect ann.get("/suites/1/ranking").int_at("ranking.0.won") == 2
+  })
+}
+
+test "one version's missing trials can be asked for, even before it has any" {
+  with_server(() => {
+    add_suite()
+    ann = enter("ann", "mug:S")
+    _ = enter("bo", "mug:F towel:S")
+    _ = enter("cy", "")
+
+    expect ann.get("/suites/1/missing-trials?version_id=2").int_at("missing_trials.size") == 0
+    newcomer = ann.get("/suites/1/missing-trials?version_id=3")
+    expect newcomer.int_at("missing_trials.size") == 2
+    expect newcomer.text_at("missing_trials.0.object") == "mug"
+    expect ann.get("/suites/1/missing-trials?version_id=9").status() == 404
+    expect ann.get("/suites/1/missing-trials?limit=0").status() == 400
+  })
+}
