@@ -1,0 +1,123 @@
+// A slow, plain model of the results, written from the rules. It shares no code with the server,
+// and works from a flat log of trials. Versions are numbered from 1.
+
+import json { Json }
+
+pub data Logged { version: Int, object: Text, success: Bool, is_void: Bool = false }
+
+pub data Model {
+  families: List<(Text, List<Text>)>,
+  quota: Int,
+  min_shared: Int,
+  versions: Int,
+  log: List<Logged> = [],
+}
+
+fn Model.outcomes(self, version: Int, object: Str) -> List<Bool> {
+  var found = List<Bool>()
+  for trial in @log {
+    is_valid = trial.version == version and trial.object == object and not trial.is_void
+    if is_valid and found.size < @quota { found.push(trial.success) }
+  }
+
+  found
+}
+
+fn Model.has_tried(self, version: Int, object: Str) -> Bool { @outcomes(version, object).size > 0 }
+
+pub fn Model.entrants(self) -> List<Int> {
+  List.filled_by(@versions, at => at + 1).filter(version => {
+    @families.any(((_, objects)) => objects.any(object => @has_tried(version, object)))
+  })
+}
+
+fn Model.rounds(self, a: Int, b: Int, objects: [Text]) -> List<(Bool, Bool)> {
+  objects.flat_map(object => {
+    (ours, theirs) = (@outcomes(a, object), @outcomes(b, object))
+    List.filled_by(min(ours.size, theirs.size), at => (ours[at], theirs[at]))
+  })
+}
+
+pub fn Model.wins(self, a: Int, b: Int) -> Int {
+  @families.sum(((_, objects)) => @rounds(a, b, objects).count(round => round == (true, false)))
+}
+
+pub fn Model.shared(self, a: Int, b: Int) -> Int {
+  @families.sum(
+    ((_, objects)) => objects.count(each => @has_tried(a, each) and @has_tried(b, each))
+  )
+}
+
+// The fewest trials that would give the pair a verdict, by taking each family's cheapest setups.
+fn Model.trials_needed(self, a: Int, b: Int) -> Int {
+  @families.sum(((_, objects)) => {
+    costs = objects.map(object => [a, b].count(version => not @has_tried(version, object)))
+    costs.sorted().first_items(@min_shared).sum()
+  })
+}
+
+pub fn Model.score(self, a: Int, b: Int) -> F64? {
+  if @trials_needed(a, b) > 0 { return none }
+  var total = 0.0
+  for (_, objects) in @families {
+    rounds = @rounds(a, b, objects)
+    total += F64(rounds.count(round => round.0)) / F64(rounds.size)
+  }
+
+  total / F64(@families.size)
+}
+
+// With so few rounds, scores that differ at all differ by far more than this.
+pub const rounding = 0.000_000_001
+
+pub fn Model.verdict(self, a: Int, b: Int) -> Str {
+  lead = (@score(a, b) else return "no_verdict") - (@score(b, a) else return "no_verdict")
+  if lead > rounding { "win" } else if lead < -rounding { "loss" } else { "tie" }
+}
+
+pub fn Model.outranks(self, version: Int) -> Int {
+  var reached: List<Int> = [version], next = 0
+  while next < reached.size {
+    for other in @entrants() {
+      if @verdict(reached[next], other) == "win" { _ = reached.push_unique(other) }
+    }
+
+    next += 1
+  }
+
+  reached.size - 1
+}
+
+pub fn Model.rank(self, version: Int) -> Int? {
+  others = @entrants().filter(other => other != version)
+  if others.all(other => @verdict(version, other) == "no_verdict") { return none }
+  1 + others.count(other => @outranks(other) > @outranks(version))
+}
+
+pub data Advice is Json {
+  version_id: Int,
+  object: Text,
+  completes: Int,
+  advances: Int,
+  shares: Int,
+}
+
+// Tries each trial that could be run, and sees what it changes.
+pub fn Model.missing_trials(self) -> List<Advice> {
+  var found = List<Advice>()
+  for version in @entrants() {
+    others = @entrants().filter(other => other != version)
+    for object in @families.flat_map(((_, objects)) => objects) {
+      after = Model { ..self, log: @log + [Logged { version, object, success: true }] }
+      closer =
+        others.filter(other => after.trials_needed(version, other) < @trials_needed(version, other))
+      completes = closer.count(other => after.verdict(version, other) != "no_verdict")
+      shares = others.count(other => after.shared(version, other) > @shared(version, other))
+      if closer.size + shares > 0 {
+        found.push(Advice { version_id: version, object, completes, advances: closer.size, shares })
+      }
+    }
+  }
+
+  found.sorted_by(each => (-each.completes, -each.advances, -each.shares))
+}
