@@ -1,0 +1,52 @@
+"""Starts the built program and calls it, for the scripts in this folder."""
+import contextlib
+import json
+import os
+import subprocess
+import time
+import urllib.error
+import urllib.request
+
+ADMIN = "the-admin-token-for-scripts"
+PORT = int(os.environ["PORT"])
+
+
+def call(token, path, body=None, port=PORT):
+    request = urllib.request.Request(
+        f"http://127.0.0.1:{port}{path}",
+        data=None if body is None else json.dumps(body).encode(),
+        headers={"authorization": f"Bearer {token}", "content-type": "application/json"},
+    )
+    try:
+        with urllib.request.urlopen(request, timeout=150) as reply:
+            return json.loads(reply.read() or "null")
+    except urllib.error.HTTPError as refusal:
+        raise AssertionError(f"{path}: {refusal.code} {refusal.read()[:300]}") from None
+
+
+@contextlib.contextmanager
+def server(port=PORT):
+    settings = dict(os.environ, ADMIN_TOKEN=ADMIN, PORT=str(port))
+    with open(f"server-{port}.log", "w") as log:
+        process = subprocess.Popen([os.environ["PROGRAM"]], env=settings, stdout=log, stderr=log)
+    try:
+        for _ in range(600):
+            try:
+                urllib.request.urlopen(f"http://127.0.0.1:{port}/healthz", timeout=5).close()
+                break
+            except OSError:
+                assert process.poll() is None, open(log.name).read()
+                time.sleep(0.1)
+        yield process
+    finally:
+        process.terminate()
+        process.wait()
+
+
+def enroll(name):
+    return call(ADMIN, "/accounts", {"name": name, "role": "student"})["token"]
+
+
+def add_version(token, name):
+    method = call(token, "/methods", {"name": name})["id"]
+    return call(token, f"/methods/{method}/versions", {"name": "v1"})["id"]
