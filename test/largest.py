@@ -51,7 +51,7 @@ with server() as process:
         select version.id, owner_id, robot, object, pose, attempt, position / 10 * {VERSIONS} < version.id * 200
         from version, suite_setup, generate_series(1, {ATTEMPTS}) attempt
         where suite_id = 1 and (position + version.id) % 10 <> 0;
-        analyze"""], check=True)
+        analyze trial, version, suite_setup"""], check=True)
 
     ranking = timed("/suites/1/ranking")["ranking"]
     assert len(ranking) == VERSIONS and ranking[0]["rank"] == 1 and ranking[-1]["version_id"] == 1
