@@ -3,6 +3,8 @@
 // At a setup that both attempted, their counted attempts are paired off in order, for as long as
 // both have one. Each pair is a *round*, which one wins if it succeeded where the other failed. So
 // both are judged on the same setups, and on the same number of attempts at each.
+part comparison_rules
+
 import big { Integer }
 import json { Json }
 import ./counting { Outcomes }
@@ -34,6 +36,8 @@ pub data Comparison {
 pub fn compare(own: Sheet, opponent: Sheet, min_shared: Int) -> Comparison {
   require own.size == opponent.size and min_shared >= 1
 
+  claim is_comparison_of(result, own, opponent, min_shared)
+
   families = List.filled_by(own.size, family => tally(own[family], opponent[family]))
   if families.any(family => family.shared_setups < min_shared) {
     return Comparison { families, scores: none, verdict: :no_verdict }
@@ -48,13 +52,25 @@ pub fn compare(own: Sheet, opponent: Sheet, min_shared: Int) -> Comparison {
 fn tally(own: [Outcomes], opponent: [Outcomes]) -> Tally {
   require own.size == opponent.size
 
+  claim is_tally_of(result, own, opponent)
+  claim result.rounds >= result.shared_setups
+
   var total = Tally {}
   for setup in 0..own.size {
+    invariant total.wins == range_list(0, setup).sum(at => wins_at(own[at], opponent[at]))
+    invariant total.losses == range_list(0, setup).sum(at => wins_at(opponent[at], own[at]))
+
     (ours, theirs) = (own[setup][..], opponent[setup][..])
     rounds = min(ours.size, theirs.size)
     if rounds > 0 { total.shared_setups += 1 }
     total.rounds += rounds
+    spec before = total
     for round in 0..rounds {
+      invariant total.wins
+        == before.wins + range_list(0, round).count(at => ours[at] and not theirs[at])
+      invariant total.losses
+        == before.losses + range_list(0, round).count(at => theirs[at] and not ours[at])
+
       total.wins += Int(ours[round] and not theirs[round])
       total.losses += Int(theirs[round] and not ours[round])
       total.both_succeeded += Int(ours[round] and theirs[round])
@@ -66,8 +82,13 @@ fn tally(own: [Outcomes], opponent: [Outcomes]) -> Tally {
 
 // The common denominator outgrows an Int, and floats would turn some ties into wins.
 fn weigh(families: [Tally]) -> Scores {
+  claim result.own.value() - result.opponent.value() == lead(families)
+
   var own = Integer.from_int(0), opponent = Integer.from_int(0), denominator = Integer.from_int(1)
-  for family in families {
+  for at, family in families {
+    invariant own.value() - opponent.value() == lead(families[..at])
+    invariant denominator.value() == product_of_rounds(families[..at])
+
     own = own.mul_int(family.rounds).add(denominator.mul_int(family.wins + family.both_succeeded))
     opponent = opponent.mul_int(family.rounds)
       .add(denominator.mul_int(family.losses + family.both_succeeded))

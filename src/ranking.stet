@@ -14,6 +14,31 @@ pub data Place {
 pub fn places(verdicts: [List<Verdict>]) -> List<Place> {
   require verdicts.all(row => row.size == verdicts.size)
 
+  claim result.size == verdicts.size
+  claim every a in 0..verdicts.size {
+    (result[a].rank is none) == verdicts[a].all(verdict => verdict == :no_verdict)
+  }
+
+  // Nobody is ranked below a version that they beat.
+  claim every a in 0..verdicts.size {
+    every b in 0..verdicts.size {
+      if verdicts[a][b] == :win and result[b].rank is some(theirs) {
+        result[a].rank is some(ours) and ours <= theirs
+      }
+    }
+  }
+
+  // A version that beat another, and that nobody beat, is ranked above it.
+  claim every a in 0..verdicts.size {
+    every b in 0..verdicts.size {
+      if verdicts[a][b] == :win
+          and verdicts.all(row => row[a] != :win)
+          and result[b].rank is some(theirs) {
+        result[a].rank is some(ours) and ours < theirs
+      }
+    }
+  }
+
   outranks = chains_of_wins(verdicts).map(row => row.count(is_reached => is_reached) - 1)
   List.filled_by(verdicts.size, at => {
     is_ranked = verdicts[at].any(verdict => verdict != :no_verdict)
@@ -27,14 +52,38 @@ pub fn places(verdicts: [List<Verdict>]) -> List<Place> {
 fn chains_of_wins(verdicts: [List<Verdict>]) -> List<List<Bool>> {
   require verdicts.all(row => row.size == verdicts.size)
 
+  claim is_closed_through(result, verdicts, verdicts.size)
+
   size = verdicts.size
   var reaches =
     List.filled_by(size, a => List.filled_by(size, b => a == b or verdicts[a][b] == :win))
   for via in 0..size {
+    invariant is_closed_through(reaches, verdicts, via)
+
     reaches = List.filled_by(size, a => {
       List.filled_by(size, b => reaches[a][b] or (reaches[a][via] and reaches[via][b]))
     })
   }
 
   reaches
+}
+
+// `reaches` has every win, leads only to versions that have been beaten, and has joined up the
+// chains that meet at one of the first `done`.
+spec fn is_closed_through(reaches: [List<Bool>], verdicts: [List<Verdict>], done: Int) -> Bool {
+  size = verdicts.size
+  reaches.size == size
+    and done <= size
+    and (every a in 0..size { reaches[a].size == size and verdicts[a].size == size })
+    and every a in 0..size {
+      every b in 0..size {
+        (if a == b or verdicts[a][b] == :win { reaches[a][b] })
+          and (if a != b and reaches[a][b] {
+            any winner in 0..size { verdicts[winner][b] == :win }
+          })
+          and every via in 0..done {
+            if reaches[a][via] and reaches[via][b] { reaches[a][b] }
+          }
+      }
+    }
 }
