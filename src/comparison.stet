@@ -86,6 +86,7 @@ fn weigh(families: [Tally]) -> Scores {
 
   var own = Integer.from_int(0), opponent = Integer.from_int(0), denominator = Integer.from_int(1)
   for at, family in families {
+    // Over `denominator`, these are the sums of each side's success rates so far.
     invariant own.value() - opponent.value() == lead(families[..at])
     invariant denominator.value() == product_of_rounds(families[..at])
 

@@ -58,6 +58,7 @@ fn chains_of_wins(verdicts: [List<Verdict>]) -> List<List<Bool>> {
   var reaches =
     List.filled_by(size, a => List.filled_by(size, b => a == b or verdicts[a][b] == :win))
   for via in 0..size {
+    // Each pass joins up the chains that meet at `via`, and leaves the earlier ones joined.
     invariant is_closed_through(reaches, verdicts, via)
 
     reaches = List.filled_by(size, a => {
