@@ -5,7 +5,7 @@
 - **Does a new version start afresh?** Here it does: each version of a method competes by itself, with its own quota, since otherwise an improved method could never show it. The service can't tell whether the code really changed, so a student could rerun failures under a new version's name. The old version then stays in the results with its failures, for everyone to see. Should a supervisor have to approve each version?
 - **How are unequal numbers of attempts compared?** At a shared setup, first attempt meets first attempt, second meets second, and so on while both have one. So one lucky try isn't set against the average of five, and a rerun that the rival hasn't matched changes nothing. The alternative, to count a setup only once its quota is full, would let a student bury a bad start by walking away.
 - **What is too little overlap?** Each suite says how many setups a pair has to share in *every* family. So skipping a hard family gets no verdict, and not an easier one.
-- **How do verdicts become a ranking?** A version ranks by how many others it beats, directly or through a chain of wins. Versions that beat each other in a circle share a rank.
+- **How do verdicts become a ranking?** A version ranks by how many others it beats, directly or through a chain of wins. Versions that beat each other in a circle share a rank. Beating extra weak versions, even one's own, never passes a rival who beat you, but it can pass one with whom you have a tie or no verdict. So the ranking is only as settled as the win table is full.
 - **How much choice of setups is too much?** An easy object helps the rival just as much, but above the suite's minimum a student still chooses which setups to try, and may pick those that suit their method. Only a minimum as large as the families removes that choice. Nor can the service know of a trial that was never logged.
 
 ## Rules that must always hold
@@ -17,3 +17,17 @@
 5. A pair with too little overlap gets no verdict.
 6. My wins against you are exactly your losses against me.
 7. I'm never ranked below a method that I beat.
+
+## Other rules
+
+- Names are compared without regard to case, or to spaces at either end. A robot, an object and a pose are stored and shown in that form, so `Mug ` becomes `mug`.
+- Account, method and suite names are unique in the lab, and a version's name in its method. A clash gets 409.
+- A trial may be at any setup, and counts in every suite that lists it, including one that's defined later. A misspelled setup is accepted, and counts nowhere.
+- Attempts are in the order that the server saved them, and a client can't give a time.
+- Accounts, methods, versions and suites can't be renamed, changed or removed. To shut someone out, replace their token. To correct a suite, define another.
+- A voiding is final, and voiding a trial again gets 409.
+- A supervisor may own methods and void those trials too, and the log shows who did. Not even a supervisor can log a trial for someone else's method.
+- A suite is refused if it lists a setup or a family twice, or if a family has fewer setups than a verdict needs.
+- A version is in a suite's results once it has a valid attempt at one of its setups. Versions of one method, or of one student, are compared like any others.
+- Versions that share a rank are listed oldest first. Missing trials that are equally useful are listed by oldest version, and then in the suite's order.
+- The admin's token is a setting, and can't be replaced by a request.

@@ -1,3 +1,87 @@
 # Fair Robot Trial Rankings
 
-An HTTP service, on Postgres, that ranks a lab's robot grasping methods only on the setups that both of a pair attempted.
+An HTTP service, on Postgres, that ranks a lab's robot grasping methods only on the setups that both of a pair attempted. Students log trials, and a supervisor defines the official suites. For each suite it returns a win table, a ranking, and the missing trials that would fill the most comparisons.
+
+## How versions are compared
+
+A *setup* is a robot, an object and a starting pose. A *suite* groups setups into task families. Each *version* of a method competes by itself.
+
+1. At each setup, a version's first valid attempts count, up to the suite's `quota`. If a supervisor voids one, the next takes its place.
+2. At a setup that two versions share, first attempt meets first, second meets second, and so on while both have one. Each meeting is a *round*, and a side wins it by succeeding where the other failed.
+3. A side's *score* is its success rate in each family's rounds, averaged over the families. The higher score wins the *verdict*, and exactly equal scores tie.
+4. There's no verdict unless the pair shares `min_shared_per_family` setups in every family.
+5. A version ranks by how many others it beats, directly or through a chain of wins. With no verdict at all, it has no rank.
+
+NOTES.md has the open questions about these choices, and the smaller rules.
+
+## Running it
+
+Build it with `stet release`, and give it a database on Postgres 14 or later. It makes its own tables.
+
+    export ADMIN_TOKEN=$(openssl rand -hex 16)
+    DATABASE_URL=postgres://lab@localhost/rankings out/main
+
+It listens on 127.0.0.1:8080, unless you set `HOST` and `PORT`. If it's called by a domain name, list that in `HOSTS`. `ADMIN_TOKEN` signs in the first supervisor. On a new database, in a shell that has that token:
+
+```sh
+get() { curl -sS "127.0.0.1:8080$2" -H "Authorization: Bearer $1"; echo; }
+post() { curl -sS "127.0.0.1:8080$2" -H "Authorization: Bearer $1" --json "$3"; echo; }
+enroll() { post $ADMIN_TOKEN /accounts '{"name": "'$1'", "role": "student"}' | sed 's/.*"token":"\([^"]*\)".*/\1/'; }
+ANN=$(enroll ann) BO=$(enroll bo)
+
+MUG='"robot": "panda", "object": "mug", "pose": "upright"'
+TOWEL='"robot": "panda", "object": "towel", "pose": "folded"'
+post $ADMIN_TOKEN /suites '{"name": "Spring", "quota": 3, "min_shared_per_family": 1, "families": [
+  {"name": "rigid", "setups": [{'"$MUG"'}]}, {"name": "cloth", "setups": [{'"$TOWEL"'}]}]}'
+
+post $ANN /methods '{"name": "Pinch"}'; post $ANN /methods/1/versions '{"name": "v1"}'
+post $BO /methods '{"name": "Scoop"}'; post $BO /methods/2/versions '{"name": "v1"}'
+post $ANN /trials '{"version_id": 1, '"$MUG"', "success": true}'
+post $BO /trials '{"version_id": 2, '"$MUG"', "success": true}'
+post $BO /trials '{"version_id": 2, '"$TOWEL"', "success": true}'
+
+get $ANN /suites/1/missing-trials   # Pinch has to try the towel before there's a verdict.
+post $ANN /trials '{"version_id": 1, '"$TOWEL"', "success": false}'
+get $ANN /suites/1/win-table        # Scoop wins, by a score of 1 to 0.5.
+get $ANN /suites/1/ranking
+```
+
+## Routes
+
+Every route but `/healthz` needs a bearer token. Send an `Idempotency-Key` header with a trial, so that a retry doesn't use up a second attempt. Accounts, methods, versions, trials and suites are listed in pages of up to 100, as `{"items", "next"}`. Pass `next` back as `?after=`.
+
+| Route | Who | What |
+|-|-|-|
+| `POST /accounts` | Supervisor | Takes `name` and `role` (`student` or `supervisor`), and shows the new `token` once |
+| `GET /accounts`, `POST /accounts/:id/token` | Supervisor | Lists accounts, or replaces a token |
+| `POST /methods`, `GET /methods` | Anyone | Takes `name`. The caller owns the method |
+| `POST /methods/:id/versions` | Its owner | Takes `name`. Anyone may `GET` the list |
+| `POST /trials` | The version's owner | Takes `version_id`, `robot`, `object`, `pose` and `success` |
+| `GET /trials?version_id=` | Anyone | A student's own trials, or everyone's for a supervisor, with any voidings |
+| `POST /trials/:id/void` | Supervisor | Takes `reason` |
+| `POST /suites` | Supervisor | As above. Anyone may `GET /suites` and `GET /suites/:id` |
+| `GET /suites/:id/win-table` | Anyone | A row for each version, with its `verdict` against each other (`win`, `loss`, `tie` or `no_verdict`), both scores, and the rounds that were `wins` and `losses`. Those two are plain counts, so the side with more can still lose on weighted score |
+| `GET /suites/:id/comparisons/:a/:b` | Anyone | Version a against version b, family by family |
+| `GET /suites/:id/ranking` | Anyone | Each version's `rank`, how many it `outranks`, and against how many it has `won`, `lost`, `tied` or is `undecided` |
+| `GET /suites/:id/missing-trials?version_id=&limit=` | Anyone | The most useful trials first, 20 by default and at most 1,000 |
+
+Missing trials are sorted by how many verdicts each `completes`, then by how many pairs it `advances` one trial toward a verdict, and then by how many opponents it `shares` a new setup with. Each is judged as if it were the only one run, so ask again after running some.
+
+A name has up to 100 characters. An account has up to 100 methods and 100 versions. A suite has up to 50 families and 2,000 setups, and a quota of up to 100. Reports are worked out on each request, within 2 minutes and 1 GiB. With 300 versions and 2.7 million trials in the largest suite, each took under 10 seconds on four cores.
+
+## What's proved, and what's only tested
+
+Proved of the scoring functions, for every input that they return an answer for:
+- Exactly the first valid attempts at a setup count, up to the quota, and nothing that's logged later displaces one.
+- Attempts that the opponent hasn't matched, whether reruns or other setups, change neither the wins nor the verdict.
+- The verdict gives every family the same weight, with no rounding. A version that lost no round never loses it.
+- A pair has a verdict exactly when it shares enough setups in every family.
+- One side's wins equal the other's losses in every family, and their verdicts mirror each other.
+- No version is ranked below one that it beat, and one that nobody beat is ranked above all that it beat.
+
+Checked by the database on every write: a trial or a voiding is never changed or deleted, a voiding names a supervisor, and no two attempts get the same number.
+
+Only tested:
+- Reading attempts from the database in order, and turning the answers into replies, including the displayed scores and the exact ranks. These, and the missing trials, are compared with a plain model on random logs.
+- Who may call each route, and see each trial.
+- Trials and voidings that arrive at once, and a retry after a lost reply.
