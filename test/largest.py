@@ -3,6 +3,7 @@
 
 VERSIONS and ATTEMPTS set how many versions enter, and how often each tries a setup.
 """
+import math
 import os
 import subprocess
 import time
@@ -54,7 +55,11 @@ with server() as process:
         analyze trial, version, suite_setup"""], check=True)
 
     ranking = timed("/suites/1/ranking")["ranking"]
-    assert len(ranking) == VERSIONS and ranking[0]["rank"] == 1 and ranking[-1]["version_id"] == 1
+
+    # There are 200 levels of skill, so with more versions than that, some tie.
+    skill = {n: math.ceil(n * 200 / VERSIONS) for n in range(1, VERSIONS + 1)}
+    expected = sorted((1 + sum(other > own for other in skill.values()), n) for n, own in skill.items())
+    assert [(row["rank"], row["version_id"]) for row in ranking] == expected
 
     rows = timed("/suites/1/win-table")["rows"]
     cells = {(row["version_id"], cell["opponent_id"]): cell for row in rows for cell in row["against"]}
