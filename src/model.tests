@@ -1,57 +1,59 @@
 // A slow, plain model of the results, written from the rules. It shares no code with the server,
 // and works from a flat log of trials. Versions are numbered from 1.
 
+import format
 import json { Json }
 
-pub data Logged { version: Int, object: Text, success: Bool, is_void: Bool = false }
+pub data Setup is Json { robot: Text, object: Text, pose: Text }
+pub data Family is Json { name: Text, setups: List<Setup> }
+pub data Logged { version: Int, setup: Setup, success: Bool, is_void: Bool = false }
 
+// One suite, and the whole lab's log.
 pub data Model {
-  families: List<(Text, List<Text>)>,
+  families: List<Family>,
   quota: Int,
   min_shared: Int,
   versions: Int,
   log: List<Logged> = [],
 }
 
-fn Model.outcomes(self, version: Int, object: Str) -> List<Bool> {
+fn Model.outcomes(self, version: Int, setup: Setup) -> List<Bool> {
   var found = List<Bool>()
   for trial in @log {
-    is_valid = trial.version == version and trial.object == object and not trial.is_void
+    is_valid = trial.version == version and trial.setup == setup and not trial.is_void
     if is_valid and found.size < @quota { found.push(trial.success) }
   }
 
   found
 }
 
-fn Model.has_tried(self, version: Int, object: Str) -> Bool { @outcomes(version, object).size > 0 }
+fn Model.has_tried(self, version: Int, setup: Setup) -> Bool { @outcomes(version, setup).size > 0 }
 
 pub fn Model.entrants(self) -> List<Int> {
   List.filled_by(@versions, at => at + 1).filter(version => {
-    @families.any(((_, objects)) => objects.any(object => @has_tried(version, object)))
+    @families.any(family => family.setups.any(setup => @has_tried(version, setup)))
   })
 }
 
-fn Model.rounds(self, a: Int, b: Int, objects: [Text]) -> List<(Bool, Bool)> {
-  objects.flat_map(object => {
-    (ours, theirs) = (@outcomes(a, object), @outcomes(b, object))
+fn Model.rounds(self, a: Int, b: Int, setups: [Setup]) -> List<(Bool, Bool)> {
+  setups.flat_map(setup => {
+    (ours, theirs) = (@outcomes(a, setup), @outcomes(b, setup))
     List.filled_by(min(ours.size, theirs.size), at => (ours[at], theirs[at]))
   })
 }
 
 pub fn Model.wins(self, a: Int, b: Int) -> Int {
-  @families.sum(((_, objects)) => @rounds(a, b, objects).count(round => round == (true, false)))
+  @families.sum(family => @rounds(a, b, family.setups).count(round => round == (true, false)))
 }
 
 pub fn Model.shared(self, a: Int, b: Int) -> Int {
-  @families.sum(
-    ((_, objects)) => objects.count(each => @has_tried(a, each) and @has_tried(b, each))
-  )
+  @families.sum(family => family.setups.count(each => @has_tried(a, each) and @has_tried(b, each)))
 }
 
 // The fewest trials that would give the pair a verdict, by taking each family's cheapest setups.
 fn Model.trials_needed(self, a: Int, b: Int) -> Int {
-  @families.sum(((_, objects)) => {
-    costs = objects.map(object => [a, b].count(version => not @has_tried(version, object)))
+  @families.sum(family => {
+    costs = family.setups.map(setup => [a, b].count(version => not @has_tried(version, setup)))
     costs.sorted().first_items(@min_shared).sum()
   })
 }
@@ -59,8 +61,8 @@ fn Model.trials_needed(self, a: Int, b: Int) -> Int {
 pub fn Model.score(self, a: Int, b: Int) -> F64? {
   if @trials_needed(a, b) > 0 { return none }
   var total = 0.0
-  for (_, objects) in @families {
-    rounds = @rounds(a, b, objects)
+  for family in @families {
+    rounds = @rounds(a, b, family.setups)
     total += F64(rounds.count(round => round.0)) / F64(rounds.size)
   }
 
@@ -96,7 +98,7 @@ pub fn Model.rank(self, version: Int) -> Int? {
 
 pub data Advice is Json {
   version_id: Int,
-  object: Text,
+  setup: format.Flat<Setup>,
   completes: Int,
   advances: Int,
   shares: Int,
@@ -107,14 +109,20 @@ pub fn Model.missing_trials(self) -> List<Advice> {
   var found = List<Advice>()
   for version in @entrants() {
     others = @entrants().filter(other => other != version)
-    for object in @families.flat_map(((_, objects)) => objects) {
-      after = Model { ..self, log: @log + [Logged { version, object, success: true }] }
+    for setup in @families.flat_map(family => family.setups) {
+      after = Model { ..self, log: @log + [Logged { version, setup, success: true }] }
       closer =
         others.filter(other => after.trials_needed(version, other) < @trials_needed(version, other))
       completes = closer.count(other => after.verdict(version, other) != "no_verdict")
       shares = others.count(other => after.shared(version, other) > @shared(version, other))
       if closer.size + shares > 0 {
-        found.push(Advice { version_id: version, object, completes, advances: closer.size, shares })
+        found.push(Advice {
+          version_id: version,
+          setup: format.Flat(setup),
+          completes,
+          advances: closer.size,
+          shares,
+        })
       }
     }
   }
