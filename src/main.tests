@@ -1,4 +1,5 @@
 // Tests of the whole server.
+import format
 import json { Json }
 import keys
 import random
@@ -8,47 +9,107 @@ import ./model { Advice, Family, Logged, Model, Setup }
 
 with scenarios, Keys, keys.KeyChecks = lab.fake_keys()
 
+// ## Each report, against the model
+
+data SeenVersion is Json { version_id: Int, method: Text, version: Text, owner_id: Int }
+
 data SeenCell is Json {
   opponent_id: Int,
   verdict: Text,
   score: F64?,
+  opponent_score: F64?,
   shared_setups: Int,
   wins: Int,
   losses: Int,
 }
 
-data SeenRow is Json { version_id: Int, against: List<SeenCell> }
-data SeenPlace is Json { version_id: Int, rank: Int?, outranks: Int }
+data SeenRow is Json { version: format.Flat<SeenVersion>, against: List<SeenCell> }
+
+data SeenPair is Json {
+  version_id: Int,
+  cell: format.Flat<SeenCell>,
+  families: List<model.FamilyDetail>,
+}
+
+data SeenPlace is Json {
+  version: format.Flat<SeenVersion>,
+  rank: Int?,
+  outranks: Int,
+  won: Int,
+  lost: Int,
+  tied: Int,
+  undecided: Int,
+}
 
 fn fetch<T: Json + Owned>(suite: Int, report: Str, field: Str) -> List<T> {
   json.decode<List<T>>(admin().get("/suites/{suite}/{report}").json_at(field))
 }
 
-fn expect_results(suite: Int, expected: Model) {
+fn is_near(seen: F64?, expected: F64?) -> Bool {
+  ((seen else -1.0) - (expected else -1.0)).abs() < model.rounding
+}
+
+fn expect_cell(cell: SeenCell, a: Int, expected: Model) {
+  b = cell.opponent_id
+  expect cell.verdict == expected.verdict(a, b) and cell.shared_setups == expected.shared(a, b)
+  expect cell.wins == expected.wins(a, b) and cell.losses == expected.wins(b, a)
+  expect is_near(cell.score, expected.score(a, b))
+  expect is_near(cell.opponent_score, expected.score(b, a))
+}
+
+fn expect_win_table(suite: Int, expected: Model) {
   entered = expected.entrants()
   rows = fetch<SeenRow>(suite, "win-table", "rows")
-  expect rows.map(row => row.version_id) == entered
+  expect rows.map(row => row.version.value) == entered.map(id => described(id))
   for row in rows {
-    a = row.version_id
+    a = row.version.value.version_id
     expect row.against.map(cell => cell.opponent_id) == entered.filter(other => other != a)
-    for cell in row.against {
-      b = cell.opponent_id
-      expect cell.verdict == expected.verdict(a, b) and cell.shared_setups == expected.shared(a, b)
-      expect cell.wins == expected.wins(a, b) and cell.losses == expected.wins(b, a)
-      expect ((cell.score else -1.0) - (expected.score(a, b) else -1.0)).abs() < model.rounding
-    }
+    for cell in row.against { expect_cell(cell, a, expected) }
   }
+}
 
-  places = entered.map(id => SeenPlace {
-    version_id: id,
+fn expect_ranking(suite: Int, expected: Model) {
+  places = expected.entrants().map(id => SeenPlace {
+    version: format.Flat(described(id)),
     rank: expected.rank(id),
     outranks: expected.outranks(id),
+    won: expected.opponents(id, "win"),
+    lost: expected.opponents(id, "loss"),
+    tied: expected.opponents(id, "tie"),
+    undecided: expected.opponents(id, "no_verdict"),
   })
 
   expect fetch<SeenPlace>(suite, "ranking", "ranking")
     == places.sorted_by(place => place.rank else 99)
-  expect fetch<Advice>(suite, "missing-trials?limit=1000", "missing_trials")
-    == expected.missing_trials()
+}
+
+// `version` needn't be an entrant.
+fn expect_comparisons(suite: Int, version: Int, expected: Model) {
+  for opponent in 1..=expected.versions {
+    if opponent == version { continue }
+    reply = admin().get("/suites/{suite}/comparisons/{version}/{opponent}")
+    pair = json.decode_strict<SeenPair>(reply.body)
+    expect pair.version_id == version and pair.cell.value.opponent_id == opponent
+    expect pair.families == expected.by_family(version, opponent)
+    expect_cell(pair.cell.value, version, expected)
+  }
+}
+
+fn expect_missing_trials(suite: Int, version: Int, limit: Int, expected: Model) {
+  everyones = expected.missing_trials(expected.entrants())
+  expect fetch<Advice>(suite, "missing-trials?limit=1000", "missing_trials") == everyones
+  expect fetch<Advice>(suite, "missing-trials?limit={limit}", "missing_trials")
+    == everyones.first_items(limit)
+  expect fetch<Advice>(suite, "missing-trials?version_id={version}", "missing_trials")
+    == expected.missing_trials([version])
+}
+
+// The reports that are about one version are asked for a random one.
+fn expect_results(edit rng: random.Rng, suite: Int, expected: Model) {
+  expect_win_table(suite, expected)
+  expect_ranking(suite, expected)
+  expect_comparisons(suite, 1 + rng.below(expected.versions), expected)
+  expect_missing_trials(suite, 1 + rng.below(expected.versions), 1 + rng.below(6), expected)
 }
 
 // ## A random lab
@@ -75,6 +136,12 @@ fn add_versions() -> List<TestClient> {
     expect added.int_at("id") == at + 1
     students[method - 1]
   })
+}
+
+// How a report shows a version that `add_versions` added.
+fn described(id: Int) -> SeenVersion {
+  owner_id = owner_ids[id - 1]
+  SeenVersion { version_id: id, method: "method {owner_id - 1}", version: "v{id}", owner_id }
 }
 
 // Defines a suite whose families have these sizes, with the setups in a random order.
@@ -138,7 +205,7 @@ test "the server agrees with a plain model" {
 
       if step == 30 { suites.push(add_suite(edit rng, 2, [2, 3, 2])) }
       if step % 10 == 0 {
-        for at, suite in suites { expect_results(at + 1, Model { ..suite, log }) }
+        for at, suite in suites { expect_results(edit rng, at + 1, Model { ..suite, log }) }
       }
     }
   })

@@ -50,6 +50,31 @@ pub fn Model.shared(self, a: Int, b: Int) -> Int {
   @families.sum(family => family.setups.count(each => @has_tried(a, each) and @has_tried(b, each)))
 }
 
+pub data FamilyDetail is Json {
+  name: Text,
+  shared_setups: Int,
+  rounds: Int,
+  successes: Int,
+  opponent_successes: Int,
+  wins: Int,
+  losses: Int,
+}
+
+pub fn Model.by_family(self, a: Int, b: Int) -> List<FamilyDetail> {
+  @families.map(family => {
+    rounds = @rounds(a, b, family.setups)
+    FamilyDetail {
+      name: family.name,
+      shared_setups: family.setups.count(each => @has_tried(a, each) and @has_tried(b, each)),
+      rounds: rounds.size,
+      successes: rounds.count(round => round.0),
+      opponent_successes: rounds.count(round => round.1),
+      wins: rounds.count(round => round == (true, false)),
+      losses: rounds.count(round => round == (false, true)),
+    }
+  })
+}
+
 // The fewest trials that would give the pair a verdict, by taking each family's cheapest setups.
 fn Model.trials_needed(self, a: Int, b: Int) -> Int {
   @families.sum(family => {
@@ -77,6 +102,11 @@ pub fn Model.verdict(self, a: Int, b: Int) -> Str {
   if lead > rounding { "win" } else if lead < -rounding { "loss" } else { "tie" }
 }
 
+// How many of the other entrants this version has that verdict against.
+pub fn Model.opponents(self, version: Int, verdict: Str) -> Int {
+  @entrants().count(other => other != version and @verdict(version, other) == verdict)
+}
+
 pub fn Model.outranks(self, version: Int) -> Int {
   var reached: List<Int> = [version], next = 0
   while next < reached.size {
@@ -98,34 +128,35 @@ pub fn Model.rank(self, version: Int) -> Int? {
 
 pub data Advice is Json {
   version_id: Int,
+  family: Text,
   setup: format.Flat<Setup>,
   completes: Int,
   advances: Int,
   shares: Int,
 }
 
-// Tries each trial that could be run, and sees what it changes.
-pub fn Model.missing_trials(self) -> List<Advice> {
-  var found = List<Advice>()
-  for version in @entrants() {
-    others = @entrants().filter(other => other != version)
-    for setup in @families.flat_map(family => family.setups) {
-      after = Model { ..self, log: @log + [Logged { version, setup, success: true }] }
-      closer =
-        others.filter(other => after.trials_needed(version, other) < @trials_needed(version, other))
-      completes = closer.count(other => after.verdict(version, other) != "no_verdict")
-      shares = others.count(other => after.shared(version, other) > @shared(version, other))
-      if closer.size + shares > 0 {
-        found.push(Advice {
-          version_id: version,
-          setup: format.Flat(setup),
-          completes,
-          advances: closer.size,
-          shares,
-        })
-      }
-    }
-  }
+// Tries each trial that one of these versions could run, and sees what it changes.
+pub fn Model.missing_trials(self, versions: [Int]) -> List<Advice> {
+  found = versions.flat_map(version => @families.flat_map(family => {
+    family.setups.map(setup => @try_trial(version, family.name, setup))
+  }))
 
-  found.sorted_by(each => (-each.completes, -each.advances, -each.shares))
+  found
+    .filter(each => each.advances + each.shares > 0)
+    .sorted_by(each => (-each.completes, -each.advances, -each.shares))
+}
+
+fn Model.try_trial(self, version: Int, family: Str, setup: Setup) -> Advice {
+  others = @entrants().filter(other => other != version)
+  after = Model { ..self, log: @log + [Logged { version, setup, success: true }] }
+  closer =
+    others.filter(other => after.trials_needed(version, other) < @trials_needed(version, other))
+  Advice {
+    version_id: version,
+    family,
+    setup: format.Flat(setup),
+    completes: closer.count(other => after.verdict(version, other) != "no_verdict"),
+    advances: closer.size,
+    shares: others.count(other => after.shared(version, other) > @shared(version, other)),
+  }
 }
