@@ -57,8 +57,13 @@ fn tally(own: [Outcomes], opponent: [Outcomes]) -> Tally {
 
   var total = Tally {}
   for setup in 0..own.size {
+    invariant total.rounds == range_list(0, setup).sum(at => rounds_at(own[at], opponent[at]))
     invariant total.wins == range_list(0, setup).sum(at => wins_at(own[at], opponent[at]))
     invariant total.losses == range_list(0, setup).sum(at => wins_at(opponent[at], own[at]))
+    invariant total.wins + total.both_succeeded
+      == range_list(0, setup).sum(at => successes_at(own[at], opponent[at]))
+    invariant total.losses + total.both_succeeded
+      == range_list(0, setup).sum(at => successes_at(opponent[at], own[at]))
 
     (ours, theirs) = (own[setup][..], opponent[setup][..])
     rounds = min(ours.size, theirs.size)
@@ -70,6 +75,10 @@ fn tally(own: [Outcomes], opponent: [Outcomes]) -> Tally {
         == before.wins + range_list(0, round).count(at => ours[at] and not theirs[at])
       invariant total.losses
         == before.losses + range_list(0, round).count(at => theirs[at] and not ours[at])
+      invariant total.wins + total.both_succeeded
+        == before.wins + before.both_succeeded + range_list(0, round).count(at => ours[at])
+      invariant total.losses + total.both_succeeded
+        == before.losses + before.both_succeeded + range_list(0, round).count(at => theirs[at])
 
       total.wins += Int(ours[round] and not theirs[round])
       total.losses += Int(theirs[round] and not ours[round])
@@ -82,11 +91,14 @@ fn tally(own: [Outcomes], opponent: [Outcomes]) -> Tally {
 
 // The common denominator outgrows an Int, and floats would turn some ties into wins.
 fn weigh(families: [Tally]) -> Scores {
+  claim are_scores_of(result, families)
   claim result.own.value() - result.opponent.value() == lead(families)
 
   var own = Integer.from_int(0), opponent = Integer.from_int(0), denominator = Integer.from_int(1)
   for at, family in families {
     // Over `denominator`, these are the sums of each side's success rates so far.
+    invariant own.value() == sum_of_rates(families[..at], :own)
+    invariant opponent.value() == sum_of_rates(families[..at], :opponent)
     invariant own.value() - opponent.value() == lead(families[..at])
     invariant denominator.value() == product_of_rounds(families[..at])
 

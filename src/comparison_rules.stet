@@ -11,6 +11,7 @@ spec fn is_comparison_of(found: Comparison, own: Sheet, opponent: Sheet, min_sha
     and (found.verdict == :no_verdict)
       == (any at in 0..own.size { shared_in(own[at], opponent[at]) < min_shared })
     and (found.verdict == :no_verdict) == (found.scores is none)
+    and (if found.scores is some(scores) { are_scores_of(scores, found.families) })
     and if found.verdict != :no_verdict {
       (found.verdict == :win) == (lead(found.families) > 0)
         and (found.verdict == :loss) == (lead(found.families) < 0)
@@ -21,6 +22,11 @@ spec fn rounds_at(ours: [Bool], theirs: [Bool]) -> Int { min(ours.size, theirs.s
 
 spec fn wins_at(ours: [Bool], theirs: [Bool]) -> Int {
   range_list(0, rounds_at(ours, theirs)).count(round => ours[round] and not theirs[round])
+}
+
+// Only the successes in rounds, so not those that the opponent hasn't matched.
+spec fn successes_at(ours: [Bool], theirs: [Bool]) -> Int {
+  range_list(0, rounds_at(ours, theirs)).count(round => ours[round])
 }
 
 spec fn shared_in(own: [Outcomes], opponent: [Outcomes]) -> Int {
@@ -36,11 +42,24 @@ spec fn wins_in(own: [Outcomes], opponent: [Outcomes]) -> Int {
   range_list(0, min(own.size, opponent.size)).sum(at => wins_at(own[at], opponent[at]))
 }
 
+spec fn successes_in(own: [Outcomes], opponent: [Outcomes]) -> Int {
+  range_list(0, min(own.size, opponent.size)).sum(at => successes_at(own[at], opponent[at]))
+}
+
 spec fn is_tally_of(found: Tally, own: [Outcomes], opponent: [Outcomes]) -> Bool {
   found.shared_setups == shared_in(own, opponent)
     and found.rounds == rounds_in(own, opponent)
     and found.wins == wins_in(own, opponent)
     and found.losses == wins_in(opponent, own)
+    and found.wins + found.both_succeeded == successes_in(own, opponent)
+    and found.losses + found.both_succeeded == successes_in(opponent, own)
+}
+
+// `scores_are_mean_rates` says what these fractions come to.
+spec fn are_scores_of(found: Scores, families: [Tally]) -> Bool {
+  found.own.value() == sum_of_rates(families, :own)
+    and found.opponent.value() == sum_of_rates(families, :opponent)
+    and found.whole.value() == product_of_rounds(families) * families.size
 }
 
 spec fn product_of_rounds(families: [Tally]) -> Int {
@@ -55,9 +74,23 @@ spec fn lead(families: [Tally]) -> Int {
   lead(earlier) * last.rounds + (last.wins - last.losses) * product_of_rounds(earlier)
 }
 
+spec type Side = own | opponent
+
+spec fn successes_of(family: Tally, side: Side) -> Int {
+  family.both_succeeded + if side == :own { family.wins } else { family.losses }
+}
+
+// The sum of each family's successes / rounds, also times `product_of_rounds`.
+spec fn sum_of_rates(families: [Tally], side: Side) -> Int {
+  last = families.last() else return 0
+  earlier = families[..families.size - 1]
+  sum_of_rates(earlier, side) * last.rounds + successes_of(last, side) * product_of_rounds(earlier)
+}
+
 // ## What's proved of every comparison
 
-// My wins against you are your losses against me, in every family and in the verdict.
+// My wins against you are your losses against me, in every family and in the verdict. And we're
+// shown the same two scores.
 pub proof fn both_sides_agree(
   a: Sheet,
   b: Sheet,
@@ -71,6 +104,9 @@ pub proof fn both_sides_agree(
   claim (ours.verdict == :win) == (theirs.verdict == :loss)
   claim (ours.verdict == :tie) == (theirs.verdict == :tie)
   claim (ours.verdict == :no_verdict) == (theirs.verdict == :no_verdict)
+  claim if ours.scores is some(mine) and theirs.scores is some(yours) {
+    mine.own.value() == yours.opponent.value() and mine.whole.value() == yours.whole.value()
+  }
 
   prove every at in 0..a.size { are_mirrored(ours.families[at], theirs.families[at]) }
 
@@ -80,6 +116,7 @@ pub proof fn both_sides_agree(
 spec fn are_mirrored(ours: Tally, theirs: Tally) -> Bool {
   ours.wins == theirs.losses
     and ours.losses == theirs.wins
+    and ours.both_succeeded == theirs.both_succeeded
     and ours.rounds == theirs.rounds
     and ours.shared_setups == theirs.shared_setups
 }
@@ -88,6 +125,7 @@ proof fn mirrored_lead(ours: [Tally], theirs: [Tally]) {
   require ours.size == theirs.size, every at in 0..ours.size { are_mirrored(ours[at], theirs[at]) }
 
   claim lead(ours) == -lead(theirs) and product_of_rounds(ours) == product_of_rounds(theirs)
+  claim sum_of_rates(ours, :own) == sum_of_rates(theirs, :opponent)
 
   if ours.size > 0 {
     mirrored_lead(ours[..ours.size - 1], theirs[..theirs.size - 1])
@@ -107,31 +145,18 @@ pub proof fn unmatched_attempts_gain_nothing(
   require is_comparison_of(first, a, b, min_shared), is_comparison_of(second, other, b, min_shared)
   require every at in 0..b.size { agree_where_matched(a[at], other[at], b[at]) }
 
-  claim first.verdict == second.verdict
-  claim every at in 0..b.size { are_alike(first.families[at], second.families[at]) }
+  claim first.verdict == second.verdict and first.families == second.families
+  claim if first.scores is some(was) and second.scores is some(now) {
+    was.own.value() == now.own.value()
+      and was.opponent.value() == now.opponent.value()
+      and was.whole.value() == now.whole.value()
+  }
 
-  prove every at in 0..b.size { are_alike(first.families[at], second.families[at]) } by {
+  prove every at in 0..b.size { first.families[at] == second.families[at] } by {
     same_tally(a[at], other[at], b[at])
   }
 
-  same_lead(first.families, second.families)
-}
-
-spec fn are_alike(first: Tally, second: Tally) -> Bool {
-  first.wins == second.wins
-    and first.losses == second.losses
-    and first.rounds == second.rounds
-    and first.shared_setups == second.shared_setups
-}
-
-proof fn same_lead(first: [Tally], second: [Tally]) {
-  require first.size == second.size, every at in 0..first.size { are_alike(first[at], second[at]) }
-
-  claim lead(first) == lead(second) and product_of_rounds(first) == product_of_rounds(second)
-
-  if first.size > 0 {
-    same_lead(first[..first.size - 1], second[..second.size - 1])
-  }
+  prove first.families == second.families
 }
 
 spec fn agree_where_matched(a: [Outcomes], other: [Outcomes], b: [Outcomes]) -> Bool {
@@ -145,6 +170,7 @@ proof fn same_tally(a: [Outcomes], other: [Outcomes], b: [Outcomes]) {
 
   claim shared_in(a, b) == shared_in(other, b) and rounds_in(a, b) == rounds_in(other, b)
   claim wins_in(a, b) == wins_in(other, b) and wins_in(b, a) == wins_in(b, other)
+  claim successes_in(a, b) == successes_in(other, b)
 }
 
 // Give every family the same number of points, and split them evenly among its rounds. The verdict
@@ -183,6 +209,72 @@ proof fn lead_in_points(families: [Tally], points: Int, per_round: [Int]) {
 
   if families.size > 0 {
     lead_in_points(families[..families.size - 1], points, per_round)
+  }
+}
+
+// With points shared out in the same way, each side's score is the fraction of all the points that
+// its successes earn. That's its success rate in each family, averaged over the families.
+pub proof fn scores_are_mean_rates(
+  a: Sheet,
+  b: Sheet,
+  min_shared: Int,
+  points: Int,
+  per_round: [Int],
+  found: Comparison,
+) {
+  require is_comparison_of(found, a, b, min_shared)
+  require points > 0 and per_round.size == a.size and a.size > 0
+  require every at in 0..a.size { per_round[at] * rounds_in(a[at], b[at]) == points }
+
+  spec ours = range_list(0, a.size).sum(at => per_round[at] * successes_in(a[at], b[at]))
+  spec theirs = range_list(0, a.size).sum(at => per_round[at] * successes_in(b[at], a[at]))
+  claim if found.scores is some(scores) {
+    scores.whole.value() > 0
+      and scores.own.value() * points * a.size == ours * scores.whole.value()
+      and scores.opponent.value() * points * a.size == theirs * scores.whole.value()
+  }
+
+  rates_in_points(found.families, :own, points, per_round)
+  rates_in_points(found.families, :opponent, points, per_round)
+  prove points_earned(found.families, :own, per_round) == ours by {
+    sum_same(
+      range_list(0, a.size),
+      at => per_round[at] * successes_of(found.families[at], :own),
+      at => per_round[at] * successes_in(a[at], b[at]),
+    )
+  }
+
+  prove points_earned(found.families, :opponent, per_round) == theirs by {
+    sum_same(
+      range_list(0, a.size),
+      at => per_round[at] * successes_of(found.families[at], :opponent),
+      at => per_round[at] * successes_in(b[at], a[at]),
+    )
+  }
+}
+
+spec fn points_earned(families: [Tally], side: Side, per_round: [Int]) -> Int {
+  range_list(0, min(families.size, per_round.size))
+    .sum(at => per_round[at] * successes_of(families[at], side))
+}
+
+proof fn rates_in_points(families: [Tally], side: Side, points: Int, per_round: [Int]) {
+  require points > 0 and per_round.size >= families.size
+  require every at in 0..families.size {
+    families[at].rounds >= 0 and per_round[at] * families[at].rounds == points
+  }
+
+  claim product_of_rounds(families) > 0
+  claim sum_of_rates(families, side) * points
+    == points_earned(families, side, per_round) * product_of_rounds(families)
+
+  if families.last() is some(last) {
+    spec earlier = families[..families.size - 1]
+    rates_in_points(earlier, side, points, per_round)
+    prove points_earned(families, side, per_round)
+      == points_earned(earlier, side, per_round)
+        + per_round[earlier.size] * successes_of(last, side)
+    prove per_round[earlier.size] * last.rounds == points
   }
 }
 
