@@ -2,6 +2,8 @@
 //
 // A version ranks by how many others it beats, directly or through a chain of wins. Counting only
 // direct wins would let it pass a rival who beat it, just by meeting more weak opponents.
+part ranking_rules
+
 import ./comparison { Verdict }
 
 pub data Place {
@@ -17,6 +19,12 @@ pub fn places(verdicts: [List<Verdict>]) -> List<Place> {
   claim result.size == verdicts.size
   claim every a in 0..verdicts.size {
     (result[a].rank is none) == verdicts[a].all(verdict => verdict == :no_verdict)
+  }
+
+  // The ranks are exactly those of the rule above.
+  claim every a in 0..verdicts.size { result[a].outranks == outranked_by(verdicts, a) }
+  claim every a in 0..verdicts.size {
+    if result[a].rank is some(rank) { rank == rank_of(verdicts, a) }
   }
 
   // Nobody is ranked below a version that they beat.
@@ -39,7 +47,42 @@ pub fn places(verdicts: [List<Verdict>]) -> List<Place> {
     }
   }
 
-  outranks = chains_of_wins(verdicts).map(row => row.count(is_reached => is_reached) - 1)
+  // A chain of wins puts a version strictly above the one at its end, unless another chain leads
+  // back. Only then do they share a rank.
+  claim every a in 0..verdicts.size {
+    every b in 0..verdicts.size {
+      if leads_to(verdicts, a, b)
+          and result[a].rank is some(ours)
+          and result[b].rank is some(theirs) {
+        if leads_to(verdicts, b, a) { ours == theirs } else { ours < theirs }
+      }
+    }
+  }
+
+  reaches = chains_of_wins(verdicts)
+  outranks = reaches.map(row => row.count(is_reached => is_reached) - 1)
+  prove every a in 0..verdicts.size { outranks[a] == outranked_by(verdicts, a) } by {
+    row_counts_chains(reaches[a], verdicts, a)
+  }
+
+  prove every a in 0..verdicts.size {
+    1 + outranks.count(other => other > outranks[a]) == rank_of(verdicts, a)
+  }
+
+  prove every a in 0..verdicts.size {
+    every b in 0..verdicts.size {
+      if leads_to(verdicts, a, b) {
+        if leads_to(verdicts, b, a) {
+          rank_of(verdicts, a) == rank_of(verdicts, b)
+        } else {
+          rank_of(verdicts, a) < rank_of(verdicts, b)
+        }
+      }
+    }
+  } by {
+    chains_decide_ranks(verdicts, a, b)
+  }
+
   List.filled_by(verdicts.size, at => {
     is_ranked = verdicts[at].any(verdict => verdict != :no_verdict)
     ahead = outranks.count(other => other > outranks[at])
@@ -53,38 +96,50 @@ fn chains_of_wins(verdicts: [List<Verdict>]) -> List<List<Bool>> {
   require verdicts.all(row => row.size == verdicts.size)
 
   claim is_closed_through(result, verdicts, verdicts.size)
+  claim every a in 0..verdicts.size {
+    every b in 0..verdicts.size { result[a][b] == leads_to(verdicts, a, b) }
+  }
 
   size = verdicts.size
+  prove every a in 0..size {
+    every b in 0..size {
+      if a == b or verdicts[a][b] == :win { leads_to(verdicts, a, b) }
+    }
+  } by {
+    short_chain(verdicts, a, b)
+  }
+
   var reaches =
     List.filled_by(size, a => List.filled_by(size, b => a == b or verdicts[a][b] == :win))
   for via in 0..size {
     // Each pass joins up the chains that meet at `via`, and leaves the earlier ones joined.
     invariant is_closed_through(reaches, verdicts, via)
+    invariant every a in 0..size {
+      every b in 0..size {
+        if reaches[a][b] { leads_to(verdicts, a, b) }
+      }
+    }
+
+    prove every a in 0..size {
+      every b in 0..size {
+        if reaches[a][via] and reaches[via][b] { leads_to(verdicts, a, b) }
+      }
+    } by {
+      chains_join(verdicts, a, via, b)
+    }
 
     reaches = List.filled_by(size, a => {
       List.filled_by(size, b => reaches[a][b] or (reaches[a][via] and reaches[via][b]))
     })
   }
 
-  reaches
-}
-
-// `reaches` has every win, leads only to versions that have been beaten, and has joined up the
-// chains that meet at one of the first `done`.
-spec fn is_closed_through(reaches: [List<Bool>], verdicts: [List<Verdict>], done: Int) -> Bool {
-  size = verdicts.size
-  reaches.size == size
-    and done <= size
-    and (every a in 0..size { reaches[a].size == size and verdicts[a].size == size })
-    and every a in 0..size {
-      every b in 0..size {
-        (if a == b or verdicts[a][b] == :win { reaches[a][b] })
-          and (if a != b and reaches[a][b] {
-            any winner in 0..size { verdicts[winner][b] == :win }
-          })
-          and every via in 0..done {
-            if reaches[a][via] and reaches[via][b] { reaches[a][b] }
-          }
-      }
+  prove every a in 0..size {
+    every b in 0..size {
+      if leads_to(verdicts, a, b) { reaches[a][b] }
     }
+  } by {
+    closed_has_every_chain(reaches, verdicts, a, b)
+  }
+
+  reaches
 }
