@@ -10,8 +10,9 @@ import ./access { Member }
 import ./comparison { Comparison, Verdict }
 import ./entrants { Entrant, Version }
 import ./gaps
+import ./layout { Setup }
 import ./ranking
-import ./suites { Setup, Suite }
+import ./suites { Suite }
 
 pub fn add_routes(edit router: http.Router<Text>) {
   router.with(http.Options { time_limit: 2m, memory: 1 << 30 }, group => {

@@ -9,6 +9,7 @@ import server/owned
 import server/row_ids { Id }
 import server/verbs { Verbs }
 import ./access { Member, Suites, Supervisor }
+import ./layout { Family, Listing, Setup }
 import ./names { Name }
 
 pub fn add_routes(edit router: http.Router<Text>) {
@@ -26,10 +27,6 @@ const max_setups = 2000
 pub type Quota = Int where 1 <= it <= 100
 pub type MinShared = Int where 1 <= it <= max_setups
 
-// Each of these is a name's key, as it is in a trial.
-pub data Setup is Json, Row { robot: Text, object: Text, pose: Text }
-pub data Family is Json { name: Text, setups: List<Setup> }
-
 pub data Suite is Json {
   id: Int,
   name: Text,
@@ -45,9 +42,6 @@ data Summary is Json, Row {
   min_shared_per_family: MinShared,
 }
 
-// A row of suite_setup. A family's setups have consecutive positions.
-data Listing is Row { suite_id: Int, position: Int, family: Text, setup: Setup }
-
 data NewSetup is Json { robot: Name, object: Name, pose: Name }
 data NewFamily is Json { name: Name, setups: List<NewSetup> }
 
@@ -60,6 +54,10 @@ data NewSuite is Json {
 
 fn NewSetup.keyed(self) -> Setup {
   Setup { robot: names.key(@robot), object: names.key(@object), pose: names.key(@pose) }
+}
+
+fn NewFamily.keyed(self) -> Family {
+  Family { name: @name, setups: @setups.map(setup => setup.keyed()) }
 }
 
 fn NewSuite.check(self) {
@@ -96,18 +94,7 @@ fn add_suite(supervisor: Supervisor, edit tx: Tx, new: NewSuite) -> Created<Summ
     """)
     else fail error.conflict("a suite has that name", code: "name_taken")
 
-  var listings = List<Listing>()
-  for family in new.families {
-    for setup in family.setups {
-      listings.push(Listing {
-        suite_id: added.id.value,
-        position: listings.size,
-        family: family.name,
-        setup: setup.keyed(),
-      })
-    }
-  }
-
+  listings = layout.listings_of(added.id.value, new.families.map(family => family.keyed()))
   _ = tx.insert_all(access.all_suite_setups(supervisor), listings)
   Created(added)
 }
@@ -124,16 +111,11 @@ pub fn load(edit tx: Tx, id: Int) -> Suite {
   listings =
     tx.all<Listing>("select * from {access.suite_setups()} where suite_id = {id} order by position")
 
-  var families = List<Family>()
-  for run in listings.chunks_by(listing => listing.family[..]) {
-    families.push(Family { name: run[0].family, setups: run.map(listing => listing.setup) })
-  }
-
   Suite {
     id,
     name: summary.name,
     quota: summary.quota,
     min_shared_per_family: summary.min_shared_per_family,
-    families,
+    families: layout.families_of(listings),
   }
 }
