@@ -1,13 +1,11 @@
 // Which of a version's attempts at one setup count.
-import sql { Row }
 
 pub type Attempt = success | failure | voided
-pub Attempt is Row
 
 // Whether each counted attempt at a setup succeeded, in the order that they were logged.
 pub type Outcomes = List<Bool>
 
-spec fn valid_outcomes(attempts: [Attempt]) -> [Bool] {
+pub spec fn valid_outcomes(attempts: [Attempt]) -> [Bool] {
   attempts.filter(attempt => attempt != :voided).map(attempt => attempt == :success)
 }
 

@@ -6,7 +6,7 @@ import sql { Row }
 import server/db { Tx }
 import ./access
 import ./comparison { Sheet }
-import ./counting { Attempt, Outcomes }
+import ./scoresheet { Trial }
 import ./suites { Suite }
 
 pub data Version is Json, Row { version_id: Int, method: Text, version: Text, owner_id: Int }
@@ -24,10 +24,7 @@ pub fn load_all(edit tx: Tx, suite: Suite) -> List<Entrant> {
     order by version_id
     """)
 
-  versions.map(version => Entrant {
-    version,
-    sheet: load_sheet(edit tx, suite, version.version_id),
-  })
+  versions.map(version => with_sheet(edit tx, suite, version))
 }
 
 // Fails with 404 if there's no such version. It needn't have tried the suite.
@@ -35,7 +32,7 @@ pub fn load(edit tx: Tx, suite: Suite, version_id: Int) -> Entrant {
   version = error.found(
     tx.one<Version>("select * from {named_versions()} named where version_id = {version_id}")
   )
-  Entrant { version, sheet: load_sheet(edit tx, suite, version_id) }
+  with_sheet(edit tx, suite, version)
 }
 
 fn named_versions() -> sql.Rows<Version> {
@@ -45,30 +42,25 @@ fn named_versions() -> sql.Rows<Version> {
     """
 }
 
-data SetupLog is Row { position: Int, attempts: List<Attempt> }
+fn with_sheet(edit tx: Tx, suite: Suite, version: Version) -> Entrant {
+  claim if succeeds {
+    result.version == version and any load_trials(_, suite_id, version_id) returned log {
+      suite_id == suite.id
+        and version_id == version.version_id
+        and scoresheet.is_sheet_of(result.sheet, log, version_id, suite)
+    }
+  }
 
-fn load_sheet(edit tx: Tx, suite: Suite, version_id: Int) -> Sheet {
-  logs = tx.all<SetupLog>("""
-    select position, array_agg(
-        case when voiding.trial_id is not null then 'voided'
-          when success then 'success' else 'failure' end
-        order by attempt) as attempts
+  log = load_trials(edit tx, suite.id, version.version_id)
+  Entrant { version, sheet: scoresheet.fill(log, version.version_id, suite) }
+}
+
+// No proof can see what a statement returns, so this one leaves the rules to `scoresheet.fill`.
+fn load_trials(edit tx: Tx, suite_id: Int, version_id: Int) -> List<Trial> {
+  tx.all<Trial>("""
+    select version_id, position, attempt, success, voiding.trial_id is not null as is_void
     from {access.trials_to_score()} join {access.suite_setups()} using (robot, object, pose)
       left join {access.voidings()} on voiding.trial_id = trial.id
-    where suite_id = {suite.id} and version_id = {version_id}
-    group by position
+    where suite_id = {suite_id} and version_id = {version_id}
     """)
-
-  var by_position = List.filled(suite.families.sum(family => family.setups.size), Outcomes())
-  for log in logs {
-    by_position[log.position] = counting.counted(log.attempts, suite.quota)
-  }
-
-  var sheet = Sheet(), start = 0
-  for family in suite.families {
-    sheet.push(copy by_position[start..start + family.setups.size])
-    start += family.setups.size
-  }
-
-  sheet
 }

@@ -15,13 +15,13 @@ import ./ranking
 import ./suites { Suite }
 
 pub fn add_routes(edit router: http.Router<Text>) {
-  router.with(http.Options { time_limit: 2m, memory: 1 << 30 }, group => {
+  // A version's sheet is filled in at one go from all of its trials, and reruns have no limit.
+  router.with(http.Options { time_limit: 2m, memory: 1 << 30, cpu: 5s }, group => {
     group.read("GET /suites/:id/win-table", show_win_table)
     group.read("GET /suites/:id/ranking", show_ranking)
     group.read("GET /suites/:id/missing-trials", show_missing_trials)
+    group.query("GET /suites/:id/comparisons/:version_id/:opponent_id", show_comparison)
   })
-
-  router.query("GET /suites/:id/comparisons/:version_id/:opponent_id", show_comparison)
 }
 
 // The suite and its entrants, which include `newcomer` even if it hasn't tried the suite. A report
