@@ -4,18 +4,26 @@ part of comparison
 // ## What the claims mean
 
 // What `compare` returns. There's a verdict exactly when every family has enough shared setups.
-spec fn is_comparison_of(found: Comparison, own: Sheet, opponent: Sheet, min_shared: Int) -> Bool {
+pub spec fn is_comparison_of(
+  found: Comparison,
+  own: Sheet,
+  opponent: Sheet,
+  min_shared: Int,
+) -> Bool {
   own.size == opponent.size
     and found.families.size == own.size
     and (every at in 0..own.size { is_tally_of(found.families[at], own[at], opponent[at]) })
-    and (found.verdict == :no_verdict)
-      == (any at in 0..own.size { shared_in(own[at], opponent[at]) < min_shared })
+    and (found.verdict != :no_verdict) == have_enough_overlap(own, opponent, min_shared)
     and (found.verdict == :no_verdict) == (found.scores is none)
     and (if found.scores is some(scores) { are_scores_of(scores, found.families) })
     and if found.verdict != :no_verdict {
       (found.verdict == :win) == (lead(found.families) > 0)
         and (found.verdict == :loss) == (lead(found.families) < 0)
     }
+}
+
+pub spec fn have_enough_overlap(own: Sheet, opponent: Sheet, min_shared: Int) -> Bool {
+  every at in 0..min(own.size, opponent.size) { shared_in(own[at], opponent[at]) >= min_shared }
 }
 
 spec fn rounds_at(ours: [Bool], theirs: [Bool]) -> Int { min(ours.size, theirs.size) }
@@ -29,7 +37,7 @@ spec fn successes_at(ours: [Bool], theirs: [Bool]) -> Int {
   range_list(0, rounds_at(ours, theirs)).count(round => ours[round])
 }
 
-spec fn shared_in(own: [Outcomes], opponent: [Outcomes]) -> Int {
+pub spec fn shared_in(own: [Outcomes], opponent: [Outcomes]) -> Int {
   range_list(0, min(own.size, opponent.size))
     .count(at => own[at].size > 0 and opponent[at].size > 0)
 }

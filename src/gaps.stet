@@ -1,6 +1,8 @@
 // Finds the missing trials that would fill the most comparisons. This looks only at which setups
 // each version has attempted, so its advice can't favor anyone or give away an outcome.
-import ./comparison { Sheet }
+part gaps_rules
+
+import ./comparison { Comparison, Sheet, have_enough_overlap, shared_in }
 import ./counting { Outcomes }
 
 // A setup that an entrant hasn't attempted, and what one trial there would do. The first three
@@ -16,6 +18,12 @@ pub data Gap {
 
 // Returns the `limit` best gaps of these entrants. Each is judged as if it were the only new trial.
 pub fn best(sheets: [Sheet], entrants: [Int], min_shared: Int, limit: Size) -> List<Gap> {
+  require sheets.all(sheet => have_same_shape(sheet, sheets[0]))
+
+  claim every gap in result {
+    entrants.has(gap.entrant) and is_gap_of(gap, sheets, min_shared) and helps(gap)
+  }
+
   var found = List<Gap>()
   for entrant in entrants {
     found.append(gaps_of(sheets, entrant, min_shared))
@@ -26,32 +34,91 @@ pub fn best(sheets: [Sheet], entrants: [Int], min_shared: Int, limit: Size) -> L
   found
 }
 
+fn have_same_shape(a: Sheet, b: Sheet) -> Bool {
+  claim result == are_same_shape(a, b)
+
+  a.size == b.size and every family in 0..a.size { a[family].size == b[family].size }
+}
+
 // The gaps that would help at least one pair, in the suite's order.
 fn gaps_of(sheets: [Sheet], entrant: Int, min_shared: Int) -> List<Gap> {
+  proved require every sheet in sheets { are_same_shape(sheet, sheets[0]) }
+
+  claim every gap in result {
+    gap.entrant == entrant and is_gap_of(gap, sheets, min_shared) and helps(gap)
+  }
+
   own = sheets[entrant]
   var by_family = List.filled_by(own.size, family => {
     List.filled_by(own[family].size, setup => Gap { entrant, family, setup })
   })
 
   for other, opponent in sheets {
+    invariant by_family.size == own.size
+    invariant every at in 0..own.size {
+      has_counted(by_family[at], sheets, entrant, at, other, min_shared)
+    }
+
     if other == entrant { continue }
     needs = List.filled_by(own.size, family => need(own[family], opponent[family], min_shared))
     is_one_short = needs.sum(each => each.trials()) == 1
+    prove is_one_short == (trials_needed(own, opponent, min_shared) == 1)
 
     for family in 0..own.size {
-      for edit gap in by_family[family] {
-        if not own[family][gap.setup].is_empty() { continue }
-        is_shared = not opponent[family][gap.setup].is_empty()
-        if is_shared { gap.shares += 1 }
-        if needs[family].is_cut_by(is_shared) {
-          gap.advances += 1
-          if is_one_short { gap.completes += 1 }
-        }
+      invariant by_family.size == own.size
+      invariant every at in 0..family {
+        has_counted(by_family[at], sheets, entrant, at, other + 1, min_shared)
       }
+
+      invariant every at in family..own.size {
+        has_counted(by_family[at], sheets, entrant, at, other, min_shared)
+      }
+
+      spec before = by_family[family]
+      count_opponent(
+        edit by_family[family],
+        own[family],
+        opponent[family],
+        needs[family],
+        is_one_short,
+      )
+      proof one_more_opponent(
+        before,
+        by_family[family],
+        sheets,
+        entrant,
+        family,
+        other,
+        min_shared,
+        needs[family],
+      )
     }
   }
 
   by_family.flat_map(gaps => gaps.filter(gap => gap.advances > 0 or gap.shares > 0))
+}
+
+// Adds one opponent to the counts of a family's gaps, which are in the order of its setups.
+fn count_opponent(
+  edit gaps: List<Gap>,
+  own: [Outcomes],
+  opponent: [Outcomes],
+  lack: Need,
+  is_one_short: Bool,
+) {
+  require gaps.size == own.size and gaps.size == opponent.size
+
+  claim are_raised(old gaps, gaps, own, opponent, lack, is_one_short)
+
+  for setup, edit gap in gaps {
+    if not own[setup].is_empty() { continue }
+    is_shared = not opponent[setup].is_empty()
+    if is_shared { gap.shares += 1 }
+    if lack.is_cut_by(is_shared) {
+      gap.advances += 1
+      if is_one_short { gap.completes += 1 }
+    }
+  }
 }
 
 // What a pair lacks for a verdict, in one family.
@@ -61,6 +128,10 @@ data Need {
 }
 
 fn need(own: [Outcomes], opponent: [Outcomes], min_shared: Int) -> Need {
+  require own.size == opponent.size
+
+  claim is_need_of(result, own, opponent, min_shared)
+
   var shared = 0, half_done = 0
   for setup in 0..own.size {
     attempted_by = Int(not own[setup].is_empty()) + Int(not opponent[setup].is_empty())

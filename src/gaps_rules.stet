@@ -1,0 +1,252 @@
+// The rules that `best` is proved to keep. None of this runs.
+part of gaps
+
+// ## What the claims mean
+
+// The entrant hasn't attempted the setup, and each count is of the opponents for whom a trial there
+// would make that difference.
+pub spec fn is_gap_of(gap: Gap, sheets: [Sheet], min_shared: Int) -> Bool {
+  is_missing(sheets, gap.entrant, gap.family, gap.setup)
+    and counts_first(gap, sheets, sheets.size, min_shared)
+}
+
+spec fn is_missing(sheets: [Sheet], entrant: Int, family: Int, setup: Int) -> Bool {
+  0 <= entrant < sheets.size and is_untried(sheets[entrant], family, setup)
+}
+
+spec fn is_untried(sheet: Sheet, family: Int, setup: Int) -> Bool {
+  0 <= family < sheet.size and 0 <= setup < sheet[family].size and sheet[family][setup].size == 0
+}
+
+spec fn counts_first(gap: Gap, sheets: [Sheet], done: Int, min_shared: Int) -> Bool {
+  if not is_missing(sheets, gap.entrant, gap.family, gap.setup) or done > sheets.size {
+    return false
+  }
+
+  own = sheets[gap.entrant]
+  after = with_trial(own, gap.family, gap.setup, true)
+  gap.completes == range_list(0, done)
+      .count(at => at != gap.entrant and completes(own, after, sheets[at], min_shared))
+    and gap.advances == range_list(0, done)
+      .count(at => at != gap.entrant and advances(own, after, sheets[at], min_shared))
+    and gap.shares
+      == range_list(0, done).count(at => at != gap.entrant and shares(own, after, sheets[at]))
+}
+
+spec fn with_trial(sheet: Sheet, family: Int, setup: Int, success: Bool) -> Sheet {
+  if not is_untried(sheet, family, setup) { return sheet }
+  sheet.with_item_at(family, sheet[family].with_item_at(setup, [success]))
+}
+
+spec fn completes(before: Sheet, after: Sheet, opponent: Sheet, min_shared: Int) -> Bool {
+  opaque
+  not have_enough_overlap(before, opponent, min_shared)
+    and have_enough_overlap(after, opponent, min_shared)
+}
+
+spec fn advances(before: Sheet, after: Sheet, opponent: Sheet, min_shared: Int) -> Bool {
+  opaque
+  trials_needed(after, opponent, min_shared) < trials_needed(before, opponent, min_shared)
+}
+
+spec fn shares(before: Sheet, after: Sheet, opponent: Sheet) -> Bool {
+  opaque
+  any at in 0..min(min(before.size, after.size), opponent.size) {
+    shared_in(after[at], opponent[at]) > shared_in(before[at], opponent[at])
+  }
+}
+
+spec fn trials_needed(own: Sheet, opponent: Sheet, min_shared: Int) -> Int {
+  range_list(0, min(own.size, opponent.size))
+    .sum(at => needed_in(own[at], opponent[at], min_shared))
+}
+
+// Each setup that's lacking takes one trial while there are half-done ones, and then two.
+spec fn needed_in(own: [Outcomes], opponent: [Outcomes], min_shared: Int) -> Int {
+  claim result >= 0 and (result == 0) == (shared_in(own, opponent) >= min_shared)
+
+  lacking = max(min_shared - shared_in(own, opponent), 0)
+  2 * lacking - min(lacking, half_done_in(own, opponent))
+}
+
+spec fn half_done_in(own: [Outcomes], opponent: [Outcomes]) -> Int {
+  range_list(0, min(own.size, opponent.size))
+    .count(at => (own[at].size > 0) != (opponent[at].size > 0))
+}
+
+spec fn helps(gap: Gap) -> Bool { gap.completes > 0 or gap.advances > 0 or gap.shares > 0 }
+
+spec fn are_same_shape(a: Sheet, b: Sheet) -> Bool {
+  a.size == b.size and every family in 0..a.size { a[family].size == b[family].size }
+}
+
+// ## What one trial does to one pair
+
+spec fn is_need_of(found: Need, own: [Outcomes], opponent: [Outcomes], min_shared: Int) -> Bool {
+  found.setups == max(min_shared - shared_in(own, opponent), 0)
+    and found.half_done == half_done_in(own, opponent)
+}
+
+proof fn effect_in_family(own: [Outcomes], opponent: [Outcomes], setup: Int, success: Bool) {
+  require own.size == opponent.size and 0 <= setup < own.size and own[setup].size == 0
+
+  spec after = own.with_item_at(setup, [success])
+  spec is_shared = opponent[setup].size > 0
+  claim shared_in(after, opponent) == shared_in(own, opponent) + Int(is_shared)
+  claim half_done_in(after, opponent)
+    == half_done_in(own, opponent) + if is_shared { -1 } else { 1 }
+  claim if is_shared { half_done_in(own, opponent) > 0 }
+
+  count_differs_at(
+    range_list(0, own.size),
+    setup,
+    at => own[at].size > 0 and opponent[at].size > 0,
+    at => after[at].size > 0 and opponent[at].size > 0,
+  )
+  count_differs_at(
+    range_list(0, own.size),
+    setup,
+    at => (own[at].size > 0) != (opponent[at].size > 0),
+    at => (after[at].size > 0) != (opponent[at].size > 0),
+  )
+}
+
+proof fn none_needed(own: Sheet, opponent: Sheet, min_shared: Int) {
+  claim trials_needed(own, opponent, min_shared) >= 0
+  claim (trials_needed(own, opponent, min_shared) == 0)
+    == have_enough_overlap(own, opponent, min_shared)
+}
+
+proof fn effect_of_trial(
+  own: Sheet,
+  opponent: Sheet,
+  family: Int,
+  setup: Int,
+  success: Bool,
+  min_shared: Int,
+) {
+  require are_same_shape(own, opponent), is_untried(own, family, setup)
+
+  spec after = with_trial(own, family, setup, success)
+  spec is_shared = opponent[family][setup].size > 0
+  spec lacking = min_shared - shared_in(own[family], opponent[family])
+  spec is_cut = if is_shared {
+    lacking > 0
+  } else {
+    lacking > half_done_in(own[family], opponent[family])
+  }
+
+  claim trials_needed(after, opponent, min_shared)
+    == trials_needed(own, opponent, min_shared) - Int(is_cut)
+  claim shares(own, after, opponent) == is_shared
+  claim advances(own, after, opponent, min_shared) == is_cut
+  claim completes(own, after, opponent, min_shared)
+    == (is_cut and trials_needed(own, opponent, min_shared) == 1)
+
+  effect_in_family(own[family], opponent[family], setup, success)
+  none_needed(own, opponent, min_shared)
+  none_needed(after, opponent, min_shared)
+  prove needed_in(after[family], opponent[family], min_shared)
+    == needed_in(own[family], opponent[family], min_shared) - Int(is_cut)
+  prove every at in 0..own.size { at == family or after[at] == own[at] }
+  prove trials_needed(after, opponent, min_shared)
+    == trials_needed(own, opponent, min_shared) - Int(is_cut)
+}
+
+// ## Counting the opponents
+
+// A family's gaps, with the first `done` sheets counted. A setup that's been attempted helps
+// nobody.
+spec fn has_counted(
+  gaps: [Gap],
+  sheets: [Sheet],
+  entrant: Int,
+  family: Int,
+  done: Int,
+  min_shared: Int,
+) -> Bool {
+  0 <= entrant < sheets.size
+    and 0 <= family < sheets[entrant].size
+    and gaps.size == sheets[entrant][family].size
+    and every setup, gap in gaps {
+      gap.entrant == entrant
+        and gap.family == family
+        and gap.setup == setup
+        and if is_missing(sheets, entrant, family, setup) {
+          counts_first(gap, sheets, done, min_shared)
+        } else {
+          not helps(gap)
+        }
+    }
+}
+
+spec fn are_raised(
+  before: [Gap],
+  after: [Gap],
+  own: [Outcomes],
+  opponent: [Outcomes],
+  lack: Need,
+  is_one_short: Bool,
+) -> Bool {
+  after.size == before.size
+    and own.size == before.size
+    and opponent.size == before.size
+    and every at in 0..before.size {
+      is_raised(before[at], after[at], own[at].size == 0, opponent[at].size > 0, lack, is_one_short)
+    }
+}
+
+spec fn is_raised(
+  before: Gap,
+  after: Gap,
+  is_open: Bool,
+  is_shared: Bool,
+  lack: Need,
+  is_one_short: Bool,
+) -> Bool {
+  is_cut = is_open and lack.setups > if is_shared { 0 } else { lack.half_done }
+  after.entrant == before.entrant
+    and after.family == before.family
+    and after.setup == before.setup
+    and after.shares == before.shares + Int(is_open and is_shared)
+    and after.advances == before.advances + Int(is_cut)
+    and after.completes == before.completes + Int(is_cut and is_one_short)
+}
+
+proof fn one_more_opponent(
+  before: [Gap],
+  after: [Gap],
+  sheets: [Sheet],
+  entrant: Int,
+  family: Int,
+  other: Int,
+  min_shared: Int,
+  lack: Need,
+) {
+  require has_counted(before, sheets, entrant, family, other, min_shared)
+  require 0 <= other < sheets.size and other != entrant
+
+  spec own = sheets[entrant]
+  spec opponent = sheets[other]
+
+  require are_same_shape(own, opponent), is_need_of(lack, own[family], opponent[family], min_shared)
+  require are_raised(
+    before,
+    after,
+    own[family],
+    opponent[family],
+    lack,
+    trials_needed(own, opponent, min_shared) == 1,
+  )
+
+  claim has_counted(after, sheets, entrant, family, other + 1, min_shared)
+
+  prove every setup in 0..after.size {
+    if is_missing(sheets, entrant, family, setup) {
+      counts_first(after[setup], sheets, other + 1, min_shared)
+    }
+  } by {
+    effect_of_trial(own, opponent, family, setup, true, min_shared)
+    prove counts_first(before[setup], sheets, other, min_shared)
+  }
+}
