@@ -2,7 +2,7 @@
 // each version has attempted, so its advice can't favor anyone or give away an outcome.
 part gaps_rules
 
-import ./comparison { Comparison, Sheet, have_enough_overlap, shared_in }
+import ./comparison { Comparison, Sheet, have_enough_overlap, is_comparison_of, shared_in }
 import ./counting { Outcomes }
 
 // A setup that an entrant hasn't attempted, and what one trial there would do. The first three

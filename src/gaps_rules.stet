@@ -80,6 +80,51 @@ spec fn are_same_shape(a: Sheet, b: Sheet) -> Bool {
   a.size == b.size and every family in 0..a.size { a[family].size == b[family].size }
 }
 
+// ## What's proved of every gap
+
+// Running a missing trial gives exactly as many new verdicts as it `completes`, whether it succeeds
+// or fails, and takes none away. `was` and `now` compare its entrant with each sheet.
+pub proof fn trial_gives_promised_verdicts(
+  gap: Gap,
+  sheets: [Sheet],
+  min_shared: Int,
+  success: Bool,
+  was: [Comparison],
+  now: [Comparison],
+) {
+  require is_gap_of(gap, sheets, min_shared)
+  require every sheet in sheets { are_same_shape(sheet, sheets[0]) }
+
+  spec own = sheets[gap.entrant]
+  spec after = with_trial(own, gap.family, gap.setup, success)
+
+  require was.size == sheets.size and now.size == sheets.size
+  require every at, sheet in sheets {
+    is_comparison_of(was[at], own, sheet, min_shared)
+      and is_comparison_of(now[at], after, sheet, min_shared)
+  }
+
+  claim gap.completes == range_list(0, sheets.size).count(at => {
+    at != gap.entrant and was[at].verdict == :no_verdict and now[at].verdict != :no_verdict
+  })
+
+  claim every at in 0..sheets.size {
+    if was[at].verdict != :no_verdict { now[at].verdict != :no_verdict }
+  }
+
+  spec promised = with_trial(own, gap.family, gap.setup, true)
+  prove every at in 0..sheets.size {
+    completes(own, promised, sheets[at], min_shared)
+        == (was[at].verdict == :no_verdict and now[at].verdict != :no_verdict)
+      and if was[at].verdict != :no_verdict { now[at].verdict != :no_verdict }
+  } by {
+    effect_of_trial(own, sheets[at], gap.family, gap.setup, true, min_shared)
+    effect_of_trial(own, sheets[at], gap.family, gap.setup, success, min_shared)
+    none_needed(own, sheets[at], min_shared)
+    none_needed(after, sheets[at], min_shared)
+  }
+}
+
 // ## What one trial does to one pair
 
 spec fn is_need_of(found: Need, own: [Outcomes], opponent: [Outcomes], min_shared: Int) -> Bool {
