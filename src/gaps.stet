@@ -20,18 +20,72 @@ pub data Gap {
 pub fn best(sheets: [Sheet], entrants: [Int], min_shared: Int, limit: Size) -> List<Gap> {
   require sheets.all(sheet => have_same_shape(sheet, sheets[0]))
 
+  claim result.size <= limit
   claim every gap in result {
-    entrants.has(gap.entrant) and is_gap_of(gap, sheets, min_shared) and helps(gap)
+    entrants.has(gap.entrant) and is_useful(gap, sheets, min_shared)
+  }
+
+  // The best come first, and none is listed twice unless its entrant is.
+  claim is_best_first(result)
+  claim every gap: Gap { result.count_of(gap) <= entrants.count_of(gap.entrant) }
+
+  // A useful trial is only left out of a full list, which has nothing worse.
+  claim every gap: Gap {
+    if entrants.has(gap.entrant) and is_useful(gap, sheets, min_shared) {
+      result.has(gap) or is_crowded_out(gap, result, limit)
+    }
   }
 
   var found = List<Gap>()
-  for entrant in entrants {
-    found.append(gaps_of(sheets, entrant, min_shared))
-    found.sort_by(gap => (-gap.completes, -gap.advances, -gap.shares))
-    found.truncate(limit)
+  for at, entrant in entrants {
+    invariant found.size <= limit and is_best_first(found)
+    invariant every gap in found {
+      entrants.has(gap.entrant) and is_useful(gap, sheets, min_shared)
+    }
+
+    invariant every gap: Gap { found.count_of(gap) <= entrants[..at].count_of(gap.entrant) }
+    invariant every gap: Gap {
+      if entrants[..at].has(gap.entrant) and is_useful(gap, sheets, min_shared) {
+        found.has(gap) or is_crowded_out(gap, found, limit)
+      }
+    }
+
+    found = best_of_both(found, gaps_of(sheets, entrant, min_shared), limit)
   }
 
   found
+}
+
+fn best_of_both(first: [Gap], second: [Gap], limit: Size) -> List<Gap> {
+  claim result.size <= limit and is_best_first(result)
+  claim every gap in result { first.has(gap) or second.has(gap) }
+  claim every gap: Gap {
+    result.count_of(gap) <= first.count_of(gap) + second.count_of(gap)
+  }
+
+  claim every gap: Gap {
+    if first.has(gap) or second.has(gap) or is_crowded_out(gap, first, limit) {
+      result.has(gap) or is_crowded_out(gap, result, limit)
+    }
+  }
+
+  var both = first + second
+  both.sort_by(gap => (-gap.completes, -gap.advances, -gap.shares))
+  prove is_best_first(both)
+  prove every gap: Gap {
+    both.count_of(gap) == first.count_of(gap) + second.count_of(gap)
+  }
+
+  prove every gap: Gap {
+    if is_crowded_out(gap, first, limit) { is_crowded_out(gap, both[..limit], limit) }
+  } by {
+    prove first.count(listed => is_as_good(listed, gap)) == limit
+    prove both.count(listed => is_as_good(listed, gap)) >= limit
+    good_ones_come_first(both, gap, limit)
+  }
+
+  both.truncate(limit)
+  both
 }
 
 fn have_same_shape(a: Sheet, b: Sheet) -> Bool {
@@ -44,8 +98,8 @@ fn have_same_shape(a: Sheet, b: Sheet) -> Bool {
 fn gaps_of(sheets: [Sheet], entrant: Int, min_shared: Int) -> List<Gap> {
   proved require every sheet in sheets { are_same_shape(sheet, sheets[0]) }
 
-  claim every gap in result {
-    gap.entrant == entrant and is_gap_of(gap, sheets, min_shared) and helps(gap)
+  claim every gap: Gap {
+    result.count_of(gap) == Int(gap.entrant == entrant and is_useful(gap, sheets, min_shared))
   }
 
   own = sheets[entrant]
@@ -95,7 +149,16 @@ fn gaps_of(sheets: [Sheet], entrant: Int, min_shared: Int) -> List<Gap> {
     }
   }
 
-  by_family.flat_map(gaps => gaps.filter(gap => gap.advances > 0 or gap.shares > 0))
+  prove every gap: Gap {
+    those_that_help(by_family).count_of(gap)
+      == Int(gap.entrant == entrant and is_useful(gap, sheets, min_shared))
+  } by {
+    useful_is_listed_once(gap, by_family, sheets, entrant, min_shared)
+  }
+
+  by_family.flat_map(gaps => {
+    gaps.filter(gap => gap.completes > 0 or gap.advances > 0 or gap.shares > 0)
+  })
 }
 
 // Adds one opponent to the counts of a family's gaps, which are in the order of its setups.

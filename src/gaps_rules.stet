@@ -76,6 +76,27 @@ spec fn half_done_in(own: [Outcomes], opponent: [Outcomes]) -> Int {
 
 spec fn helps(gap: Gap) -> Bool { gap.completes > 0 or gap.advances > 0 or gap.shares > 0 }
 
+spec fn is_useful(gap: Gap, sheets: [Sheet], min_shared: Int) -> Bool {
+  opaque
+  is_gap_of(gap, sheets, min_shared) and helps(gap)
+}
+
+spec fn is_as_good(gap: Gap, other: Gap) -> Bool {
+  if gap.completes != other.completes { return gap.completes > other.completes }
+  if gap.advances != other.advances { return gap.advances > other.advances }
+  gap.shares >= other.shares
+}
+
+spec fn is_best_first(gaps: [Gap]) -> Bool {
+  every later in 0..gaps.size {
+    every at in 0..later { is_as_good(gaps[at], gaps[later]) }
+  }
+}
+
+spec fn is_crowded_out(gap: Gap, listed: [Gap], limit: Int) -> Bool {
+  listed.size == limit and every other in listed { is_as_good(other, gap) }
+}
+
 spec fn are_same_shape(a: Sheet, b: Sheet) -> Bool {
   a.size == b.size and every family in 0..a.size { a[family].size == b[family].size }
 }
@@ -293,5 +314,57 @@ proof fn one_more_opponent(
   } by {
     effect_of_trial(own, opponent, family, setup, true, min_shared)
     prove counts_first(before[setup], sheets, other, min_shared)
+  }
+}
+
+// ## Choosing the best
+
+spec fn those_that_help(by_family: [List<Gap>]) -> [Gap] {
+  by_family.flat_map(gaps => gaps.filter(gap => helps(gap)))
+}
+
+// `by_family` may have only the first few families.
+proof fn useful_is_listed_once(
+  gap: Gap,
+  by_family: [List<Gap>],
+  sheets: [Sheet],
+  entrant: Int,
+  min_shared: Int,
+) {
+  require every at, gaps in by_family {
+    has_counted(gaps, sheets, entrant, at, sheets.size, min_shared)
+  }
+
+  spec is_wanted = gap.entrant == entrant and is_useful(gap, sheets, min_shared)
+  claim those_that_help(by_family).count_of(gap) == Int(is_wanted and gap.family < by_family.size)
+
+  if by_family.last() is some(last) {
+    spec earlier = by_family[..by_family.size - 1]
+    useful_is_listed_once(gap, earlier, sheets, entrant, min_shared)
+    prove has_counted(last, sheets, entrant, earlier.size, sheets.size, min_shared)
+    only_at_its_setup(gap, last)
+    prove last.filter(each => helps(each)).count_of(gap)
+      == Int(is_wanted and gap.family == earlier.size)
+    prove those_that_help(by_family) == those_that_help(earlier) + last.filter(each => helps(each))
+  }
+}
+
+proof fn only_at_its_setup(gap: Gap, gaps: [Gap]) {
+  require every at, each in gaps { each.setup == at }
+
+  claim gaps.filter(each => helps(each)).count_of(gap)
+    == Int(0 <= gap.setup < gaps.size and gaps[gap.setup] == gap and helps(gap))
+
+  if gaps.size > 0 { only_at_its_setup(gap, gaps[..gaps.size - 1]) }
+}
+
+proof fn good_ones_come_first(gaps: [Gap], gap: Gap, limit: Int) {
+  require is_best_first(gaps), 0 <= limit <= gaps.count(listed => is_as_good(listed, gap))
+
+  claim is_crowded_out(gap, gaps[..limit], limit)
+
+  prove every at in 0..limit { is_as_good(gaps[at], gap) } by {
+    prove gaps == gaps[..at] + gaps[at..]
+    prove is_as_good(gaps[at], gap) or gaps[at..].count(listed => is_as_good(listed, gap)) == 0
   }
 }
