@@ -1,4 +1,6 @@
 // The routes that report on a suite. Each reads one snapshot of the database.
+part results_rules
+
 import big { Integer }
 import error
 import format
@@ -39,6 +41,8 @@ fn load(suite_id: Int, newcomer: Int? = none) -> (Suite, List<Entrant>) {
 }
 
 fn compare(suite: Suite, own: Entrant, opponent: Entrant) -> Comparison {
+  claim compares(result, suite, own, opponent)
+
   comparison.compare(own.sheet, opponent.sheet, suite.min_shared_per_family)
 }
 
@@ -58,6 +62,8 @@ data Cell {
 Cell is Json { writes_null = true }
 
 fn Cell.new(opponent: Entrant, found: Comparison) -> Cell {
+  claim result.opponent_id == opponent.version.version_id and shows(result, found)
+
   Cell {
     opponent_id: opponent.version.version_id,
     verdict: found.verdict,
@@ -78,20 +84,35 @@ data WinTable is Json { rows: List<TableRow> }
 
 fn show_win_table(_: Member, request: http.Request, id: Int) -> http.Response {
   (suite, all) = load(id)
-  http.json(200, request.compute(() => {
-    json.encode(WinTable { rows: all.map(own => table_row(suite, own, all)) })
-  }))
+  http.json(200, request.compute(() => json.encode(WinTable { rows: table_rows(suite, all) })))
 }
 
-fn table_row(suite: Suite, own: Entrant, all: [Entrant]) -> TableRow {
+fn table_rows(suite: Suite, all: [Entrant]) -> List<TableRow> {
+  claim result.size == all.size and every a, row in result { is_row_of(row, suite, all, a) }
+
+  List.filled_by(all.size, a => table_row(suite, all, a))
+}
+
+fn table_row(suite: Suite, all: [Entrant], own: Int) -> TableRow {
+  require 0 <= own < all.size
+
+  claim is_row_of(result, suite, all, own)
+
   var against = List<Cell>()
-  for opponent in all {
-    if opponent.version != own.version {
-      against.push(Cell(opponent, compare(suite, own, opponent)))
+  for other, opponent in all {
+    invariant against.size == column_of(own, other)
+    invariant every b in 0..other {
+      if b != own {
+        is_cell_of(against[column_of(own, b)], suite, all[own], all[b])
+      }
+    }
+
+    if other != own {
+      against.push(Cell(opponent, compare(suite, all[own], opponent)))
     }
   }
 
-  TableRow { version: format.Flat(own.version), against }
+  TableRow { version: format.Flat(all[own].version), against }
 }
 
 // ## The ranking

@@ -1,0 +1,64 @@
+// The rules that the reports are proved to keep. None of this runs.
+part of results
+
+// ## The win table
+
+spec fn is_row_of(row: TableRow, suite: Suite, all: [Entrant], a: Int) -> Bool {
+  0 <= a < all.size
+    and row.version.value == all[a].version
+    and row.against.size == all.size - 1
+    and every b in 0..all.size {
+      if b != a {
+        is_cell_of(row.against[column_of(a, b)], suite, all[a], all[b])
+      }
+    }
+}
+
+// Where b is in a's row, which has no cell for a itself.
+spec fn column_of(a: Int, b: Int) -> Int {
+  if b > a { b - 1 } else { b }
+}
+
+spec fn is_cell_of(cell: Cell, suite: Suite, own: Entrant, opponent: Entrant) -> Bool {
+  cell.opponent_id == opponent.version.version_id
+    and any found: Comparison { compares(found, suite, own, opponent) and shows(cell, found) }
+}
+
+spec fn compares(found: Comparison, suite: Suite, own: Entrant, opponent: Entrant) -> Bool {
+  opaque
+  comparison.is_comparison_of(found, own.sheet, opponent.sheet, suite.min_shared_per_family)
+}
+
+// This leaves out how the scores are rounded.
+spec fn shows(cell: Cell, found: Comparison) -> Bool {
+  cell.verdict == found.verdict
+    and (cell.score is none) == (found.scores is none)
+    and (cell.opponent_score is none) == (found.scores is none)
+    and cell.shared_setups == found.families.sum(family => family.shared_setups)
+    and cell.wins == found.families.sum(family => family.wins)
+    and cell.losses == found.families.sum(family => family.losses)
+}
+
+// The wins in my cell against you are the losses in yours against me, and our verdicts agree.
+pub proof fn cells_mirror(suite: Suite, a: Entrant, b: Entrant, mine: Cell, yours: Cell) {
+  require is_cell_of(mine, suite, a, b), is_cell_of(yours, suite, b, a)
+
+  spec are_mirrored = mine.wins == yours.losses
+    and mine.shared_setups == yours.shared_setups
+    and (mine.verdict == :win) == (yours.verdict == :loss)
+    and (mine.verdict == :tie) == (yours.verdict == :tie)
+  claim are_mirrored
+
+  prove every ours: Comparison {
+    every theirs: Comparison {
+      if compares(ours, suite, a, b)
+          and shows(mine, ours)
+          and compares(theirs, suite, b, a)
+          and shows(yours, theirs) {
+        are_mirrored
+      }
+    }
+  } by {
+    comparison.both_sides_agree(a.sheet, b.sheet, suite.min_shared_per_family, ours, theirs)
+  }
+}
