@@ -26,11 +26,11 @@ spec fn leads_to(verdicts: [List<Verdict>], a: Int, b: Int) -> Bool {
   any chain: Chain { is_chain(verdicts, chain.versions, a, b) }
 }
 
-spec fn outranked_by(verdicts: [List<Verdict>], a: Int) -> Int {
+pub spec fn outranked_by(verdicts: [List<Verdict>], a: Int) -> Int {
   range_list(0, verdicts.size).count(b => b != a and leads_to(verdicts, a, b))
 }
 
-spec fn rank_of(verdicts: [List<Verdict>], a: Int) -> Int {
+pub spec fn rank_of(verdicts: [List<Verdict>], a: Int) -> Int {
   1 + range_list(0, verdicts.size).count(b => outranked_by(verdicts, b) > outranked_by(verdicts, a))
 }
 
@@ -180,4 +180,13 @@ proof fn chains_decide_ranks(verdicts: [List<Verdict>], a: Int, b: Int) {
       prove outranked_by(verdicts, a) > outranked_by(verdicts, b)
     }
   }
+}
+
+pub proof fn winner_ranks_no_lower(verdicts: [List<Verdict>], a: Int, b: Int) {
+  require beat(verdicts, a, b)
+
+  claim rank_of(verdicts, a) <= rank_of(verdicts, b)
+
+  short_chain(verdicts, a, b)
+  chains_decide_ranks(verdicts, a, b)
 }

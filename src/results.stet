@@ -139,28 +139,43 @@ fn show_ranking(_: Member, request: http.Request, id: Int) -> http.Response {
 
 // Best first, with the unranked last. Those that share a rank are oldest first.
 fn standings(suite: Suite, all: [Entrant]) -> List<Standing> {
-  verdicts = List.filled_by(all.size, a => List.filled_by(all.size, b => {
-    if a == b { Verdict.no_verdict } else { compare(suite, all[a], all[b]).verdict }
-  }))
-
-  var rows = List<Standing>()
-  for at, place in ranking.places(verdicts) {
-    won = verdicts[at].count(verdict => verdict == :win)
-    lost = verdicts[at].count(verdict => verdict == :loss)
-    tied = verdicts[at].count(verdict => verdict == :tie)
-    rows.push(Standing {
-      rank: place.rank,
-      version: format.Flat(all[at].version),
-      outranks: place.outranks,
-      won,
-      lost,
-      tied,
-      undecided: all.size - 1 - won - lost - tied,
-    })
+  claim result.size == all.size
+  claim every at in 0..all.size {
+    any row in result { is_standing_of(row, all, verdict_table(suite, all), at) }
   }
 
-  rows.sort_by(row => row.rank else all.size + 1)
+  claim every row in result {
+    any at in 0..all.size { is_standing_of(row, all, verdict_table(suite, all), at) }
+  }
+
+  claim every at in 1..result.size {
+    if result[at].rank is some(rank) { result[at - 1].rank is some(above) and above <= rank }
+  }
+
+  verdicts = verdict_table(suite, all)
+  places = ranking.places(verdicts)
+  var rows = List.filled_by(all.size, at => Standing {
+    rank: places[at].rank,
+    version: format.Flat(all[at].version),
+    outranks: places[at].outranks,
+    won: verdicts[at].count(verdict => verdict == :win),
+    lost: verdicts[at].count(verdict => verdict == :loss),
+    tied: verdicts[at].count(verdict => verdict == :tie),
+    undecided: verdicts[at].count(verdict => verdict == :no_verdict) - 1,
+  })
+
+  prove every at in 0..all.size { is_standing_of(rows[at], all, verdicts, at) }
+  rows.sort_by(row => (row.rank is none, row.rank else 0))
   rows
+}
+
+// `result[a][b]` is how a did against b. Nobody has a verdict against themselves.
+fn verdict_table(suite: Suite, all: [Entrant]) -> List<List<Verdict>> {
+  claim are_verdicts_of(result, suite, all)
+
+  List.filled_by(all.size, a => List.filled_by(all.size, b => {
+    if a == b { Verdict.no_verdict } else { compare(suite, all[a], all[b]).verdict }
+  }))
 }
 
 // ## The missing trials

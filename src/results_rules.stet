@@ -62,3 +62,71 @@ pub proof fn cells_mirror(suite: Suite, a: Entrant, b: Entrant, mine: Cell, your
     comparison.both_sides_agree(a.sheet, b.sheet, suite.min_shared_per_family, ours, theirs)
   }
 }
+
+// ## The ranking
+
+spec fn are_verdicts_of(verdicts: [List<Verdict>], suite: Suite, all: [Entrant]) -> Bool {
+  verdicts.size == all.size and every a, row in verdicts {
+    row.size == all.size and every b, verdict in row {
+      if a == b { verdict == :no_verdict } else { is_verdict_of(verdict, suite, all[a], all[b]) }
+    }
+  }
+}
+
+spec fn is_verdict_of(verdict: Verdict, suite: Suite, own: Entrant, opponent: Entrant) -> Bool {
+  any found: Comparison {
+    compares(found, suite, own, opponent) and found.verdict == verdict
+  }
+}
+
+spec fn is_standing_of(row: Standing, all: [Entrant], verdicts: [List<Verdict>], at: Int) -> Bool {
+  0 <= at < min(all.size, verdicts.size)
+    and row.version.value == all[at].version
+    and (row.rank is none) == verdicts[at].all(verdict => verdict == :no_verdict)
+    and (if row.rank is some(rank) { rank == ranking.rank_of(verdicts, at) })
+    and row.outranks == ranking.outranked_by(verdicts, at)
+    and row.won == verdicts[at].count_of(:win)
+    and row.lost == verdicts[at].count_of(:loss)
+    and row.tied == verdicts[at].count_of(:tie)
+    and row.won + row.lost + row.tied + row.undecided == all.size - 1
+}
+
+// If the win table says that I beat you, we both have a rank, and mine is no worse.
+pub proof fn ranking_respects_the_win_table(
+  suite: Suite,
+  all: [Entrant],
+  verdicts: [List<Verdict>],
+  a: Int,
+  b: Int,
+  cell: Cell,
+  mine: Standing,
+  yours: Standing,
+) {
+  require are_verdicts_of(verdicts, suite, all)
+  require is_standing_of(mine, all, verdicts, a), is_standing_of(yours, all, verdicts, b)
+  require a != b and is_cell_of(cell, suite, all[a], all[b]) and cell.verdict == :win
+
+  claim mine.rank is some(ours) and yours.rank is some(theirs) and ours <= theirs
+
+  prove is_verdict_of(cell.verdict, suite, all[a], all[b])
+
+  verdicts_mirror(suite, all[a], all[b], cell.verdict, verdicts[b][a])
+  verdicts_mirror(suite, all[a], all[b], verdicts[a][b], verdicts[b][a])
+  ranking.winner_ranks_no_lower(verdicts, a, b)
+}
+
+proof fn verdicts_mirror(suite: Suite, a: Entrant, b: Entrant, mine: Verdict, yours: Verdict) {
+  require is_verdict_of(mine, suite, a, b), is_verdict_of(yours, suite, b, a)
+
+  claim (mine == :win) == (yours == :loss)
+
+  prove every ours: Comparison {
+    every theirs: Comparison {
+      if compares(ours, suite, a, b) and compares(theirs, suite, b, a) {
+        (ours.verdict == :win) == (theirs.verdict == :loss)
+      }
+    }
+  } by {
+    comparison.both_sides_agree(a.sheet, b.sheet, suite.min_shared_per_family, ours, theirs)
+  }
+}
