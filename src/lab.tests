@@ -1,5 +1,6 @@
 // Helpers for scenes, which run the real server beside an empty database, on a simulated network
 // and clock.
+import error
 import json { Json }
 import keys { FakeKeys }
 import server/db { Schema }
@@ -57,4 +58,16 @@ pub fn suite_json(quota: Int, min_shared: Int, families: [(Text, List<Text>)]) -
 
   suite = json.object().put("name", "Spring").put("quota", quota)
   suite.put("min_shared_per_family", min_shared).put("families", bodies).finish()
+}
+
+// The name of the constraint or rule by which the database refuses a write.
+pub fn refusal(write: fn() -> Int fails error.Error) -> Text {
+  _ = write() catch e {
+    return match e.cause {
+      :constraint(name) | :duplicate(name) | :foreign_key(name) => name
+      else => "{e.detail()}".trim_prefix("it broke the rule ")
+    }
+  }
+
+  "accepted"
 }

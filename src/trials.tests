@@ -2,7 +2,7 @@ import keys
 import tasks
 import server/scenarios
 import server/test_db
-import ./lab { add_version, admin, enroll, with_server }
+import ./lab { add_version, admin, enroll, refusal, with_server }
 
 with scenarios, Keys, keys.KeyChecks = lab.fake_keys()
 
@@ -74,6 +74,28 @@ test "the database refuses to change or delete a trial" {
     }
 
     expect ann.get("/trials").json_at("items.0.success") == "false"
+  })
+}
+
+// Goes around the routes, to add an attempt by version 1 at the mug.
+fn insert_attempt(attempt: Int, owner_id: Int = 2) -> Int {
+  with db.Pool = db.new_pool(), db.Db = test_db.of_scene() {
+    db.execute("""
+      insert into trial (version_id, owner_id, robot, object, pose, attempt, success)
+      values (1, {owner_id}, 'panda', 'mug', 'upright', {attempt}, true)
+      """)
+  }
+}
+
+test "the database refuses a trial ahead of the first, in its place, or in another's name" {
+  with_server(() => {
+    ann = enroll("ann")
+    _ = lab.log_trial(ann, add_version(ann, "pinch"), "mug", false)
+
+    expect refusal(() => insert_attempt(0)) == "trial_attempt_check"
+    expect refusal(() => insert_attempt(1)) == "trial_version_id_robot_object_pose_attempt_key"
+    expect refusal(() => insert_attempt(2, owner_id: 1)) == "trial_owner_id_version_id_fkey"
+    expect insert_attempt(2) == 1
   })
 }
 
