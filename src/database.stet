@@ -102,5 +102,18 @@ pub Migrations is db.Schema {
           unique (suite_id, robot, object, pose))
         """,
     ),
+    db_rules.on_update(
+      "only_token_changes",
+      "account",
+      "new.id = old.id and new.name = old.name and new.name_key = old.name_key and new.role = old.role",
+    ),
+    db_rules.on_delete("account_is_kept", "account", "false"),
+    db_rules.on_update("method_is_final", "method", "false"),
+    db_rules.on_delete("method_is_kept", "method", "false"),
+    db_rules.on_update("version_is_final", "version", "false"),
+    db_rules.on_delete("version_is_kept", "version", "false"),
+    db_rules.on_update("suite_is_final", "suite", "false"),
+    db_rules.on_update("suite_setup_is_final", "suite_setup", "false"),
+    db_rules.on_delete("suite_setup_is_kept", "suite_setup", "false"),
   ]
 }

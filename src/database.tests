@@ -1,0 +1,47 @@
+// These go around the routes, as one that's added later might.
+import keys
+import server/scenarios
+import server/test_db
+import ./lab { add_version, admin, enroll, named, refusal, suite_json, with_server }
+
+with scenarios, Keys, keys.KeyChecks = lab.fake_keys()
+
+test "the database keeps an account, with its name and role" {
+  with_server(() => {
+    _ = enroll("ann")
+    with db.Pool = db.new_pool(), db.Db = test_db.of_scene() {
+      expect refusal(() => db.execute("update account set role = 'supervisor'"))
+        == "only_token_changes"
+      expect refusal(() => db.execute("update account set name = 'bo'")) == "only_token_changes"
+      expect refusal(() => db.execute("delete from account where id = 2")) == "account_is_kept"
+    }
+  })
+}
+
+test "the database keeps a method and a version as they were" {
+  with_server(() => {
+    ann = enroll("ann")
+    _ = add_version(ann, "pinch")
+    expect ann.post("/methods", named("scoop")).int_at("id") == 2
+    with db.Pool = db.new_pool(), db.Db = test_db.of_scene() {
+      expect refusal(() => db.execute("update method set owner_id = 1 where id = 2"))
+        == "method_is_final"
+      expect refusal(() => db.execute("delete from method where id = 2")) == "method_is_kept"
+      expect refusal(() => db.execute("update version set method_id = 2")) == "version_is_final"
+      expect refusal(() => db.execute("delete from version")) == "version_is_kept"
+    }
+  })
+}
+
+test "the database keeps a suite as it was defined" {
+  with_server(() => {
+    expect admin().post("/suites", suite_json(1, 1, [("rigid", ["mug"])])).status() == 201
+    with db.Pool = db.new_pool(), db.Db = test_db.of_scene() {
+      expect refusal(() => db.execute("update suite set quota = 2")) == "suite_is_final"
+      expect refusal(() => db.execute("update suite_setup set object = 'ball'"))
+        == "suite_setup_is_final"
+      expect refusal(() => db.execute("delete from suite_setup")) == "suite_setup_is_kept"
+      expect refusal(() => db.execute("delete from suite")) == "suite_setup_suite_id_fkey"
+    }
+  })
+}
