@@ -7,6 +7,7 @@
 - **What is too little overlap?** Each suite says how many setups a pair has to share in *every* family. So skipping a hard family gets no verdict, and not an easier one.
 - **How do verdicts become a ranking?** A version ranks by how many others it beats, directly or through a chain of wins. Versions that beat each other in a circle share a rank. Beating extra weak versions, even one's own, never passes a rival who beat you, but it can pass one with whom you have a tie or no verdict. So the ranking is only as settled as the win table is full.
 - **How much choice of setups is too much?** An easy object helps the rival just as much, but above the suite's minimum a student still chooses which setups to try, and may pick those that suit their method. Only a minimum as large as the families removes that choice. Nor can the service know of a trial that was never logged.
+- **Should a student be able to see where a rival failed?** Today they can, by probing with a throwaway version (README.md, "What's private"), and can then enter their real version only at those setups. Any win table that's always up to date gives this away. The throwaway stays in the results under its owner's id, and a minimum as large as the families leaves no setups to choose. Should results instead be held back until a supervisor closes the suite?
 
 ## Rules that must always hold
 
@@ -17,6 +18,7 @@
 5. A pair with too little overlap gets no verdict.
 6. My wins against you are exactly your losses against me.
 7. I'm never ranked below a method that I beat.
+8. Another student can't learn how a trial of mine went while it counts in no suite, or why one was voided.
 
 ## Other rules
 

@@ -69,6 +69,17 @@ Missing trials are sorted by how many verdicts each `completes`, then by how man
 
 A name has up to 100 characters. An account has up to 100 methods and 100 versions. A suite has up to 50 families and 2,000 setups, and a quota of up to 100. Reports are worked out on each request, within 2 minutes and 1 GiB. With 300 versions and 2.7 million trials in the largest suite, each took under 10 seconds on four cores.
 
+## What's private
+
+**The outcomes that count are not private.** A student can't list a rival's trials, but can read each counted outcome from the reports: log a failure for a throwaway version, one setup at a time, and see whether `losses` goes up. The missing trials also show which of a suite's setups a rival has attempted, and gaps in the trials' ids show how many others were logged.
+
+What a student can't learn of a rival's:
+- How an attempt past the quota went.
+- What they tried outside the suites, and how it went.
+- Why a trial was voided, or how it went, unless the student looked while it still counted.
+
+The first two last only until the attempt counts somewhere, as when an earlier one is voided, or a new suite lists its setup or has a larger quota. How long a reply takes isn't hidden, and nothing is hidden from a supervisor.
+
 ## What's proved, and what's only tested
 
 Proved of the scoring functions, for every input that they return an answer for:

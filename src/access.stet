@@ -98,8 +98,8 @@ pub fn own_trials(member: Member) -> sql.Writable<Trials, sql.Everyone> {
   Trials.rows().restrict_to("owner_id = {account_id(member.id)}")
 }
 
-// A student sees only their own trials, so that they can't look up where a rival failed and go
-// there. A supervisor sees them all.
+// A student lists only their own trials, and a supervisor everyone's. That doesn't hide the
+// outcomes that count, which a rival can work out from the reports (README.md, "What's private").
 pub fn visible_trials(user: MaybeStaff<Text>) -> sql.Rows<Trials> {
   if user.staff is not none { return Trials.rows().read_only() }
   own_trials(user.caller).read_only()
