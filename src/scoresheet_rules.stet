@@ -131,6 +131,124 @@ proof fn one_trial_in_each_place(
   ) <= 1
 }
 
+// ## What a sheet doesn't give away
+
+// Changing the outcomes of trials that don't count leaves the sheet as it was. The reports are made
+// from sheets, so they can't show how a voided trial or a rerun past the quota went.
+pub proof fn uncounted_outcomes_are_hidden(
+  log: [Trial],
+  other: [Trial],
+  version_id: Int,
+  suite: Suite,
+  first: Sheet,
+  second: Sheet,
+) {
+  require is_sheet_of(first, log, version_id, suite), is_sheet_of(second, other, version_id, suite)
+  require differ_only_in_uncounted(log, other, version_id, suite.quota)
+  require every family in 0..first.size {
+    every setup in 0..first[family].size {
+      are_numbered_apart(log, version_id, layout.start_of(suite.families, family) + setup)
+    }
+  }
+
+  claim first == second
+
+  prove every family in 0..first.size { first[family] == second[family] } by {
+    prove every setup in 0..first[family].size {
+      first[family][setup] == second[family][setup]
+    } by {
+      spec position = layout.start_of(suite.families, family) + setup
+      same_outcomes_count(
+        log,
+        other,
+        version_id,
+        position,
+        suite.quota,
+        first[family][setup],
+        second[family][setup],
+      )
+    }
+  }
+}
+
+spec fn differ_only_in_uncounted(
+  log: [Trial],
+  other: [Trial],
+  version_id: Int,
+  quota: Int,
+) -> Bool {
+  log.size == other.size and every at, trial in log {
+    other[at] == Trial { ..trial, success: other[at].success }
+      and if is_counted(trial, log, version_id, quota) { other[at].success == trial.success }
+  }
+}
+
+spec fn is_counted(trial: Trial, log: [Trial], version_id: Int, quota: Int) -> Bool {
+  is_valid_at(trial, version_id, trial.position)
+    and valid_before(log, version_id, trial.position, trial.attempt) < quota
+}
+
+proof fn same_outcomes_count(
+  log: [Trial],
+  other: [Trial],
+  version_id: Int,
+  position: Int,
+  quota: Int,
+  first: [Bool],
+  second: [Bool],
+) {
+  require are_counted(first, log, version_id, position, quota)
+  require are_counted(second, other, version_id, position, quota)
+  require differ_only_in_uncounted(log, other, version_id, quota)
+  require are_numbered_apart(log, version_id, position)
+
+  claim first == second
+
+  prove every attempt: Int {
+    log.count(trial => is_valid_at(trial, version_id, position) and trial.attempt == attempt)
+      == other.count(trial => is_valid_at(trial, version_id, position) and trial.attempt == attempt)
+  } by {
+    same_numbers(log, other, version_id, position, attempt)
+  }
+
+  prove are_numbered_apart(other, version_id, position)
+
+  same_numbers(log, other, version_id, position, 0)
+  prove first.size == second.size
+  prove every at in 0..log.size {
+    every theirs in other {
+      if is_valid_at(log[at], version_id, position)
+          and is_valid_at(theirs, version_id, position)
+          and valid_before(log, version_id, position, log[at].attempt) < quota
+          and valid_before(log, version_id, position, log[at].attempt)
+            == valid_before(other, version_id, position, theirs.attempt) {
+        log[at].success == theirs.success
+      }
+    }
+  } by {
+    same_numbers(log, other, version_id, position, log[at].attempt)
+    one_trial_in_each_place(other, version_id, position, other[at], theirs)
+  }
+
+  prove every at in 0..first.size { first[at] == second[at] }
+}
+
+proof fn same_numbers(log: [Trial], other: [Trial], version_id: Int, position: Int, attempt: Int) {
+  require log.size == other.size
+  require every at, trial in log { other[at] == Trial { ..trial, success: other[at].success } }
+
+  claim log.count(trial => is_valid_at(trial, version_id, position))
+    == other.count(trial => is_valid_at(trial, version_id, position))
+  claim log.count(trial => is_valid_at(trial, version_id, position) and trial.attempt == attempt)
+    == other.count(trial => is_valid_at(trial, version_id, position) and trial.attempt == attempt)
+  claim valid_before(log, version_id, position, attempt)
+    == valid_before(other, version_id, position, attempt)
+
+  if log.size > 0 {
+    same_numbers(log[..log.size - 1], other[..log.size - 1], version_id, position, attempt)
+  }
+}
+
 // ## Why sorting finds them
 
 spec fn outcomes_in(log: [Trial], version_id: Int, position: Int) -> [Bool] {
