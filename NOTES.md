@@ -8,11 +8,12 @@
 - **How do verdicts become a ranking?** A version ranks by how many others it beats, directly or through a chain of wins. Versions that beat each other in a circle share a rank. Beating extra weak versions, even one's own, never passes a rival who beat you, but it can pass one with whom you have a tie or no verdict. So the ranking is only as settled as the win table is full.
 - **How much choice of setups is too much?** An easy object helps the rival just as much, but above the suite's minimum a student still chooses which setups to try, and may pick those that suit their method. Only a minimum as large as the families removes that choice. Nor can the service know of a trial that was never logged.
 - **Should a student be able to see where a rival failed?** Today they can, by probing with a throwaway version (README.md, "What's private"), and can then enter their real version only at those setups. Any win table that's always up to date gives this away. The throwaway stays in the results under its owner's id, and a minimum as large as the families leaves no setups to choose. Should results instead be held back until a supervisor closes the suite?
+- **Are supervisors trusted not to act as someone else?** Here they are. They hand out the tokens, so any of them can sign in as any student, or as any supervisor but the admin. Ruling that out would take a sign-in that supervisors don't control, such as the university's.
 
 ## Rules that must always hold
 
 1. Only my first valid attempts at a setup count, up to the suite's quota. No later attempt replaces one of them.
-2. Nobody can change or delete a trial, or log one for my method. Only a supervisor can void one.
+2. Nobody can change or delete a trial, or log one for my method without my token. Only a supervisor can void one.
 3. What I do at a setup that my rival hasn't attempted makes no difference between us.
 4. Every task family weighs the same, however many setups or trials it has.
 5. A pair with too little overlap gets no verdict.
@@ -28,7 +29,8 @@
 - Attempts are in the order that the server saved them, and a client can't give a time.
 - Accounts, methods, versions and suites can't be renamed, changed or removed. To shut someone out, replace their token. To correct a suite, define another.
 - A voiding is final, and voiding a trial again gets 409.
-- A supervisor may own methods and void those trials too, and the log shows who did. Not even a supervisor can log a trial for someone else's method.
+- A supervisor may own methods and void those trials too, and the log shows which account did.
+- A supervisor's own token can't log a trial for someone else's method. That rule stops at the token: a supervisor is shown each one that they issue or replace, and whoever has a token is that account. A trial or a voiding that's made with it looks like the owner's own. A replacement locks the owner out, so they may notice, but a copy that was kept gives no sign.
 - A suite is refused if it lists a setup or a family twice, or if a family has fewer setups than a verdict needs.
 - A version is in a suite's results once it has a valid attempt at one of its setups. Versions of one method, or of one student, are compared like any others.
 - Versions that share a rank are listed oldest first. Missing trials that are equally useful are listed by oldest version, and then in the suite's order.

@@ -53,7 +53,7 @@ Every route but `/healthz` needs a bearer token. Send an `Idempotency-Key` heade
 | Route | Who | What |
 |-|-|-|
 | `POST /accounts` | Supervisor | Takes `name` and `role` (`student` or `supervisor`), and shows the new `token` once |
-| `GET /accounts`, `POST /accounts/:id/token` | Supervisor | Lists accounts, or replaces a token |
+| `GET /accounts`, `POST /accounts/:id/token` | Supervisor | Lists accounts, or replaces a token and shows the new one. So a supervisor can act as that account |
 | `POST /methods`, `GET /methods` | Anyone | Takes `name`. The caller owns the method |
 | `POST /methods/:id/versions` | Its owner | Takes `name`. Anyone may `GET` the list |
 | `POST /trials` | The version's owner | Takes `version_id`, `robot`, `object`, `pose` and `success` |

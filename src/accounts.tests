@@ -36,3 +36,30 @@ test "a new token ends the last one" {
     expect admin().post("/accounts/99/token", "").status() == 404
   })
 }
+
+// NOTES.md warns of this.
+test "a supervisor can log a student's trial by replacing their token, which locks them out" {
+  with_server(() => {
+    (ann, prof) = (enroll("ann"), enroll("prof", "supervisor"))
+    pinch = lab.add_version(ann, "pinch")
+    expect lab.log_trial(prof, pinch, "mug", false).status() == 403
+
+    as_ann = lab.with_token("prof", prof.post("/accounts/2/token", "").text_at("token"))
+    expect lab.log_trial(as_ann, pinch, "mug", false).int_at("attempt") == 1
+    expect ann.get("/trials").status() == 401
+
+    // The token has only the student's rights.
+    expect lab.void(as_ann, 1).status() == 403
+  })
+}
+
+test "a token is shown only when it's issued" {
+  with_server(() => {
+    (retrying, body) =
+      (admin().with_header("idempotency-key", "k"), `{"name":"ann","role":"student"}`)
+    token = retrying.post("/accounts", body).text_at("token")
+    again = retrying.post("/accounts", body)
+    expect again.status() == 409 and not again.contains(token)
+    expect admin().get("/accounts").json_at("items.1") == `{"id":2,"name":"ann","role":"student"}`
+  })
+}
