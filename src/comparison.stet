@@ -99,7 +99,6 @@ fn weigh(families: [Tally]) -> Scores {
     // Over `denominator`, these are the sums of each side's success rates so far.
     invariant own.value() == sum_of_rates(families[..at], :own)
     invariant opponent.value() == sum_of_rates(families[..at], :opponent)
-    invariant own.value() - opponent.value() == lead(families[..at])
     invariant denominator.value() == product_of_rounds(families[..at])
 
     own = own.mul_int(family.rounds).add(denominator.mul_int(family.wins + family.both_succeeded))

@@ -163,8 +163,6 @@ pub proof fn unmatched_attempts_gain_nothing(
   prove every at in 0..b.size { first.families[at] == second.families[at] } by {
     same_tally(a[at], other[at], b[at])
   }
-
-  prove first.families == second.families
 }
 
 spec fn agree_where_matched(a: [Outcomes], other: [Outcomes], b: [Outcomes]) -> Bool {

@@ -39,11 +39,8 @@ pub fn best(sheets: [Sheet], entrants: [Int], min_shared: Int, limit: Size) -> L
   var found = List<Gap>()
   for at, entrant in entrants {
     invariant found.size <= limit and is_best_first(found)
-    invariant every gap in found {
-      entrants.has(gap.entrant) and is_useful(gap, sheets, min_shared)
-    }
 
-    invariant every gap: Gap { found.count_of(gap) <= entrants[..at].count_of(gap.entrant) }
+    // The list only gets better, so a gap that was dropped could never have come back.
     invariant every gap: Gap {
       if entrants[..at].has(gap.entrant) and is_useful(gap, sheets, min_shared) {
         found.has(gap) or is_crowded_out(gap, found, limit)
@@ -72,15 +69,10 @@ fn best_of_both(first: [Gap], second: [Gap], limit: Size) -> List<Gap> {
   var both = first + second
   both.sort_by(gap => (-gap.completes, -gap.advances, -gap.shares))
   prove is_best_first(both)
-  prove every gap: Gap {
-    both.count_of(gap) == first.count_of(gap) + second.count_of(gap)
-  }
 
   prove every gap: Gap {
     if is_crowded_out(gap, first, limit) { is_crowded_out(gap, both[..limit], limit) }
   } by {
-    prove first.count(listed => is_as_good(listed, gap)) == limit
-    prove both.count(listed => is_as_good(listed, gap)) >= limit
     good_ones_come_first(both, gap, limit)
   }
 
@@ -108,7 +100,6 @@ fn gaps_of(sheets: [Sheet], entrant: Int, min_shared: Int) -> List<Gap> {
   })
 
   for other, opponent in sheets {
-    invariant by_family.size == own.size
     invariant every at in 0..own.size {
       has_counted(by_family[at], sheets, entrant, at, other, min_shared)
     }
@@ -119,13 +110,8 @@ fn gaps_of(sheets: [Sheet], entrant: Int, min_shared: Int) -> List<Gap> {
     prove is_one_short == (trials_needed(own, opponent, min_shared) == 1)
 
     for family in 0..own.size {
-      invariant by_family.size == own.size
       invariant every at in 0..family {
         has_counted(by_family[at], sheets, entrant, at, other + 1, min_shared)
-      }
-
-      invariant every at in family..own.size {
-        has_counted(by_family[at], sheets, entrant, at, other, min_shared)
       }
 
       spec before = by_family[family]

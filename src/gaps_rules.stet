@@ -142,7 +142,6 @@ pub proof fn trial_gives_promised_verdicts(
     effect_of_trial(own, sheets[at], gap.family, gap.setup, true, min_shared)
     effect_of_trial(own, sheets[at], gap.family, gap.setup, success, min_shared)
     none_needed(own, sheets[at], min_shared)
-    none_needed(after, sheets[at], min_shared)
   }
 }
 
@@ -168,12 +167,6 @@ proof fn effect_in_family(own: [Outcomes], opponent: [Outcomes], setup: Int, suc
     setup,
     at => own[at].size > 0 and opponent[at].size > 0,
     at => after[at].size > 0 and opponent[at].size > 0,
-  )
-  count_differs_at(
-    range_list(0, own.size),
-    setup,
-    at => (own[at].size > 0) != (opponent[at].size > 0),
-    at => (after[at].size > 0) != (opponent[at].size > 0),
   )
 }
 
@@ -341,11 +334,7 @@ proof fn useful_is_listed_once(
   if by_family.last() is some(last) {
     spec earlier = by_family[..by_family.size - 1]
     useful_is_listed_once(gap, earlier, sheets, entrant, min_shared)
-    prove has_counted(last, sheets, entrant, earlier.size, sheets.size, min_shared)
     only_at_its_setup(gap, last)
-    prove last.filter(each => helps(each)).count_of(gap)
-      == Int(is_wanted and gap.family == earlier.size)
-    prove those_that_help(by_family) == those_that_help(earlier) + last.filter(each => helps(each))
   }
 }
 
@@ -362,9 +351,4 @@ proof fn good_ones_come_first(gaps: [Gap], gap: Gap, limit: Int) {
   require is_best_first(gaps), 0 <= limit <= gaps.count(listed => is_as_good(listed, gap))
 
   claim is_crowded_out(gap, gaps[..limit], limit)
-
-  prove every at in 0..limit { is_as_good(gaps[at], gap) } by {
-    prove gaps == gaps[..at] + gaps[at..]
-    prove is_as_good(gaps[at], gap) or gaps[at..].count(listed => is_as_good(listed, gap)) == 0
-  }
 }

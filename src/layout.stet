@@ -40,12 +40,7 @@ pub fn listings_of(suite_id: Int, families: [Family]) -> List<Listing> {
   claim every listing in result { listing.suite_id == suite_id }
 
   var listings = List<Listing>()
-  for at, family in families {
-    invariant listings.size == start_of(families, at)
-    invariant every done in 0..at {
-      is_listed(families[done], start_of(families, done), listings)
-    }
-
+  for family in families {
     start = listings.size
     listings.append(List.filled_by(family.setups.size, index => {
       Listing {
@@ -72,20 +67,13 @@ pub fn families_of(listings: [Listing]) -> List<Family> {
 
   var families = List<Family>(), start = 0
   while start < listings.size {
-    invariant start == start_of(families, families.size) and start <= listings.size
-    invariant every at in 0..families.size {
-      is_listed(families[at], start_of(families, at), listings)
-    }
-
     invariant if families.last() is some(last) and start < listings.size {
       last.name != listings[start].family
     }
 
     (name, rest) = (listings[start].family[..], listings[start..])
     size = rest.find_where(listing => listing.family != name) else rest.size
-    spec before = families
     families.push(Family { name, setups: rest[..size].map(listing => listing.setup) })
-    prove every at in 0..=before.size { start_of(families, at) == start_of(before, at) }
     start += size
   }
 

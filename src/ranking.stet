@@ -66,10 +66,6 @@ pub fn places(verdicts: [List<Verdict>]) -> List<Place> {
   }
 
   prove every a in 0..verdicts.size {
-    1 + outranks.count(other => other > outranks[a]) == rank_of(verdicts, a)
-  }
-
-  prove every a in 0..verdicts.size {
     every b in 0..verdicts.size {
       if leads_to(verdicts, a, b) {
         if leads_to(verdicts, b, a) {

@@ -113,9 +113,7 @@ proof fn closed_has_chain(
 
   if versions.size > 1 {
     spec previous = versions[versions.size - 2]
-    prove beat(verdicts, previous, b)
     closed_has_chain(reaches, verdicts, versions[..versions.size - 1], a, previous)
-    prove reaches[previous][b]
   }
 }
 
@@ -128,7 +126,6 @@ proof fn row_counts_chains(row: [Bool], verdicts: [List<Verdict>], a: Int) {
   claim row.count(is_reached => is_reached) - 1 == outranked_by(verdicts, a)
 
   counts_itself(verdicts, a)
-  prove row.count(is_reached => is_reached) == range_list(0, row.size).count(b => row[b])
 }
 
 proof fn counts_itself(verdicts: [List<Verdict>], a: Int) {
@@ -160,8 +157,6 @@ proof fn chains_decide_ranks(verdicts: [List<Verdict>], a: Int, b: Int) {
 
   if leads_to(verdicts, a, b) {
     counts_itself(verdicts, a)
-    counts_itself(verdicts, b)
-    short_chain(verdicts, a, a)
     prove every c in 0..verdicts.size {
       if leads_to(verdicts, b, c) { leads_to(verdicts, a, c) }
     } by {

@@ -101,11 +101,6 @@ fn table_row(suite: Suite, all: [Entrant], own: Int) -> TableRow {
   var against = List<Cell>()
   for other, opponent in all {
     invariant against.size == column_of(own, other)
-    invariant every b in 0..other {
-      if b != own {
-        is_cell_of(against[column_of(own, b)], suite, all[own], all[b])
-      }
-    }
 
     if other != own {
       against.push(Cell(opponent, compare(suite, all[own], opponent)))

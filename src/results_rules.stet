@@ -108,8 +108,6 @@ pub proof fn ranking_respects_the_win_table(
 
   claim mine.rank is some(ours) and yours.rank is some(theirs) and ours <= theirs
 
-  prove is_verdict_of(cell.verdict, suite, all[a], all[b])
-
   verdicts_mirror(suite, all[a], all[b], cell.verdict, verdicts[b][a])
   verdicts_mirror(suite, all[a], all[b], verdicts[a][b], verdicts[b][a])
   ranking.winner_ranks_no_lower(verdicts, a, b)

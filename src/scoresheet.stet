@@ -48,7 +48,6 @@ fn by_position(log: [Trial], version_id: Int, size: Size) -> List<List<Attempt>>
 
   var attempts = List.filled(size, List<Attempt>())
   for at, trial in log {
-    invariant attempts.size == size
     invariant every position in 0..size {
       counting.valid_outcomes(attempts[position]) == outcomes_in(log[..at], version_id, position)
     }

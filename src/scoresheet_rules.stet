@@ -91,8 +91,6 @@ pub proof fn later_trials_replace_nothing(
     now == was
   }
 
-  prove are_numbered_apart(log, version_id, position)
-  prove was.size <= now.size
   prove every first in log {
     every second in all {
       if is_valid_at(first, version_id, position)
@@ -103,12 +101,8 @@ pub proof fn later_trials_replace_nothing(
       }
     }
   } by {
-    prove valid_before(all, version_id, position, first.attempt)
-      == valid_before(log, version_id, position, first.attempt)
     one_trial_in_each_place(all, version_id, position, first, second)
   }
-
-  prove every at in 0..was.size { was[at] == now[at] }
 }
 
 proof fn one_trial_in_each_place(
@@ -125,7 +119,6 @@ proof fn one_trial_in_each_place(
 
   claim first.success == second.success
 
-  prove first.attempt == second.attempt
   prove log.count(
     trial => is_valid_at(trial, version_id, position) and trial.attempt == first.attempt
   ) <= 1
@@ -207,14 +200,8 @@ proof fn same_outcomes_count(
   prove every attempt: Int {
     log.count(trial => is_valid_at(trial, version_id, position) and trial.attempt == attempt)
       == other.count(trial => is_valid_at(trial, version_id, position) and trial.attempt == attempt)
-  } by {
-    same_numbers(log, other, version_id, position, attempt)
   }
 
-  prove are_numbered_apart(other, version_id, position)
-
-  same_numbers(log, other, version_id, position, 0)
-  prove first.size == second.size
   prove every at in 0..log.size {
     every theirs in other {
       if is_valid_at(log[at], version_id, position)
@@ -227,10 +214,10 @@ proof fn same_outcomes_count(
     }
   } by {
     same_numbers(log, other, version_id, position, log[at].attempt)
+
+    // So the same trial holds this place in both logs.
     one_trial_in_each_place(other, version_id, position, other[at], theirs)
   }
-
-  prove every at in 0..first.size { first[at] == second[at] }
 }
 
 proof fn same_numbers(log: [Trial], other: [Trial], version_id: Int, position: Int, attempt: Int) {
@@ -291,13 +278,7 @@ proof fn first_in_order_count(
       prove log.count(
         each => is_valid_at(each, version_id, position) and each.attempt == trial.attempt
       ) <= 1
-      prove in_order.count(
-        each => is_valid_at(each, version_id, position) and each.attempt == trial.attempt
-      ) <= 1
       earlier_come_first(in_order, version_id, position, index)
-      prove valid_before(log, version_id, position, trial.attempt)
-        == valid_before(in_order, version_id, position, trial.attempt)
-      prove log.has(trial)
     }
   }
 }
@@ -331,14 +312,8 @@ proof fn earlier_come_first(log: [Trial], version_id: Int, position: Int, index:
   claim valid_before(log, version_id, position, attempt)
     == outcomes_in(log[..index], version_id, position).size
 
-  prove log == log[..index] + log[index..]
-  prove log[index..].count(
-    each => is_valid_at(each, version_id, position) and each.attempt == attempt
-  ) >= 1
   prove log[..index].count(
     each => is_valid_at(each, version_id, position) and each.attempt == attempt
   ) == 0
   prove valid_before(log[index..], version_id, position, attempt) == 0
-  prove valid_before(log[..index], version_id, position, attempt)
-    == log[..index].count(each => is_valid_at(each, version_id, position))
 }
