@@ -82,17 +82,39 @@ The first two last only until the attempt counts somewhere, as when an earlier o
 
 ## What's proved, and what's only tested
 
-Proved of the scoring functions, for every input that they return an answer for:
-- Exactly the first valid attempts at a setup count, up to the quota, and nothing that's logged later displaces one.
-- Attempts that the opponent hasn't matched, whether reruns or other setups, change neither the wins nor the verdict.
-- The verdict gives every family the same weight, with no rounding. A version that lost no round never loses it.
-- A pair has a verdict exactly when it shares enough setups in every family.
-- One side's wins equal the other's losses in every family, and their verdicts mirror each other.
-- No version is ranked below one that it beat, and one that nobody beat is ranked above all that it beat.
+The proofs begin at the rows that the database returns, and end before a report is written as JSON. They cover every input that the code returns an answer for.
 
-Checked by the database on every write: a trial or a voiding is never changed or deleted, a voiding names a supervisor, and no two attempts get the same number.
+**Counting**
+- A suite's setups keep their families and their order, when they're laid out in rows and when those are read back.
+- At each setup of each family, exactly a version's own first valid attempts count, in the order of their numbers and up to the quota, in whatever order the rows come. No attempt with a later number displaces one.
+- How a voided trial or a rerun past the quota went makes no difference to what's counted.
+
+**Comparing**
+- Attempts that the opponent hasn't matched, whether reruns or other setups, change neither the wins, the scores nor the verdict.
+- Each side's exact score is its success rate averaged over the families, and the verdict gives every family the same weight, with no rounding. A version that lost no round never loses it.
+- A pair has a verdict exactly when it shares enough setups in every family.
+- The win table has each pair's verdict, wins, losses and shared setups. One side's wins equal the other's losses, there and in every family, and their verdicts mirror each other.
+
+**Ranking**
+- Each version's `rank` and `outranks` are exactly those of its chains of wins, and `won`, `lost`, `tied` and `undecided` count its verdicts. The best come first, and the unranked last.
+- No version is ranked below one that the win table says it beat. A chain of wins puts a version strictly above the one at its end, unless another chain leads back.
+
+**Missing trials**
+- Running one gives exactly as many new verdicts as it `completes`, whether it succeeds or fails, and leaves no pair without a verdict that had one.
+- `shares` is exactly the opponents that it would share a new setup with, and `advances` those for whom it lowers the count of trials still needed. That this count is the fewest possible is only tested.
+- The most useful come first, none is listed twice, and one that helps is left out only if the list is full of others that are at least as useful.
+
+Checked by the database on every write:
+- A trial, a voiding, a method, a version, a suite or a suite's setup is never changed or deleted. Nor is an account, apart from its token.
+- A trial names its version's owner, and a voiding names a supervisor.
+- No two of a version's attempts at a setup get the same number, which the proofs of counting rely on.
+
+Checked as a report is made: a suite's rows have no gap in their positions, and the versions that are compared have the same families and numbers of setups.
 
 Only tested:
-- Reading attempts from the database in order, and turning the answers into replies, including the displayed scores and the exact ranks. These, and the missing trials, are compared with a plain model on random logs.
-- Who may call each route, and see each trial.
+- The SQL: giving a new trial the next number, choosing a suite's entrants, and fetching their trials with each one's setup and voiding.
+- The rest of each reply: its JSON, the names in it, the rounded scores, the order among equals, the family-by-family comparison, and whose missing trials were asked for. These and the SQL are compared with a plain model, on random logs over two suites, two robots and two poses.
+- Who may call each route and list each trial.
+- That no reply or refusal gives a rival what "What's private" says is hidden.
 - Trials and voidings that arrive at once, and a retry after a lost reply.
+- That the reports do come back, for the largest suite and for a version with two million reruns.
