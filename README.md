@@ -67,7 +67,7 @@ Every route but `/healthz` needs a bearer token. Send an `Idempotency-Key` heade
 
 Missing trials are sorted by how many verdicts each `completes`, then by how many pairs it `advances` one trial toward a verdict, and then by how many opponents it `shares` a new setup with. Each is judged as if it were the only one run, so ask again after running some.
 
-A name has up to 100 characters. An account has up to 100 methods and 100 versions. A suite has up to 50 families and 2,000 setups, and a quota of up to 100. Reports are worked out on each request, within 2 minutes and 1 GiB. With 300 versions and 2.7 million trials in the largest suite, each took under 10 seconds on four cores.
+A name has up to 100 characters. An account has up to 100 methods and 100 versions. A suite has up to 50 families and 2,000 setups, and a quota of up to 100. Reports are worked out on each request, within 2 minutes and 1 GiB. With 300 versions and 2.7 million trials in the largest suite, each took under 15 seconds on four cores.
 
 ## What's private
 
