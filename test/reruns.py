@@ -13,7 +13,8 @@ def reports():
     return [call(ADMIN, f"/suites/1/{name}") for name in ["ranking", "win-table", "missing-trials", "comparisons/1/2"]]
 
 
-with server():
+# That's too little memory to hold the reruns.
+with server(STET_MEMORY="128M"):
     families = [{"name": "rigid", "setups": [MUG]}]
     call(ADMIN, "/suites", {"name": "reruns", "quota": 1, "min_shared_per_family": 1, "families": families})
     for name, success in [("ann", False), ("bo", True)]:

@@ -25,8 +25,8 @@ def call(token, path, body=None, port=PORT):
 
 
 @contextlib.contextmanager
-def server(port=PORT):
-    settings = dict(os.environ, ADMIN_TOKEN=ADMIN, PORT=str(port))
+def server(port=PORT, **more_settings):
+    settings = dict(os.environ, ADMIN_TOKEN=ADMIN, PORT=str(port), **more_settings)
     with open(f"server-{port}.log", "w") as log:
         process = subprocess.Popen([os.environ["PROGRAM"]], env=settings, stdout=log, stderr=log)
     try:
