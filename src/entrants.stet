@@ -44,23 +44,40 @@ fn named_versions() -> sql.Rows<Version> {
 
 fn with_sheet(edit tx: Tx, suite: Suite, version: Version) -> Entrant {
   claim if succeeds {
-    result.version == version and any load_trials(_, suite_id, version_id) returned log {
-      suite_id == suite.id
+    result.version == version and any load_trials(_, of_suite, version_id) returned log {
+      of_suite == suite
         and version_id == version.version_id
         and scoresheet.is_sheet_of(result.sheet, log, version_id, suite)
     }
   }
 
-  log = load_trials(edit tx, suite.id, version.version_id)
+  log = load_trials(edit tx, suite, version.version_id)
   Entrant { version, sheet: scoresheet.fill(log, version.version_id, suite) }
 }
 
-// No proof can see what a statement returns, so this one leaves the rules to `scoresheet.fill`.
-fn load_trials(edit tx: Tx, suite_id: Int, version_id: Int) -> List<Trial> {
+// Enough of the version's earliest attempts at each setup to fill the quota, since reruns have no
+// limit. No proof can see what a statement returns, so this one leaves the rules to
+// `scoresheet.fill`.
+fn load_trials(edit tx: Tx, suite: Suite, version_id: Int) -> List<Trial> {
+  // As a subquery this would hide the limit from the planner, which would then plan for them all.
+  enough = suite.quota + most_voided_at_a_setup(edit tx, version_id)
   tx.all<Trial>("""
     select version_id, position, attempt, success, voiding.trial_id is not null as is_void
-    from {access.trials_to_score()} join {access.suite_setups()} using (robot, object, pose)
-      left join {access.voidings()} on voiding.trial_id = trial.id
-    where suite_id = {suite_id} and version_id = {version_id}
+    from {access.suite_setups()} cross join lateral (
+        select id, version_id, attempt, success from {access.trials_to_score()}
+        where version_id = {version_id}
+          and (robot, object, pose) = (suite_setup.robot, suite_setup.object, suite_setup.pose)
+        order by attempt limit {enough}) earliest
+      left join {access.voidings()} on voiding.trial_id = earliest.id
+    where suite_id = {suite.id}
     """)
+}
+
+fn most_voided_at_a_setup(edit tx: Tx, version_id: Int) -> Int {
+  tx.one<Int>("""
+    select count(*) as voided
+    from {access.trials_to_score()} join {access.voidings()} on voiding.trial_id = trial.id
+    where version_id = {version_id} group by robot, object, pose order by voided desc limit 1
+    """)
+    else 0
 }
