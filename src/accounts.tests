@@ -1,4 +1,5 @@
 import keys
+import tasks
 import server/scenarios { anonymous }
 import ./lab { enroll, admin, with_server }
 
@@ -34,6 +35,31 @@ test "a new token ends the last one" {
 
     expect admin().post("/accounts/1/token", "").status() == 409
     expect admin().post("/accounts/99/token", "").status() == 404
+  })
+}
+
+test "a request that's under way when its token is replaced saves nothing" {
+  with_server(() => {
+    slow = enroll("prof", "supervisor").with_slow_body(500ms)
+    statuses = tasks.map_index(2, at => {
+      if at == 0 {
+        return slow.post("/accounts", `{"name":"spare","role":"supervisor"}`).status()
+      }
+
+      scenarios.wait(100ms)
+      admin().post("/accounts/2/token", "").status()
+    })
+
+    expect statuses == [401, 201]
+    expect admin().get("/accounts").int_at("items.size") == 2
+  })
+}
+
+test "of two supervisors who shut each other out at once, only one succeeds" {
+  with_server(() => {
+    profs = [enroll("ada", "supervisor"), enroll("ben", "supervisor")]
+    statuses = tasks.map_index(2, at => profs[at].post("/accounts/{3 - at}/token", "").status())
+    expect statuses.sorted() == [201, 401]
   })
 }
 
