@@ -9,3 +9,7 @@ limits src/main.stet
   only src/access may use server/tables
   only src/entrants may use src/access.trials_to_score
   nobody may use db.unchecked
+
+  // A token can be replaced after sign-in, so each route takes a caller from src/access, which is
+  // checked again in the route's own transaction.
+  nobody may use http.SignedIn.admit, http.Staff.admit, http.MaybeStaff.admit, verbs.HasRole.admit
