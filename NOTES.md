@@ -20,6 +20,7 @@
 6. My wins against you are exactly your losses against me.
 7. I'm never ranked below a method that I beat.
 8. Another student can't learn how a trial of mine went while it counts in no suite, or why one was voided.
+9. Once my token is replaced, no change can begin with the old one, even if its request had already arrived.
 
 ## Other rules
 

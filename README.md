@@ -114,7 +114,7 @@ Checked as a report is made: a suite's rows have no gap in their positions, and 
 Only tested:
 - The SQL: giving a new trial the next number, choosing a suite's entrants, and fetching enough of their earliest trials to fill the quota, with each one's setup and voiding.
 - That each route passes the right suite and sheets to the proved functions, and the rest of its reply: its JSON, the names in it, the rounded scores, the order among equals, the family-by-family comparison, and whose missing trials were asked for. These and the SQL are compared with a plain model, on random logs over two suites, two robots and two poses.
-- Who may call each route and list each trial.
+- Who may call each route and list each trial, and that a token stops working when it's replaced in the middle of a request.
 - That no reply or refusal gives a rival what "What's private" says is hidden.
 - Trials and voidings that arrive at once, and a retry after a lost reply.
 - That the reports do come back, for the largest suite and for a version with more reruns than the server has memory for.

@@ -1,13 +1,16 @@
 // Who is calling, and which rows they may reach. A statement takes each table from one of these
 // functions, so a handler can't forget the rule.
 
+import error
 import json { Json }
 import keys
 import sql { Row }
 import server/auth
-import server/http { MaybeStaff, SignedIn, Staff }
+import server/db { Tx }
+import server/http { SignedIn, Staff }
 import server/row_ids
 import server/tables
+import server/verbs
 
 // ## Callers
 
@@ -16,8 +19,8 @@ pub type Role = student | supervisor
 pub Role is Json
 pub Role is Row
 
-pub type Member = SignedIn<Text>  // Anyone in the lab, whatever their role.
-pub type Supervisor = Staff<Text>
+// Who a request's token belonged to when it arrived. The admin's token has no hash.
+pub type Bearer { id: Int, role: Role, token_hash: [u8; 32]? }
 
 // The first migration adds this account, which is a supervisor.
 pub const admin_id = 1
@@ -25,23 +28,55 @@ pub const admin_id = 1
 data TokenOwner is Row { id: Int, role: Role }
 
 // The admin's token is a setting. Every other is stored, as its hash.
-pub fn sign_in(request: http.SignInRequest, admin_token: keys.Key) -> auth.SignIn<Text> {
+pub fn sign_in(request: http.SignInRequest, admin_token: keys.Key) -> auth.SignIn<Bearer> {
   proof = auth.verify_key("ADMIN_TOKEN", request.bearer(), admin_token) catch e {
     return auth.key_unavailable(e)
   }
 
   if proof is not none {
-    return auth.by_proof_lookup(proof, _ => :found("{admin_id}", Int(Role.supervisor)))
+    admin = Bearer { id: admin_id, role: :supervisor, token_hash: none }
+    return auth.by_proof_lookup_with_id(proof, _ => found(admin), bearer => "{bearer.id}")
   }
 
-  auth.by_hash(request.bearer(), hash => {
-    owner = Accounts.whole().find_by_token<TokenOwner>("token_hash", hash) else return :unknown
-    :found("{owner.id}", Int(owner.role))
-  })
+  auth.by_hash_with_id(request.bearer(), find_bearer, bearer => "{bearer.id}")
 }
 
-pub fn account_id(caller_id: Str) -> Int {
-  caller_id.to_int() else panic("sign_in gives each caller their account's id")
+fn find_bearer(take hash: [u8; 32]) -> auth.LookupResult<Bearer> {
+  owner = Accounts.whole().find_by_token<TokenOwner>("token_hash", hash) else return :unknown
+  found(Bearer { id: owner.id, role: owner.role, token_hash: hash })
+}
+
+fn found(bearer: Bearer) -> auth.LookupResult<Bearer> { :found(bearer, Int(bearer.role)) }
+
+// Anyone in the lab, whatever their role.
+pub check Member { pub id: Int, role: Role }
+
+pub Member is verbs.Caller<Bearer> {
+  checks = ["current token"]
+  fn admit(take by: SignedIn<Bearer>, _: (), edit tx: Tx) -> Member {
+    check_token(edit tx, by)
+    Member { id: by.id.id, role: by.id.role }
+  }
+}
+
+pub check Supervisor { pub id: Int, staff: Staff<Bearer> }
+
+pub Supervisor is verbs.Caller<Bearer> {
+  checks = ["current token", "supervisor"]
+  fn admit(take by: Staff<Bearer>, _: (), edit tx: Tx) -> Supervisor {
+    check_token(edit tx, http.caller_of_staff(by))
+    Supervisor { id: by.id.id, staff: by }
+  }
+}
+
+// The token may have been replaced since sign-in. A change reads it here in its own transaction, so
+// it either comes before the replacement or is refused.
+fn check_token(edit tx: Tx, caller: SignedIn<Bearer>) {
+  _ = tx.one<Int>("""
+    select id from {Accounts.readable(caller.owner())}
+    where token_hash is not distinct from {caller.id.token_hash}
+    """)
+    else fail error.new(401, "this token has been replaced", code: "token_replaced")
 }
 
 // ## Tables
@@ -54,7 +89,7 @@ Accounts is tables.OfMember {
 }
 
 pub fn all_accounts(supervisor: Supervisor) -> sql.Writable<Accounts, sql.Everyone> {
-  Accounts.whole().for_staff(supervisor)
+  Accounts.whole().for_staff(supervisor.staff)
 }
 
 // Everyone sees every method and version, but only its owner adds to it.
@@ -69,7 +104,7 @@ pub Methods is row_ids.Table {
 pub fn methods() -> sql.Rows<Methods> { Methods.rows().read_only() }
 
 pub fn own_methods(member: Member) -> sql.Writable<Methods, sql.Everyone> {
-  Methods.rows().restrict_to("owner_id = {account_id(member.id)}")
+  Methods.rows().restrict_to("owner_id = {member.id}")
 }
 
 pub type Versions {}
@@ -83,7 +118,7 @@ pub Versions is row_ids.Table {
 pub fn versions() -> sql.Rows<Versions> { Versions.rows().read_only() }
 
 pub fn own_versions(member: Member) -> sql.Writable<Versions, sql.Everyone> {
-  Versions.rows().restrict_to("owner_id = {account_id(member.id)}")
+  Versions.rows().restrict_to("owner_id = {member.id}")
 }
 
 pub type Trials {}
@@ -95,14 +130,14 @@ pub Trials is row_ids.Table {
 }
 
 pub fn own_trials(member: Member) -> sql.Writable<Trials, sql.Everyone> {
-  Trials.rows().restrict_to("owner_id = {account_id(member.id)}")
+  Trials.rows().restrict_to("owner_id = {member.id}")
 }
 
 // A student lists only their own trials, and a supervisor everyone's. That doesn't hide the
 // outcomes that count, which a rival can work out from the reports (README.md, "What's private").
-pub fn visible_trials(user: MaybeStaff<Text>) -> sql.Rows<Trials> {
-  if user.staff is not none { return Trials.rows().read_only() }
-  own_trials(user.caller).read_only()
+pub fn visible_trials(member: Member) -> sql.Rows<Trials> {
+  if member.role == :supervisor { return Trials.rows().read_only() }
+  own_trials(member).read_only()
 }
 
 // Everyone's, with no caller. package.stet lets only entrants.stet call this.
@@ -114,7 +149,7 @@ Voidings is tables.Shared { name = "voiding" }
 pub fn voidings() -> sql.Rows<Voidings> { Voidings.rows().read_only() }
 
 pub fn own_voidings(supervisor: Supervisor) -> sql.Writable<Voidings, sql.Everyone> {
-  Voidings.rows().restrict_to("voided_by = {account_id(supervisor.id)}")
+  Voidings.rows().restrict_to("voided_by = {supervisor.id}")
 }
 
 pub fn all_trials(_: Supervisor) -> sql.Rows<Trials> { Trials.rows().read_only() }

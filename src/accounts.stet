@@ -11,7 +11,7 @@ import ./access { Role, Supervisor }
 import ./names { Name }
 
 // A token is never stored, so a retry can't be sent the same one, and its key is ignored.
-pub fn add_routes(edit router: http.Router<Text>) {
+pub fn add_routes(edit router: http.Router<access.Bearer>) {
   router.change("POST /accounts", add_account, key: :ignored)
   router.change("POST /accounts/:id/token", replace_token, key: :ignored)
   router.read("GET /accounts", list_accounts)

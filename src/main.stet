@@ -16,7 +16,7 @@ import ./results
 import ./suites
 import ./trials
 
-fn add_routes(edit router: http.Router<Text>) {
+fn add_routes(edit router: http.Router<access.Bearer>) {
   accounts.add_routes(edit router)
   methods.add_routes(edit router)
   trials.add_routes(edit router)

@@ -12,7 +12,7 @@ import server/verbs { Verbs }
 import ./access { Member, Methods, Versions }
 import ./names { Name }
 
-pub fn add_routes(edit router: http.Router<Text>) {
+pub fn add_routes(edit router: http.Router<access.Bearer>) {
   router.change("POST /methods", add_method)
   router.read("GET /methods", list_methods)
   router.change("POST /methods/:id/versions", add_version)
@@ -34,7 +34,7 @@ fn add_method(member: Member, edit tx: Tx, new: Named) -> Created<Method> {
   Created(
     tx.execute_one<Method>("""
       insert into {own} (owner_id, name, name_key)
-      values ({access.account_id(member.id)}, {new.name}, {names.key(new.name)})
+      values ({member.id}, {new.name}, {names.key(new.name)})
       on conflict (name_key) do nothing returning *
       """)
       else fail error.conflict("a method has that name", code: "name_taken")
@@ -47,7 +47,7 @@ fn list_methods(_: Member, paging: owned.Wanted<100>) -> Page<Method> {
 
 fn add_version(member: Member, edit tx: Tx, id: Int, new: Named) -> Created<Version> {
   method = error.found(tx.find<Method>(access.methods(), id))
-  if method.owner_id != access.account_id(member.id) {
+  if method.owner_id != member.id {
     fail error.forbidden("only a method's owner can add a version")
   }
 

@@ -16,7 +16,7 @@ import ./layout { Setup }
 import ./ranking
 import ./suites { Suite }
 
-pub fn add_routes(edit router: http.Router<Text>) {
+pub fn add_routes(edit router: http.Router<access.Bearer>) {
   // A version's sheet is filled in at one go, from up to a full quota at each of 2,000 setups.
   router.with(http.Options { time_limit: 2m, memory: 1 << 30, cpu: 5s }, group => {
     group.read("GET /suites/:id/win-table", show_win_table)

@@ -12,7 +12,7 @@ import ./access { Member, Suites, Supervisor }
 import ./layout { Family, Listing, Setup }
 import ./names { Name }
 
-pub fn add_routes(edit router: http.Router<Text>) {
+pub fn add_routes(edit router: http.Router<access.Bearer>) {
   router.with(http.Options { max_body: 8 << 20, cpu: 2s }, group => {
     group.change("POST /suites", add_suite)
   })

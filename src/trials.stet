@@ -6,7 +6,7 @@ import json { Json }
 import sql { Row }
 import unicode
 import server/db { Page, Tx }
-import server/http { Created, MaybeStaff }
+import server/http { Created }
 import server/owned
 import server/row
 import server/row_ids { Id }
@@ -14,7 +14,7 @@ import server/verbs { Verbs }
 import ./access { Member, Supervisor, Trials }
 import ./names { Name }
 
-pub fn add_routes(edit router: http.Router<Text>) {
+pub fn add_routes(edit router: http.Router<access.Bearer>) {
   router.change("POST /trials", log_trial)
   router.read("GET /trials", list_trials)
   router.change("POST /trials/:id/void", void_trial)
@@ -38,7 +38,7 @@ data Trial is Json, Row {
 fn log_trial(member: Member, edit tx: Tx, new: NewTrial) -> Created<Trial> {
   owner_id =
     error.found(tx.one<Int>("select owner_id from {access.versions()} where id = {new.version_id}"))
-  if owner_id != access.account_id(member.id) {
+  if owner_id != member.id {
     fail error.forbidden("only a method's owner can log its trials")
   }
 
@@ -68,8 +68,8 @@ data Entry is Json, Row {
 
 data Filter is http.Query { version_id: Int? = none }
 
-fn list_trials(user: MaybeStaff<Text>, filter: Filter, paging: owned.Wanted<100>) -> Page<Entry> {
-  var trials = access.visible_trials(user)
+fn list_trials(member: Member, filter: Filter, paging: owned.Wanted<100>) -> Page<Entry> {
+  var trials = access.visible_trials(member)
   if filter.version_id is some(version_id) { trials = trials.where("version_id = {version_id}") }
   entries: sql.Rows<Entry> =
     "select * from {trials} left join {access.voidings()} on voiding.trial_id = trial.id"
@@ -86,7 +86,7 @@ fn void_trial(supervisor: Supervisor, edit tx: Tx, id: Int, new: NewVoiding) {
   _ = error.found(tx.find<Trial>(access.all_trials(supervisor), id))
   added = tx.execute_and_count("""
     insert into {access.own_voidings(supervisor)} (trial_id, voided_by, void_reason)
-    values ({id}, {access.account_id(supervisor.id)}, {new.reason})
+    values ({id}, {supervisor.id}, {new.reason})
     on conflict (trial_id) do nothing
     """)
 
