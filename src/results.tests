@@ -158,3 +158,17 @@ test "one version's missing trials can be asked for, even before it has any" {
     expect ann.get("/suites/1/missing-trials?limit=0").status() == 400
   })
 }
+
+test "a missing trial can be logged as it's shown, though that's longer than it was typed" {
+  with_server(() => {
+    typed = "Maßkrug " + "x".repeat(92)
+    expect admin().post("/suites", suite_json(1, 1, [("rigid", [typed])])).status() == 201
+    (ann, bo) = (enter("ann", ""), enter("bo", ""))
+    expect log_trial(bo, 2, typed, false).status() == 201
+
+    shown = ann.get("/suites/1/missing-trials?version_id=1").text_at("missing_trials.0.object")
+    expect shown == "masskrug " + "x".repeat(92)
+    expect log_trial(ann, 1, shown, true).status() == 201
+    expect ann.get("/suites/1/comparisons/1/2").text_at("verdict") == "win"
+  })
+}
