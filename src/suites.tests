@@ -1,4 +1,6 @@
+import json
 import keys
+import random
 import server/scenarios
 import ./lab { admin, enroll, suite_json, with_server }
 
@@ -52,5 +54,48 @@ test "a suite over the limits is refused" {
 
     families = List.filled_by(51, n => ("family {n}", copy objects[n..n + 1]))
     expect refusal(suite_json(1, 1, families)) == "a suite has 1 to 50 families"
+  })
+}
+
+// It has 1 to 100 characters, and often the most. Some of them grow or merge in a name's key.
+fn odd_name(edit rng: random.Rng) -> Text {
+  chars = "Aé ßẞİﬃΐΣ한\u{301}🤖".char_list()
+  var name = "N"
+  for _ in 0..min(rng.below(200), 99) { name.push_char(chars[rng.below(chars.size)]) }
+  name
+}
+
+fn post_suite(name: Str, families: [Family]) -> Int {
+  body = json.object().put("name", name).put("quota", 1).put("min_shared_per_family", 1)
+  admin().post("/suites", body.put("families", families).finish()).int_at("id")
+}
+
+test "a setup can be sent back as it's shown, in a suite or a trial, and is the same setup" {
+  var rng = random.new(u64(each(0..4)))
+  with_server(() => {
+    typed = List.filled_by(8, _ => {
+      Setup { robot: odd_name(edit rng), object: odd_name(edit rng), pose: odd_name(edit rng) }
+    })
+
+    id = post_suite("typed", [Family { name: odd_name(edit rng), setups: typed }])
+    shown = json.decode<Suite>(admin().get("/suites/{id}").body).families
+    copy_id = post_suite("copied", shown)
+    expect json.decode<Suite>(admin().get("/suites/{copy_id}").body).families == shown
+
+    ann = enroll("ann")
+    for method, setups in [typed, shown[0].setups] {
+      version_id = lab.add_version(ann, "method {method}")
+      for setup in setups {
+        body = json.object()
+          .put("robot", setup.robot)
+          .put("object", setup.object)
+          .put("pose", setup.pose)
+          .put("version_id", version_id)
+          .put("success", true)
+        expect ann.post("/trials", body.finish()).status() == 201
+      }
+    }
+
+    expect ann.get("/suites/{id}/comparisons/1/2").int_at("shared_setups") == typed.size
   })
 }
