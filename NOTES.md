@@ -24,7 +24,7 @@
 
 ## Other rules
 
-- Names are compared without regard to case, or to spaces at either end. A robot, an object and a pose are stored and shown in that form, so `Mug ` becomes `mug`.
+- Names are compared without regard to case, or to spaces at either end. A robot, an object and a pose are stored and shown in that form, so `Mug ` becomes `mug`, and `Maß` becomes `mass`. That form can always be sent back, so it's allowed 400 bytes in place of 100 characters.
 - Account, method and suite names are unique in the lab, and a version's name in its method. A clash gets 409.
 - A trial may be at any setup, and counts in every suite that lists it, including one that's defined later. A misspelled setup is accepted, and counts nowhere.
 - Attempts are in the order that the server saved them, and a client can't give a time.

@@ -8,17 +8,28 @@ const max_key_bytes = 4 * max_chars
 
 pub type Name = Text where is_name(it), "must be 1 to 100 characters, with no control characters"
 
-fn is_name(text: Str) -> Bool {
-  text.char_count() <= max_chars
-    and unicode.name_key(text).size <= max_key_bytes
+// A robot, an object or a pose. These are shown as their keys, which a client may send back.
+pub type SetupName = Text
+  where is_name(it) or is_key(it), "must be 1 to 100 characters, with no control characters"
+
+fn is_name(text: Str) -> Bool { text.char_count() <= max_chars and can_be_stored(text) }
+
+fn is_key(text: Str) -> Bool {
+  text.size <= max_key_bytes and text == key(text) and can_be_stored(text)
+}
+
+fn can_be_stored(text: Str) -> Bool {
+  key(text).size <= max_key_bytes
     and not unicode.trim(text).is_empty()
     and not text.chars.any(char => char.is_unsafe_to_print())
 }
 
 // Two names mean the same thing if their keys are equal, so "Mug " is the same object as "mug".
-pub fn key(name: Name) -> Text { unicode.name_key(name) }
+pub fn key(name: Str) -> Text { unicode.name_key(name) }
 
 expect key("Mug ") == key("mug")
 expect key("Zu\u{308}rich") == key("ZÜRICH")
 expect is_name("é".repeat(100)) and not is_name("é".repeat(101))
 expect not is_name("") and not is_name(" ") and not is_name("two\nlines")
+expect is_key("s".repeat(400)) and not is_key("s".repeat(401))
+expect not is_key("") and not is_key("Mug") and not is_key("two\nlines")

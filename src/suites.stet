@@ -10,7 +10,7 @@ import server/row_ids { Id }
 import server/verbs { Verbs }
 import ./access { Member, Suites, Supervisor }
 import ./layout { Family, Listing, Setup }
-import ./names { Name }
+import ./names { Name, SetupName }
 
 pub fn add_routes(edit router: http.Router<access.Bearer>) {
   router.with(http.Options { max_body: 8 << 20, cpu: 2s }, group => {
@@ -42,7 +42,7 @@ data Summary is Json, Row {
   min_shared_per_family: MinShared,
 }
 
-data NewSetup is Json { robot: Name, object: Name, pose: Name }
+data NewSetup is Json { robot: SetupName, object: SetupName, pose: SetupName }
 data NewFamily is Json { name: Name, setups: List<NewSetup> }
 
 data NewSuite is Json {

@@ -12,7 +12,7 @@ import server/row
 import server/row_ids { Id }
 import server/verbs { Verbs }
 import ./access { Member, Supervisor, Trials }
-import ./names { Name }
+import ./names { SetupName }
 
 pub fn add_routes(edit router: http.Router<access.Bearer>) {
   router.change("POST /trials", log_trial)
@@ -20,7 +20,13 @@ pub fn add_routes(edit router: http.Router<access.Bearer>) {
   router.change("POST /trials/:id/void", void_trial)
 }
 
-data NewTrial is Json { version_id: Int, robot: Name, object: Name, pose: Name, success: Bool }
+data NewTrial is Json {
+  version_id: Int,
+  robot: SetupName,
+  object: SetupName,
+  pose: SetupName,
+  success: Bool,
+}
 
 data Trial is Json, Row {
   id: Id<Trials>,
