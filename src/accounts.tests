@@ -89,3 +89,17 @@ test "a token is shown only when it's issued" {
     expect admin().get("/accounts").json_at("items.1") == `{"id":2,"name":"ann","role":"student"}`
   })
 }
+
+test "while the database is down a token gets 503, and it works again afterward" {
+  with_server(() => {
+    callers = [admin(), enroll("ann")]
+    scenarios.set_peer("sql", :down)
+    for caller in callers {
+      expect caller.post("/methods", lab.named("pinch")).status() == 503
+    }
+
+    scenarios.set_peer("sql", :ok)
+    scenarios.wait(10s)
+    for caller in callers { expect caller.get("/methods").int_at("items.size") == 0 }
+  })
+}
