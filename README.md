@@ -12,7 +12,7 @@ A *setup* is a robot, an object and a starting pose. A *suite* groups setups int
 4. There's no verdict unless the pair shares `min_shared_per_family` setups in every family.
 5. A version ranks by how many others it beats, directly or through a chain of wins. With no verdict at all, it has no rank.
 
-NOTES.md has the open questions about these choices, and the smaller rules.
+**A student can still gain** by repeating only the setups that suit them, until every quota is full, or by starting afresh under a new version's name. NOTES.md has these and the other open questions, and the smaller rules.
 
 ## Running it
 
@@ -90,7 +90,7 @@ The proofs begin at the rows that the database returns, and end before a report 
 - How a voided trial or a rerun past the quota went makes no difference to what's counted.
 
 **Comparing**
-- Attempts that the opponent hasn't matched, whether reruns or other setups, change neither the wins, the scores nor the verdict.
+- Attempts that the opponent hasn't matched, whether reruns or other setups, change neither the wins, the scores nor the verdict. A rerun within the quota that the opponent has matched does count.
 - Each side's exact score is its success rate averaged over the families, and the verdict gives every family the same weight, with no rounding. A version that lost no round never loses it.
 - A pair has a verdict exactly when it shares enough setups in every family.
 - The win table has each pair's verdict, wins, losses and shared setups. One side's wins equal the other's losses, there and in every family, and their verdicts mirror each other.

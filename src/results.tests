@@ -172,3 +172,55 @@ test "a missing trial can be logged as it's shown, though that's longer than it 
     expect ann.get("/suites/1/comparisons/1/2").text_at("verdict") == "win"
   })
 }
+
+// ## What a student can still gain
+// NOTES.md puts each of these to the owner.
+
+fn ranks(suite: Int) -> List<(Int, Int)> {
+  reply = admin().get("/suites/{suite}/ranking")
+  List.filled_by(reply.int_at("ranking.size"), at => {
+    (reply.int_at("ranking.{at}.version_id"), reply.int_at("ranking.{at}.rank"))
+  })
+}
+
+test "repeating only an easy object turns a loss into a win, even if every setup is required" {
+  with_server(() => {
+    expect admin().post("/suites", suite_json(5, 3, [("rigid", ["mug", "bowl", "pan"])])).status()
+      == 201
+    ann = enter("ann", "mug:S bowl:F pan:F")
+    _ = enter("bo", "mug:FFFFF bowl:SSSSS pan:SSSSS")
+    expect ranks(1) == [(2, 1), (1, 2)]
+
+    log_all(ann, 1, "mug:SSSS")
+    expect ranks(1) == [(1, 1), (2, 2)]
+
+    // Nothing asks Ann for the attempts that would undo it.
+    expect ann.get("/suites/1/missing-trials").int_at("missing_trials.size") == 0
+    log_all(ann, 1, "bowl:FFFF pan:FFFF")
+    expect ranks(1) == [(2, 1), (1, 2)]
+  })
+}
+
+test "a method gets a fresh quota under a new version's name" {
+  with_server(() => {
+    add_suite()
+    ann = enter("ann", "mug:FF towel:FF")
+    _ = enter("bo", "mug:SF towel:SF")
+    log_all(ann, ann.post("/methods/1/versions", lab.named("v2")).int_at("id"), "mug:SS towel:SS")
+    expect ranks(1) == [(3, 1), (2, 2), (1, 3)]
+  })
+}
+
+test "a throwaway version lifts its owner past a rival who tied, or level with one who won" {
+  with_server(() => {
+    objects: List<Text> = ["mug", "bowl", "pan"]
+    expect admin().post("/suites", suite_json(1, 1, [("rigid", objects)])).status() == 201
+    is_tie = each(true, false)
+    ann = enter("ann", if is_tie { "mug:S pan:S" } else { "mug:F pan:S" })
+    _ = enter("bo", "mug:S bowl:F")
+    expect ranks(1) == if is_tie { [(1, 1), (2, 1)] } else { [(2, 1), (1, 2)] }
+
+    log_all(ann, add_version(ann, "throwaway"), if is_tie { "pan:F" } else { "pan:F bowl:S" })
+    expect ranks(1) == if is_tie { [(1, 1), (2, 2), (3, 2)] } else { [(1, 1), (2, 1), (3, 1)] }
+  })
+}
