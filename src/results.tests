@@ -173,6 +173,21 @@ test "a missing trial can be logged as it's shown, though that's longer than it 
   })
 }
 
+// ## Quotas that aren't full
+
+test "repeating only an easy object doesn't turn a loss into a win" {
+  with_server(() => {
+    expect admin().post("/suites", suite_json(5, 3, [("rigid", ["mug", "bowl", "pan"])])).status()
+      == 201
+    ann = enter("ann", "mug:SSSSS bowl:F pan:F")
+    _ = enter("bo", "mug:FFFFF bowl:SSSSS pan:SSSSS")
+    expect ann.get("/suites/1/comparisons/1/2").text_at("verdict") != "win"
+
+    log_all(ann, 1, "bowl:FFFF pan:FFFF")
+    expect ranks(1) == [(2, 1), (1, 2)]
+  })
+}
+
 // ## What a student can still gain
 // NOTES.md puts each of these to the owner.
 
@@ -180,24 +195,6 @@ fn ranks(suite: Int) -> List<(Int, Int)> {
   reply = admin().get("/suites/{suite}/ranking")
   List.filled_by(reply.int_at("ranking.size"), at => {
     (reply.int_at("ranking.{at}.version_id"), reply.int_at("ranking.{at}.rank"))
-  })
-}
-
-test "repeating only an easy object turns a loss into a win, even if every setup is required" {
-  with_server(() => {
-    expect admin().post("/suites", suite_json(5, 3, [("rigid", ["mug", "bowl", "pan"])])).status()
-      == 201
-    ann = enter("ann", "mug:S bowl:F pan:F")
-    _ = enter("bo", "mug:FFFFF bowl:SSSSS pan:SSSSS")
-    expect ranks(1) == [(2, 1), (1, 2)]
-
-    log_all(ann, 1, "mug:SSSS")
-    expect ranks(1) == [(1, 1), (2, 2)]
-
-    // Nothing asks Ann for the attempts that would undo it.
-    expect ann.get("/suites/1/missing-trials").int_at("missing_trials.size") == 0
-    log_all(ann, 1, "bowl:FFFF pan:FFFF")
-    expect ranks(1) == [(2, 1), (1, 2)]
   })
 }
 
