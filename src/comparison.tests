@@ -1,3 +1,4 @@
+import random
 import ./sheets { sheet }
 
 fn verdict_of(own: Str, opponent: Str, min_shared: Int = 1) -> Verdict {
@@ -48,4 +49,32 @@ test "one round decides among 50 families of different sizes" {
   var own = copy opponent
   own[49][0][0] = false
   expect compare(own, opponent, 1).verdict == :loss
+}
+
+// Two families of three setups, with up to `quota` attempts at each.
+fn random_sheet(edit rng: random.Rng, quota: Int) -> Sheet {
+  List.filled_by(2, _ => List.filled_by(3, _ => {
+    List.filled_by(min(rng.below(quota + 2), quota), _ => rng.below(2) == 0)
+  }))
+}
+
+table merit(verdict: Verdict) -> Int {
+  :no_verdict => 0
+  :loss       => 1
+  :tie        => 2
+  :win        => 3
+}
+
+test "no attempt at a setup that I've begun worsens my verdict, in any order" (seed: u64) {
+  var rng = random.new(seed)
+  quota = 1 + rng.below(4)
+  var own = random_sheet(edit rng, quota)
+  opponent = random_sheet(edit rng, quota)
+
+  for _ in 0..30 {
+    before = compare(own, opponent, 1).verdict
+    edit outcomes = own[rng.below(2)][rng.below(3)]
+    if 0 < outcomes.size < quota { outcomes.push(rng.below(2) == 0) }
+    expect merit(compare(own, opponent, 1).verdict) >= merit(before)
+  }
 }

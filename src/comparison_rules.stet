@@ -179,6 +179,33 @@ proof fn same_tally(a: [Outcomes], other: [Outcomes], b: [Outcomes]) {
   claim successes_in(a, b) == successes_in(other, b)
 }
 
+// Once I have a verdict, more attempts at setups that I've begun never worsen it, however they go.
+// So no choice of where to repeat, or when to stop, earns a win that finishing wouldn't.
+pub proof fn finishing_never_hurts(
+  a: Sheet,
+  later: Sheet,
+  b: Sheet,
+  min_shared: Int,
+  was: Comparison,
+  now: Comparison,
+) {
+  require is_comparison_of(was, a, b, min_shared), is_comparison_of(now, later, b, min_shared)
+  require every at in 0..b.size { goes_on_from(a[at], later[at]) }
+
+  claim if was.verdict != :no_verdict { now.verdict != :no_verdict }
+  claim if was.verdict == :win { now.verdict == :win }
+  claim if was.verdict == :tie { now.verdict != :loss }
+}
+
+// `later` has all of `first`'s attempts, and perhaps more at the setups that it had begun.
+spec fn goes_on_from(first: [Outcomes], later: [Outcomes]) -> Bool {
+  first.size == later.size and every at in 0..first.size {
+    (first[at].size > 0) == (later[at].size > 0)
+      and first[at].size <= later[at].size
+      and later[at][..first[at].size] == first[at]
+  }
+}
+
 // Give every family the same number of points, and split them evenly among its rounds. The verdict
 // then goes to whoever's wins are worth more.
 pub proof fn families_weigh_the_same(
