@@ -2,12 +2,10 @@
 
 ## Open questions about the spec
 
-- **Should a verdict wait for full quotas?** The spec says that choosing easy objects gains nothing, but today a student gains by choosing where to *repeat*, even if every setup is required. A family's rounds are pooled, so a setup with more of them weighs more. Say Ann always grasps the mug, and Bo the bowl and the pan, and Bo has filled a quota of 5. After one try at each Ann loses, 1/3 to 2/3. She repeats only the mug and wins, 5/7 to 2/7, and no missing trial is listed. Giving each setup equal weight would instead reward rerunning failures and stopping at a success. Counting a setup only once its quota is full would close both, but only where every setup is required, and verdicts would come later. Until this is decided, the safe suite has a quota of 1 and requires every setup, or a supervisor sees that the quotas are filled.
 - **Does a new version start afresh?** Here it does: each version of a method competes by itself, with its own quota, since otherwise an improved method could never show it. The service can't tell whether the code really changed, so a student could rerun failures under a new version's name. The old version then stays in the results with its failures, for everyone to see. Should a supervisor have to approve each version?
-- **How are unequal numbers of attempts compared?** At a shared setup, first attempt meets first attempt, second meets second, and so on while both have one. So one lucky try isn't set against the average of five, and a rerun that the rival hasn't matched changes nothing. Counting a setup only once its quota is full would let a student bury a bad start by walking away, unless every setup is required.
 - **What is too little overlap?** Each suite says how many setups a pair has to share in *every* family. So skipping a hard family gets no verdict, and not an easier one.
 - **How do verdicts become a ranking?** A version ranks by how many others it beats, directly or through a chain of wins. Versions that beat each other in a circle share a rank. Beating extra weak versions, even one's own, never passes a rival who beat you, but it can pass one with whom you have a tie or no verdict. And a throwaway version that loses to you, and beats your rival on other setups, makes a circle that brings you level with them. So the ranking is only as settled as the win table is full.
-- **How much choice of setups is too much?** An easy object helps the rival just as much, but above the suite's minimum a student still chooses which setups to try, and may pick those that suit their method. Only a minimum as large as the families removes that choice, and it leaves the choice of where to repeat (above). Nor can the service know of a trial that was never logged.
+- **How much choice of setups is too much?** An easy object helps the rival just as much, but above the suite's minimum a student still chooses which setups to try, and may pick those that suit their method. Only a minimum as large as the families removes that choice. Nor can the service know of a trial that was never logged.
 - **Should a student be able to see where a rival failed?** Today they can, by probing with a throwaway version (README.md, "What's private"), and can then enter their real version only at those setups. Any win table that's always up to date gives this away. The throwaway stays in the results under its owner's id, and a minimum as large as the families leaves no setups to choose. Should results instead be held back until a supervisor closes the suite?
 - **Are supervisors trusted not to act as someone else?** Here they are. They hand out the tokens, so any of them can sign in as any student, or as any supervisor but the admin. Ruling that out would take a sign-in that supervisors don't control, such as the university's.
 - **Should names that only look alike be the same?** Here they aren't. With an invisible character in it, such as a zero-width space or a spreadsheet's byte order mark, a trial's setup is accepted and counts nowhere, and a method's name can pass for a rival's. Should a trial be refused, or get a warning, if no suite lists its setup?
@@ -20,10 +18,11 @@
 3. What I do at a setup that my rival hasn't attempted makes no difference between us.
 4. Every task family weighs the same, however many setups or trials it has.
 5. A pair with too little overlap gets no verdict.
-6. My wins against you are exactly your losses against me.
+6. My wins against you are exactly your losses against me, unrun attempts included.
 7. I'm never ranked below a method that I beat.
 8. Another student can't learn how a trial of mine went while it counts in no suite, or why one was voided.
 9. Once my token is replaced, no change can begin with the old one, even if its request had already arrived.
+10. Where I have a verdict, running my remaining attempts at setups that I've begun never worsens it, however they go. So choosing where to repeat, or when to stop repeating, never earns a win that finishing wouldn't.
 
 ## Other rules
 

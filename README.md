@@ -7,12 +7,14 @@ An HTTP service, on Postgres, that ranks a lab's robot grasping methods only on 
 A *setup* is a robot, an object and a starting pose. A *suite* groups setups into task families. Each *version* of a method competes by itself.
 
 1. At each setup, a version's first valid attempts count, up to the suite's `quota`. If a supervisor voids one, the next takes its place.
-2. At a setup that two versions share, first attempt meets first, second meets second, and so on while both have one. Each meeting is a *round*, and a side wins it by succeeding where the other failed.
+2. A setup is *shared* when both versions have a valid attempt there, and one that only one attempted counts for neither. Every shared setup has `quota` *rounds*, in which first attempt meets first, second meets second, and so on. An attempt that hasn't been run counts as a failure until it's run. A side wins a round by succeeding where the other failed.
 3. A side's *score* is its success rate in each family's rounds, averaged over the families. The higher score wins the *verdict*, and exactly equal scores tie.
 4. There's no verdict unless the pair shares `min_shared_per_family` setups in every family.
 5. A version ranks by how many others it beats, directly or through a chain of wins. With no verdict at all, it has no rank.
 
-**A student can still gain** by repeating only the setups that suit them, until every quota is full, or by starting afresh under a new version's name. NOTES.md has these and the other open questions, and the smaller rules.
+**Students: finish each setup that you begin.** Once a rival has attempted it too, every attempt that you've left there counts as a failure. Running them can never worsen a verdict that you have.
+
+**A student can still gain** by starting afresh under a new version's name. NOTES.md has this and the other open questions, and the smaller rules.
 
 ## Running it
 

@@ -1,8 +1,8 @@
 // Compares two versions on a suite.
 //
-// At a setup that both attempted, their counted attempts are paired off in order, for as long as
-// both have one. Each pair is a *round*, which one wins if it succeeded where the other failed. So
-// both are judged on the same setups, and on the same number of attempts at each.
+// A setup that both attempted has one *round* for each attempt of the quota. First attempt meets
+// first, and so on, and one side wins a round if it succeeded where the other didn't. An attempt
+// that hasn't been run counts as a failure, so nobody gains by holding one back.
 part comparison_rules
 
 import big { Integer }
@@ -12,6 +12,9 @@ import ./counting { Outcomes }
 // One version's outcomes in a suite, by family and then by setup.
 pub type Sheet = List<List<Outcomes>>
 
+// What a suite asks of each pair.
+pub data Rules { quota: Size, min_shared: Int } where quota >= 1 and min_shared >= 1
+
 // How a version did against its opponent in one family.
 pub data Tally {
   shared_setups: Int = 0,
@@ -19,6 +22,8 @@ pub data Tally {
   wins: Int = 0,
   losses: Int = 0,
   both_succeeded: Int = 0,
+  unrun: Int = 0,  // How many attempts it has left at the shared setups.
+  opponent_unrun: Int = 0,
 }
 
 pub type Verdict = win | loss | tie | no_verdict
@@ -33,13 +38,13 @@ pub data Comparison {
   verdict: Verdict,
 }
 
-pub fn compare(own: Sheet, opponent: Sheet, min_shared: Int) -> Comparison {
-  require own.size == opponent.size and min_shared >= 1
+pub fn compare(own: Sheet, opponent: Sheet, rules: Rules) -> Comparison {
+  require own.size == opponent.size
 
-  claim is_comparison_of(result, own, opponent, min_shared)
+  claim is_comparison_of(result, own, opponent, rules)
 
-  families = List.filled_by(own.size, family => tally(own[family], opponent[family]))
-  if families.any(family => family.shared_setups < min_shared) {
+  families = List.filled_by(own.size, family => tally(own[family], opponent[family], rules.quota))
+  if families.any(family => family.shared_setups < rules.min_shared) {
     return Comparison { families, scores: none, verdict: :no_verdict }
   }
 
@@ -49,44 +54,52 @@ pub fn compare(own: Sheet, opponent: Sheet, min_shared: Int) -> Comparison {
   Comparison { families, scores, verdict }
 }
 
-fn tally(own: [Outcomes], opponent: [Outcomes]) -> Tally {
+fn tally(own: [Outcomes], opponent: [Outcomes], quota: Size) -> Tally {
   require own.size == opponent.size
 
-  claim is_tally_of(result, own, opponent)
-  claim result.rounds >= result.shared_setups
+  claim is_tally_of(result, own, opponent, quota)
 
   var total = Tally {}
   for setup in 0..own.size {
-    invariant total.rounds == range_list(0, setup).sum(at => rounds_at(own[at], opponent[at]))
+    invariant total.rounds
+      == range_list(0, setup).sum(at => rounds_at(own[at], opponent[at], quota))
     invariant total.wins == range_list(0, setup).sum(at => wins_at(own[at], opponent[at]))
     invariant total.losses == range_list(0, setup).sum(at => wins_at(opponent[at], own[at]))
     invariant total.wins + total.both_succeeded
       == range_list(0, setup).sum(at => successes_at(own[at], opponent[at]))
     invariant total.losses + total.both_succeeded
       == range_list(0, setup).sum(at => successes_at(opponent[at], own[at]))
+    invariant total.unrun == range_list(0, setup).sum(at => unrun_at(own[at], opponent[at], quota))
+    invariant total.opponent_unrun
+      == range_list(0, setup).sum(at => unrun_at(opponent[at], own[at], quota))
 
     (ours, theirs) = (own[setup][..], opponent[setup][..])
-    rounds = min(ours.size, theirs.size)
-    if rounds > 0 { total.shared_setups += 1 }
-    total.rounds += rounds
-    spec before = total
-    for round in 0..rounds {
-      invariant total.wins
-        == before.wins + range_list(0, round).count(at => ours[at] and not theirs[at])
-      invariant total.losses
-        == before.losses + range_list(0, round).count(at => theirs[at] and not ours[at])
-      invariant total.wins + total.both_succeeded
-        == before.wins + before.both_succeeded + range_list(0, round).count(at => ours[at])
-      invariant total.losses + total.both_succeeded
-        == before.losses + before.both_succeeded + range_list(0, round).count(at => theirs[at])
+    if ours.is_empty() or theirs.is_empty() { continue }
 
-      total.wins += Int(ours[round] and not theirs[round])
-      total.losses += Int(theirs[round] and not ours[round])
-      total.both_succeeded += Int(ours[round] and theirs[round])
-    }
+    (wins, losses, both_succeeded) = play_rounds(ours, theirs, quota)
+    total.shared_setups += 1
+    total.rounds += quota
+    total.wins += wins
+    total.losses += losses
+    total.both_succeeded += both_succeeded
+    total.unrun += quota - ours.size
+    total.opponent_unrun += quota - theirs.size
   }
 
   total
+}
+
+// How many of a shared setup's rounds were won, lost, and a success for both.
+fn play_rounds(ours: [Bool], theirs: [Bool], quota: Size) -> (Int, Int, Int) {
+  require 0 < ours.size <= quota and 0 < theirs.size <= quota
+
+  claim result.0 == wins_at(ours, theirs) and result.1 == wins_at(theirs, ours)
+  claim result.0 + result.2 == successes_at(ours, theirs)
+  claim result.1 + result.2 == successes_at(theirs, ours)
+
+  var both = 0
+  for round in 0..min(ours.size, theirs.size) { both += Int(ours[round] and theirs[round]) }
+  (ours.count(success => success) - both, theirs.count(success => success) - both, both)
 }
 
 // The common denominator outgrows an Int, and floats would turn some ties into wins.

@@ -1,8 +1,8 @@
 import random
 import ./sheets { sheet }
 
-fn verdict_of(own: Str, opponent: Str, min_shared: Int = 1) -> Verdict {
-  compare(sheet(own), sheet(opponent), min_shared).verdict
+fn verdict_of(own: Str, opponent: Str, quota: Size = 1, min_shared: Int = 1) -> Verdict {
+  compare(sheet(own), sheet(opponent), Rules { quota, min_shared }).verdict
 }
 
 test "easy objects that the opponent didn't try gain nothing" {
@@ -10,45 +10,57 @@ test "easy objects that the opponent didn't try gain nothing" {
   expect verdict_of("F S S S S", "S S S S S") == :loss
 }
 
-test "reruns that the opponent hasn't matched gain nothing" {
-  expect verdict_of("FSS", "S") == :loss
-  expect verdict_of("FSS", "F") == :tie
-  expect verdict_of("S", "SFF") == :tie
+test "an attempt that hasn't been run is a failure, and a rerun needn't wait to be matched" {
+  expect verdict_of("SSS S", "SSS SFF", quota: 3) == :tie
+  expect verdict_of("SSS SS", "SSS FSF", quota: 3) == :win
+  expect verdict_of("SSS FSS", "SSS S", quota: 3) == :win
+  expect verdict_of("SSS S", "SSS FSS", quota: 3) == :loss
 }
 
 test "a small family weighs as much as a large one" {
   // This wins three rounds and loses one, but the one is a whole family.
   expect verdict_of("S S S S | F", "F F F S | S") == :loss
-  expect verdict_of("SSS SSS | F", "FFF FFF | S") == :tie
+  expect verdict_of("SSS SSS | FFF", "FFF FFF | SSS", quota: 3) == :tie
 }
 
 test "every family needs enough shared setups" {
   expect verdict_of("S S | S -", "F F | F F", min_shared: 1) == :win
   expect verdict_of("S S | S -", "F F | F F", min_shared: 2) == :no_verdict
   expect verdict_of("S S | S -", "F F | - F") == :no_verdict
-  expect verdict_of("SSS -", "FFF F", min_shared: 2) == :no_verdict
+  expect verdict_of("SSS -", "FFF F", quota: 3, min_shared: 2) == :no_verdict
 }
 
 test "a tie is exact, though 0.1 + 0.2 isn't 0.3 in floats" {
-  expect verdict_of("SFFFFFFFFF | SSFFFFFFFF | FFFFFFFFFF", "FFFFFFFFFF | FFFFFFFFFF | SSSFFFFFFF")
-    == :tie
+  expect verdict_of(
+    "SFFFFFFFFF | SSFFFFFFFF | FFFFFFFFFF",
+    "FFFFFFFFFF | FFFFFFFFFF | SSSFFFFFFF",
+    quota: 10,
+  ) == :tie
 }
 
 test "a tally has every round, and the scores average the families" {
-  found = compare(sheet("SSFF S - | S"), sheet("SFSFS F S | S"), 1)
-  expect found.families[0]
-    == Tally { shared_setups: 2, rounds: 5, wins: 2, losses: 1, both_succeeded: 1 }
+  rules = Rules { quota: 5, min_shared: 1 }
+  found = compare(sheet("SSFSF S - | SSSSS"), sheet("SFSFS FF S | SSSSS"), rules)
+  expect found.families[0] == Tally {
+    shared_setups: 2,
+    rounds: 10,
+    wins: 3,
+    losses: 2,
+    both_succeeded: 1,
+    unrun: 4,
+    opponent_unrun: 3,
+  }
 
-  // (3/5 + 1) / 2 against (2/5 + 1) / 2
+  // (4/10 + 1) / 2 against (3/10 + 1) / 2
   scores = found.scores else panic("there's enough overlap")
-  expect "{scores.own} {scores.opponent} {scores.whole}" == "8 7 10"
+  expect "{scores.own} {scores.opponent} {scores.whole}" == "70 65 100"
 }
 
 test "one round decides among 50 families of different sizes" {
-  opponent: Sheet = List.filled_by(50, family => [List.filled(51 + family, true)])
+  opponent: Sheet = List.filled_by(50, family => List.filled(51 + family, [true]))
   var own = copy opponent
   own[49][0][0] = false
-  expect compare(own, opponent, 1).verdict == :loss
+  expect compare(own, opponent, Rules { quota: 1, min_shared: 1 }).verdict == :loss
 }
 
 // Two families of three setups, with up to `quota` attempts at each.
@@ -68,13 +80,14 @@ table merit(verdict: Verdict) -> Int {
 test "no attempt at a setup that I've begun worsens my verdict, in any order" (seed: u64) {
   var rng = random.new(seed)
   quota = 1 + rng.below(4)
+  rules = Rules { quota, min_shared: 1 }
   var own = random_sheet(edit rng, quota)
   opponent = random_sheet(edit rng, quota)
 
   for _ in 0..30 {
-    before = compare(own, opponent, 1).verdict
+    before = compare(own, opponent, rules).verdict
     edit outcomes = own[rng.below(2)][rng.below(3)]
     if 0 < outcomes.size < quota { outcomes.push(rng.below(2) == 0) }
-    expect merit(compare(own, opponent, 1).verdict) >= merit(before)
+    expect merit(compare(own, opponent, rules).verdict) >= merit(before)
   }
 }

@@ -4,16 +4,13 @@ part of comparison
 // ## What the claims mean
 
 // What `compare` returns. There's a verdict exactly when every family has enough shared setups.
-pub spec fn is_comparison_of(
-  found: Comparison,
-  own: Sheet,
-  opponent: Sheet,
-  min_shared: Int,
-) -> Bool {
+pub spec fn is_comparison_of(found: Comparison, own: Sheet, opponent: Sheet, rules: Rules) -> Bool {
   own.size == opponent.size
     and found.families.size == own.size
-    and (every at in 0..own.size { is_tally_of(found.families[at], own[at], opponent[at]) })
-    and (found.verdict != :no_verdict) == have_enough_overlap(own, opponent, min_shared)
+    and (every at in 0..own.size {
+      is_tally_of(found.families[at], own[at], opponent[at], rules.quota)
+    })
+    and (found.verdict != :no_verdict) == have_enough_overlap(own, opponent, rules)
     and (found.verdict == :no_verdict) == (found.scores is none)
     and (if found.scores is some(scores) { are_scores_of(scores, found.families) })
     and if found.verdict != :no_verdict {
@@ -22,19 +19,34 @@ pub spec fn is_comparison_of(
     }
 }
 
-pub spec fn have_enough_overlap(own: Sheet, opponent: Sheet, min_shared: Int) -> Bool {
-  every at in 0..min(own.size, opponent.size) { shared_in(own[at], opponent[at]) >= min_shared }
+pub spec fn have_enough_overlap(own: Sheet, opponent: Sheet, rules: Rules) -> Bool {
+  every at in 0..min(own.size, opponent.size) {
+    shared_in(own[at], opponent[at]) >= rules.min_shared
+  }
 }
 
-spec fn rounds_at(ours: [Bool], theirs: [Bool]) -> Int { min(ours.size, theirs.size) }
+spec fn is_shared(ours: [Bool], theirs: [Bool]) -> Bool { ours.size > 0 and theirs.size > 0 }
+
+// An attempt that hasn't been run is a failure.
+spec fn succeeded(outcomes: [Bool], round: Int) -> Bool {
+  0 <= round < outcomes.size and outcomes[round]
+}
+
+spec fn rounds_at(ours: [Bool], theirs: [Bool], quota: Int) -> Int {
+  if is_shared(ours, theirs) { quota } else { 0 }
+}
 
 spec fn wins_at(ours: [Bool], theirs: [Bool]) -> Int {
-  range_list(0, rounds_at(ours, theirs)).count(round => ours[round] and not theirs[round])
+  if not is_shared(ours, theirs) { return 0 }
+  range_list(0, ours.size).count(round => succeeded(ours, round) and not succeeded(theirs, round))
 }
 
-// Only the successes in rounds, so not those that the opponent hasn't matched.
 spec fn successes_at(ours: [Bool], theirs: [Bool]) -> Int {
-  range_list(0, rounds_at(ours, theirs)).count(round => ours[round])
+  if is_shared(ours, theirs) { ours.count(success => success) } else { 0 }
+}
+
+spec fn unrun_at(ours: [Bool], theirs: [Bool], quota: Int) -> Int {
+  if is_shared(ours, theirs) { quota - ours.size } else { 0 }
 }
 
 pub spec fn shared_in(own: [Outcomes], opponent: [Outcomes]) -> Int {
@@ -42,8 +54,12 @@ pub spec fn shared_in(own: [Outcomes], opponent: [Outcomes]) -> Int {
     .count(at => own[at].size > 0 and opponent[at].size > 0)
 }
 
-spec fn rounds_in(own: [Outcomes], opponent: [Outcomes]) -> Int {
-  range_list(0, min(own.size, opponent.size)).sum(at => rounds_at(own[at], opponent[at]))
+spec fn rounds_in(own: [Outcomes], opponent: [Outcomes], quota: Int) -> Int {
+  range_list(0, min(own.size, opponent.size)).sum(at => rounds_at(own[at], opponent[at], quota))
+}
+
+spec fn unrun_in(own: [Outcomes], opponent: [Outcomes], quota: Int) -> Int {
+  range_list(0, min(own.size, opponent.size)).sum(at => unrun_at(own[at], opponent[at], quota))
 }
 
 spec fn wins_in(own: [Outcomes], opponent: [Outcomes]) -> Int {
@@ -54,13 +70,15 @@ spec fn successes_in(own: [Outcomes], opponent: [Outcomes]) -> Int {
   range_list(0, min(own.size, opponent.size)).sum(at => successes_at(own[at], opponent[at]))
 }
 
-spec fn is_tally_of(found: Tally, own: [Outcomes], opponent: [Outcomes]) -> Bool {
+spec fn is_tally_of(found: Tally, own: [Outcomes], opponent: [Outcomes], quota: Int) -> Bool {
   found.shared_setups == shared_in(own, opponent)
-    and found.rounds == rounds_in(own, opponent)
+    and found.rounds == rounds_in(own, opponent, quota)
     and found.wins == wins_in(own, opponent)
     and found.losses == wins_in(opponent, own)
     and found.wins + found.both_succeeded == successes_in(own, opponent)
     and found.losses + found.both_succeeded == successes_in(opponent, own)
+    and found.unrun == unrun_in(own, opponent, quota)
+    and found.opponent_unrun == unrun_in(opponent, own, quota)
 }
 
 // `scores_are_mean_rates` says what these fractions come to.
@@ -102,11 +120,11 @@ spec fn sum_of_rates(families: [Tally], side: Side) -> Int {
 pub proof fn both_sides_agree(
   a: Sheet,
   b: Sheet,
-  min_shared: Int,
+  rules: Rules,
   ours: Comparison,
   theirs: Comparison,
 ) {
-  require is_comparison_of(ours, a, b, min_shared), is_comparison_of(theirs, b, a, min_shared)
+  require is_comparison_of(ours, a, b, rules), is_comparison_of(theirs, b, a, rules)
 
   claim every at in 0..a.size { are_mirrored(ours.families[at], theirs.families[at]) }
   claim (ours.verdict == :win) == (theirs.verdict == :loss)
@@ -127,6 +145,8 @@ spec fn are_mirrored(ours: Tally, theirs: Tally) -> Bool {
     and ours.both_succeeded == theirs.both_succeeded
     and ours.rounds == theirs.rounds
     and ours.shared_setups == theirs.shared_setups
+    and ours.unrun == theirs.opponent_unrun
+    and ours.opponent_unrun == theirs.unrun
 }
 
 proof fn mirrored_lead(ours: [Tally], theirs: [Tally]) {
@@ -140,18 +160,18 @@ proof fn mirrored_lead(ours: [Tally], theirs: [Tally]) {
   }
 }
 
-// Attempts that the opponent hasn't matched make no difference, whether they're reruns or are at
-// setups that the opponent hasn't tried. `a` and `other` may differ in those, and in nothing else.
-pub proof fn unmatched_attempts_gain_nothing(
+// Attempts at setups that the opponent hasn't tried make no difference. `a` and `other` may differ
+// in those, and in nothing else.
+pub proof fn unshared_setups_gain_nothing(
   a: Sheet,
   other: Sheet,
   b: Sheet,
-  min_shared: Int,
+  rules: Rules,
   first: Comparison,
   second: Comparison,
 ) {
-  require is_comparison_of(first, a, b, min_shared), is_comparison_of(second, other, b, min_shared)
-  require every at in 0..b.size { agree_where_matched(a[at], other[at], b[at]) }
+  require is_comparison_of(first, a, b, rules), is_comparison_of(second, other, b, rules)
+  require every at in 0..b.size { agree_where_tried(a[at], other[at], b[at]) }
 
   claim first.verdict == second.verdict and first.families == second.families
   claim if first.scores is some(was) and second.scores is some(now) {
@@ -161,22 +181,25 @@ pub proof fn unmatched_attempts_gain_nothing(
   }
 
   prove every at in 0..b.size { first.families[at] == second.families[at] } by {
-    same_tally(a[at], other[at], b[at])
+    same_tally(a[at], other[at], b[at], rules.quota)
   }
 }
 
-spec fn agree_where_matched(a: [Outcomes], other: [Outcomes], b: [Outcomes]) -> Bool {
+spec fn agree_where_tried(a: [Outcomes], other: [Outcomes], b: [Outcomes]) -> Bool {
   a.size == b.size and other.size == b.size and every at in 0..b.size {
-    a[at][..min(a[at].size, b[at].size)] == other[at][..min(other[at].size, b[at].size)]
+    if b[at].size > 0 { a[at] == other[at] }
   }
 }
 
-proof fn same_tally(a: [Outcomes], other: [Outcomes], b: [Outcomes]) {
-  require agree_where_matched(a, other, b)
+proof fn same_tally(a: [Outcomes], other: [Outcomes], b: [Outcomes], quota: Int) {
+  require agree_where_tried(a, other, b)
 
-  claim shared_in(a, b) == shared_in(other, b) and rounds_in(a, b) == rounds_in(other, b)
+  claim shared_in(a, b) == shared_in(other, b)
+  claim rounds_in(a, b, quota) == rounds_in(other, b, quota)
   claim wins_in(a, b) == wins_in(other, b) and wins_in(b, a) == wins_in(b, other)
   claim successes_in(a, b) == successes_in(other, b)
+  claim unrun_in(a, b, quota) == unrun_in(other, b, quota)
+  claim unrun_in(b, a, quota) == unrun_in(b, other, quota)
 }
 
 // Once I have a verdict, more attempts at setups that I've begun never worsen it, however they go.
@@ -185,11 +208,11 @@ pub proof fn finishing_never_hurts(
   a: Sheet,
   later: Sheet,
   b: Sheet,
-  min_shared: Int,
+  rules: Rules,
   was: Comparison,
   now: Comparison,
 ) {
-  require is_comparison_of(was, a, b, min_shared), is_comparison_of(now, later, b, min_shared)
+  require is_comparison_of(was, a, b, rules), is_comparison_of(now, later, b, rules)
   require every at in 0..b.size { goes_on_from(a[at], later[at]) }
 
   claim if was.verdict != :no_verdict { now.verdict != :no_verdict }
@@ -211,14 +234,16 @@ spec fn goes_on_from(first: [Outcomes], later: [Outcomes]) -> Bool {
 pub proof fn families_weigh_the_same(
   a: Sheet,
   b: Sheet,
-  min_shared: Int,
+  rules: Rules,
   points: Int,
   per_round: [Int],
   found: Comparison,
 ) {
-  require is_comparison_of(found, a, b, min_shared)
+  require is_comparison_of(found, a, b, rules)
   require points > 0 and per_round.size == a.size
-  require every at in 0..a.size { per_round[at] * rounds_in(a[at], b[at]) == points }
+  require every at in 0..a.size {
+    per_round[at] * rounds_in(a[at], b[at], rules.quota) == points
+  }
 
   spec margin =
     range_list(0, a.size).sum(at => per_round[at] * (wins_in(a[at], b[at]) - wins_in(b[at], a[at])))
@@ -250,14 +275,16 @@ proof fn lead_in_points(families: [Tally], points: Int, per_round: [Int]) {
 pub proof fn scores_are_mean_rates(
   a: Sheet,
   b: Sheet,
-  min_shared: Int,
+  rules: Rules,
   points: Int,
   per_round: [Int],
   found: Comparison,
 ) {
-  require is_comparison_of(found, a, b, min_shared)
+  require is_comparison_of(found, a, b, rules)
   require points > 0 and per_round.size == a.size and a.size > 0
-  require every at in 0..a.size { per_round[at] * rounds_in(a[at], b[at]) == points }
+  require every at in 0..a.size {
+    per_round[at] * rounds_in(a[at], b[at], rules.quota) == points
+  }
 
   spec ours = range_list(0, a.size).sum(at => per_round[at] * successes_in(a[at], b[at]))
   spec theirs = range_list(0, a.size).sum(at => per_round[at] * successes_in(b[at], a[at]))
@@ -312,8 +339,8 @@ proof fn rates_in_points(families: [Tally], side: Side, points: Int, per_round: 
 }
 
 // Nobody loses to an opponent who never succeeded where they failed.
-pub proof fn no_loss_without_a_lost_round(a: Sheet, b: Sheet, min_shared: Int, found: Comparison) {
-  require is_comparison_of(found, a, b, min_shared)
+pub proof fn no_loss_without_a_lost_round(a: Sheet, b: Sheet, rules: Rules, found: Comparison) {
+  require is_comparison_of(found, a, b, rules)
   require every family in found.families { family.losses == 0 }
 
   claim found.verdict != :loss

@@ -2,7 +2,7 @@
 // each version has attempted, so its advice can't favor anyone or give away an outcome.
 part gaps_rules
 
-import ./comparison { Comparison, Sheet, have_enough_overlap, is_comparison_of, shared_in }
+import ./comparison { Comparison, Rules, Sheet, have_enough_overlap, is_comparison_of, shared_in }
 import ./counting { Outcomes }
 
 // A setup that an entrant hasn't attempted, and what one trial there would do. The first three
@@ -17,13 +17,11 @@ pub data Gap {
 }
 
 // Returns the `limit` best gaps of these entrants. Each is judged as if it were the only new trial.
-pub fn best(sheets: [Sheet], entrants: [Int], min_shared: Int, limit: Size) -> List<Gap> {
+pub fn best(sheets: [Sheet], entrants: [Int], rules: Rules, limit: Size) -> List<Gap> {
   require sheets.all(sheet => have_same_shape(sheet, sheets[0]))
 
   claim result.size <= limit
-  claim every gap in result {
-    entrants.has(gap.entrant) and is_useful(gap, sheets, min_shared)
-  }
+  claim every gap in result { entrants.has(gap.entrant) and is_useful(gap, sheets, rules) }
 
   // The best come first, and none is listed twice unless its entrant is.
   claim is_best_first(result)
@@ -31,7 +29,7 @@ pub fn best(sheets: [Sheet], entrants: [Int], min_shared: Int, limit: Size) -> L
 
   // A useful trial is only left out of a full list, which has nothing worse.
   claim every gap: Gap {
-    if entrants.has(gap.entrant) and is_useful(gap, sheets, min_shared) {
+    if entrants.has(gap.entrant) and is_useful(gap, sheets, rules) {
       result.has(gap) or is_crowded_out(gap, result, limit)
     }
   }
@@ -42,12 +40,12 @@ pub fn best(sheets: [Sheet], entrants: [Int], min_shared: Int, limit: Size) -> L
 
     // The list only gets better, so a gap that was dropped could never have come back.
     invariant every gap: Gap {
-      if entrants[..at].has(gap.entrant) and is_useful(gap, sheets, min_shared) {
+      if entrants[..at].has(gap.entrant) and is_useful(gap, sheets, rules) {
         found.has(gap) or is_crowded_out(gap, found, limit)
       }
     }
 
-    found = best_of_both(found, gaps_of(sheets, entrant, min_shared), limit)
+    found = best_of_both(found, gaps_of(sheets, entrant, rules), limit)
   }
 
   found
@@ -87,11 +85,11 @@ fn have_same_shape(a: Sheet, b: Sheet) -> Bool {
 }
 
 // The gaps that would help at least one pair, in the suite's order.
-fn gaps_of(sheets: [Sheet], entrant: Int, min_shared: Int) -> List<Gap> {
+fn gaps_of(sheets: [Sheet], entrant: Int, rules: Rules) -> List<Gap> {
   proved require every sheet in sheets { are_same_shape(sheet, sheets[0]) }
 
   claim every gap: Gap {
-    result.count_of(gap) == Int(gap.entrant == entrant and is_useful(gap, sheets, min_shared))
+    result.count_of(gap) == Int(gap.entrant == entrant and is_useful(gap, sheets, rules))
   }
 
   own = sheets[entrant]
@@ -101,17 +99,17 @@ fn gaps_of(sheets: [Sheet], entrant: Int, min_shared: Int) -> List<Gap> {
 
   for other, opponent in sheets {
     invariant every at in 0..own.size {
-      has_counted(by_family[at], sheets, entrant, at, other, min_shared)
+      has_counted(by_family[at], sheets, entrant, at, other, rules)
     }
 
     if other == entrant { continue }
-    needs = List.filled_by(own.size, family => need(own[family], opponent[family], min_shared))
+    needs = List.filled_by(own.size, family => need(own[family], opponent[family], rules))
     is_one_short = needs.sum(each => each.trials()) == 1
-    prove is_one_short == (trials_needed(own, opponent, min_shared) == 1)
+    prove is_one_short == (trials_needed(own, opponent, rules) == 1)
 
     for family in 0..own.size {
       invariant every at in 0..family {
-        has_counted(by_family[at], sheets, entrant, at, other + 1, min_shared)
+        has_counted(by_family[at], sheets, entrant, at, other + 1, rules)
       }
 
       spec before = by_family[family]
@@ -129,7 +127,7 @@ fn gaps_of(sheets: [Sheet], entrant: Int, min_shared: Int) -> List<Gap> {
         entrant,
         family,
         other,
-        min_shared,
+        rules,
         needs[family],
       )
     }
@@ -137,9 +135,9 @@ fn gaps_of(sheets: [Sheet], entrant: Int, min_shared: Int) -> List<Gap> {
 
   prove every gap: Gap {
     those_that_help(by_family).count_of(gap)
-      == Int(gap.entrant == entrant and is_useful(gap, sheets, min_shared))
+      == Int(gap.entrant == entrant and is_useful(gap, sheets, rules))
   } by {
-    useful_is_listed_once(gap, by_family, sheets, entrant, min_shared)
+    useful_is_listed_once(gap, by_family, sheets, entrant, rules)
   }
 
   by_family.flat_map(gaps => {
@@ -176,10 +174,10 @@ data Need {
   half_done: Int,  // How many setups only one of them has attempted.
 }
 
-fn need(own: [Outcomes], opponent: [Outcomes], min_shared: Int) -> Need {
+fn need(own: [Outcomes], opponent: [Outcomes], rules: Rules) -> Need {
   require own.size == opponent.size
 
-  claim is_need_of(result, own, opponent, min_shared)
+  claim is_need_of(result, own, opponent, rules)
 
   var shared = 0, half_done = 0
   for setup in 0..own.size {
@@ -188,7 +186,7 @@ fn need(own: [Outcomes], opponent: [Outcomes], min_shared: Int) -> Need {
     if attempted_by == 1 { half_done += 1 }
   }
 
-  Need { setups: max(min_shared - shared, 0), half_done }
+  Need { setups: max(rules.min_shared - shared, 0), half_done }
 }
 
 // The fewest trials that meet the need. A setup that neither has attempted takes two.

@@ -3,7 +3,7 @@ import ./sheets { sheet }
 // Each gap as "entrant@family.setup completes/advances/shares".
 fn listed(texts: [Str], min_shared: Int = 1, limit: Size = 100) -> List<Text> {
   everyone = List.filled_by(texts.size, at => at)
-  best(texts.map(text => sheet(text)), everyone, min_shared, limit).map(gap => {
+  best(texts.map(text => sheet(text)), everyone, Rules { quota: 1, min_shared }, limit).map(gap => {
     "{gap.entrant}@{gap.family}.{gap.setup} {gap.completes}/{gap.advances}/{gap.shares}"
   })
 }

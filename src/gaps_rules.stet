@@ -5,9 +5,9 @@ part of gaps
 
 // The entrant hasn't attempted the setup, and each count is of the opponents for whom a trial there
 // would make that difference.
-pub spec fn is_gap_of(gap: Gap, sheets: [Sheet], min_shared: Int) -> Bool {
+pub spec fn is_gap_of(gap: Gap, sheets: [Sheet], rules: Rules) -> Bool {
   is_missing(sheets, gap.entrant, gap.family, gap.setup)
-    and counts_first(gap, sheets, sheets.size, min_shared)
+    and counts_first(gap, sheets, sheets.size, rules)
 }
 
 spec fn is_missing(sheets: [Sheet], entrant: Int, family: Int, setup: Int) -> Bool {
@@ -18,7 +18,7 @@ spec fn is_untried(sheet: Sheet, family: Int, setup: Int) -> Bool {
   0 <= family < sheet.size and 0 <= setup < sheet[family].size and sheet[family][setup].size == 0
 }
 
-spec fn counts_first(gap: Gap, sheets: [Sheet], done: Int, min_shared: Int) -> Bool {
+spec fn counts_first(gap: Gap, sheets: [Sheet], done: Int, rules: Rules) -> Bool {
   if not is_missing(sheets, gap.entrant, gap.family, gap.setup) or done > sheets.size {
     return false
   }
@@ -26,9 +26,9 @@ spec fn counts_first(gap: Gap, sheets: [Sheet], done: Int, min_shared: Int) -> B
   own = sheets[gap.entrant]
   after = with_trial(own, gap.family, gap.setup, true)
   gap.completes == range_list(0, done)
-      .count(at => at != gap.entrant and completes(own, after, sheets[at], min_shared))
+      .count(at => at != gap.entrant and completes(own, after, sheets[at], rules))
     and gap.advances == range_list(0, done)
-      .count(at => at != gap.entrant and advances(own, after, sheets[at], min_shared))
+      .count(at => at != gap.entrant and advances(own, after, sheets[at], rules))
     and gap.shares
       == range_list(0, done).count(at => at != gap.entrant and shares(own, after, sheets[at]))
 }
@@ -38,15 +38,14 @@ spec fn with_trial(sheet: Sheet, family: Int, setup: Int, success: Bool) -> Shee
   sheet.with_item_at(family, sheet[family].with_item_at(setup, [success]))
 }
 
-spec fn completes(before: Sheet, after: Sheet, opponent: Sheet, min_shared: Int) -> Bool {
+spec fn completes(before: Sheet, after: Sheet, opponent: Sheet, rules: Rules) -> Bool {
   opaque
-  not have_enough_overlap(before, opponent, min_shared)
-    and have_enough_overlap(after, opponent, min_shared)
+  not have_enough_overlap(before, opponent, rules) and have_enough_overlap(after, opponent, rules)
 }
 
-spec fn advances(before: Sheet, after: Sheet, opponent: Sheet, min_shared: Int) -> Bool {
+spec fn advances(before: Sheet, after: Sheet, opponent: Sheet, rules: Rules) -> Bool {
   opaque
-  trials_needed(after, opponent, min_shared) < trials_needed(before, opponent, min_shared)
+  trials_needed(after, opponent, rules) < trials_needed(before, opponent, rules)
 }
 
 spec fn shares(before: Sheet, after: Sheet, opponent: Sheet) -> Bool {
@@ -56,16 +55,15 @@ spec fn shares(before: Sheet, after: Sheet, opponent: Sheet) -> Bool {
   }
 }
 
-spec fn trials_needed(own: Sheet, opponent: Sheet, min_shared: Int) -> Int {
-  range_list(0, min(own.size, opponent.size))
-    .sum(at => needed_in(own[at], opponent[at], min_shared))
+spec fn trials_needed(own: Sheet, opponent: Sheet, rules: Rules) -> Int {
+  range_list(0, min(own.size, opponent.size)).sum(at => needed_in(own[at], opponent[at], rules))
 }
 
 // Each setup that's lacking takes one trial while there are half-done ones, and then two.
-spec fn needed_in(own: [Outcomes], opponent: [Outcomes], min_shared: Int) -> Int {
-  claim result >= 0 and (result == 0) == (shared_in(own, opponent) >= min_shared)
+spec fn needed_in(own: [Outcomes], opponent: [Outcomes], rules: Rules) -> Int {
+  claim result >= 0 and (result == 0) == (shared_in(own, opponent) >= rules.min_shared)
 
-  lacking = max(min_shared - shared_in(own, opponent), 0)
+  lacking = max(rules.min_shared - shared_in(own, opponent), 0)
   2 * lacking - min(lacking, half_done_in(own, opponent))
 }
 
@@ -76,9 +74,9 @@ spec fn half_done_in(own: [Outcomes], opponent: [Outcomes]) -> Int {
 
 spec fn helps(gap: Gap) -> Bool { gap.completes > 0 or gap.advances > 0 or gap.shares > 0 }
 
-spec fn is_useful(gap: Gap, sheets: [Sheet], min_shared: Int) -> Bool {
+spec fn is_useful(gap: Gap, sheets: [Sheet], rules: Rules) -> Bool {
   opaque
-  is_gap_of(gap, sheets, min_shared) and helps(gap)
+  is_gap_of(gap, sheets, rules) and helps(gap)
 }
 
 spec fn is_as_good(gap: Gap, other: Gap) -> Bool {
@@ -108,12 +106,12 @@ spec fn are_same_shape(a: Sheet, b: Sheet) -> Bool {
 pub proof fn trial_gives_promised_verdicts(
   gap: Gap,
   sheets: [Sheet],
-  min_shared: Int,
+  rules: Rules,
   success: Bool,
   was: [Comparison],
   now: [Comparison],
 ) {
-  require is_gap_of(gap, sheets, min_shared)
+  require is_gap_of(gap, sheets, rules)
   require every sheet in sheets { are_same_shape(sheet, sheets[0]) }
 
   spec own = sheets[gap.entrant]
@@ -121,8 +119,7 @@ pub proof fn trial_gives_promised_verdicts(
 
   require was.size == sheets.size and now.size == sheets.size
   require every at, sheet in sheets {
-    is_comparison_of(was[at], own, sheet, min_shared)
-      and is_comparison_of(now[at], after, sheet, min_shared)
+    is_comparison_of(was[at], own, sheet, rules) and is_comparison_of(now[at], after, sheet, rules)
   }
 
   claim gap.completes == range_list(0, sheets.size).count(at => {
@@ -135,20 +132,20 @@ pub proof fn trial_gives_promised_verdicts(
 
   spec promised = with_trial(own, gap.family, gap.setup, true)
   prove every at in 0..sheets.size {
-    completes(own, promised, sheets[at], min_shared)
+    completes(own, promised, sheets[at], rules)
         == (was[at].verdict == :no_verdict and now[at].verdict != :no_verdict)
       and if was[at].verdict != :no_verdict { now[at].verdict != :no_verdict }
   } by {
-    effect_of_trial(own, sheets[at], gap.family, gap.setup, true, min_shared)
-    effect_of_trial(own, sheets[at], gap.family, gap.setup, success, min_shared)
-    none_needed(own, sheets[at], min_shared)
+    effect_of_trial(own, sheets[at], gap.family, gap.setup, true, rules)
+    effect_of_trial(own, sheets[at], gap.family, gap.setup, success, rules)
+    none_needed(own, sheets[at], rules)
   }
 }
 
 // ## What one trial does to one pair
 
-spec fn is_need_of(found: Need, own: [Outcomes], opponent: [Outcomes], min_shared: Int) -> Bool {
-  found.setups == max(min_shared - shared_in(own, opponent), 0)
+spec fn is_need_of(found: Need, own: [Outcomes], opponent: [Outcomes], rules: Rules) -> Bool {
+  found.setups == max(rules.min_shared - shared_in(own, opponent), 0)
     and found.half_done == half_done_in(own, opponent)
 }
 
@@ -170,10 +167,9 @@ proof fn effect_in_family(own: [Outcomes], opponent: [Outcomes], setup: Int, suc
   )
 }
 
-proof fn none_needed(own: Sheet, opponent: Sheet, min_shared: Int) {
-  claim trials_needed(own, opponent, min_shared) >= 0
-  claim (trials_needed(own, opponent, min_shared) == 0)
-    == have_enough_overlap(own, opponent, min_shared)
+proof fn none_needed(own: Sheet, opponent: Sheet, rules: Rules) {
+  claim trials_needed(own, opponent, rules) >= 0
+  claim (trials_needed(own, opponent, rules) == 0) == have_enough_overlap(own, opponent, rules)
 }
 
 proof fn effect_of_trial(
@@ -182,34 +178,32 @@ proof fn effect_of_trial(
   family: Int,
   setup: Int,
   success: Bool,
-  min_shared: Int,
+  rules: Rules,
 ) {
   require are_same_shape(own, opponent), is_untried(own, family, setup)
 
   spec after = with_trial(own, family, setup, success)
   spec is_shared = opponent[family][setup].size > 0
-  spec lacking = min_shared - shared_in(own[family], opponent[family])
+  spec lacking = rules.min_shared - shared_in(own[family], opponent[family])
   spec is_cut = if is_shared {
     lacking > 0
   } else {
     lacking > half_done_in(own[family], opponent[family])
   }
 
-  claim trials_needed(after, opponent, min_shared)
-    == trials_needed(own, opponent, min_shared) - Int(is_cut)
+  claim trials_needed(after, opponent, rules) == trials_needed(own, opponent, rules) - Int(is_cut)
   claim shares(own, after, opponent) == is_shared
-  claim advances(own, after, opponent, min_shared) == is_cut
-  claim completes(own, after, opponent, min_shared)
-    == (is_cut and trials_needed(own, opponent, min_shared) == 1)
+  claim advances(own, after, opponent, rules) == is_cut
+  claim completes(own, after, opponent, rules)
+    == (is_cut and trials_needed(own, opponent, rules) == 1)
 
   effect_in_family(own[family], opponent[family], setup, success)
-  none_needed(own, opponent, min_shared)
-  none_needed(after, opponent, min_shared)
-  prove needed_in(after[family], opponent[family], min_shared)
-    == needed_in(own[family], opponent[family], min_shared) - Int(is_cut)
+  none_needed(own, opponent, rules)
+  none_needed(after, opponent, rules)
+  prove needed_in(after[family], opponent[family], rules)
+    == needed_in(own[family], opponent[family], rules) - Int(is_cut)
   prove every at in 0..own.size { at == family or after[at] == own[at] }
-  prove trials_needed(after, opponent, min_shared)
-    == trials_needed(own, opponent, min_shared) - Int(is_cut)
+  prove trials_needed(after, opponent, rules) == trials_needed(own, opponent, rules) - Int(is_cut)
 }
 
 // ## Counting the opponents
@@ -222,7 +216,7 @@ spec fn has_counted(
   entrant: Int,
   family: Int,
   done: Int,
-  min_shared: Int,
+  rules: Rules,
 ) -> Bool {
   0 <= entrant < sheets.size
     and 0 <= family < sheets[entrant].size
@@ -232,7 +226,7 @@ spec fn has_counted(
         and gap.family == family
         and gap.setup == setup
         and if is_missing(sheets, entrant, family, setup) {
-          counts_first(gap, sheets, done, min_shared)
+          counts_first(gap, sheets, done, rules)
         } else {
           not helps(gap)
         }
@@ -279,34 +273,34 @@ proof fn one_more_opponent(
   entrant: Int,
   family: Int,
   other: Int,
-  min_shared: Int,
+  rules: Rules,
   lack: Need,
 ) {
-  require has_counted(before, sheets, entrant, family, other, min_shared)
+  require has_counted(before, sheets, entrant, family, other, rules)
   require 0 <= other < sheets.size and other != entrant
 
   spec own = sheets[entrant]
   spec opponent = sheets[other]
 
-  require are_same_shape(own, opponent), is_need_of(lack, own[family], opponent[family], min_shared)
+  require are_same_shape(own, opponent), is_need_of(lack, own[family], opponent[family], rules)
   require are_raised(
     before,
     after,
     own[family],
     opponent[family],
     lack,
-    trials_needed(own, opponent, min_shared) == 1,
+    trials_needed(own, opponent, rules) == 1,
   )
 
-  claim has_counted(after, sheets, entrant, family, other + 1, min_shared)
+  claim has_counted(after, sheets, entrant, family, other + 1, rules)
 
   prove every setup in 0..after.size {
     if is_missing(sheets, entrant, family, setup) {
-      counts_first(after[setup], sheets, other + 1, min_shared)
+      counts_first(after[setup], sheets, other + 1, rules)
     }
   } by {
-    effect_of_trial(own, opponent, family, setup, true, min_shared)
-    prove counts_first(before[setup], sheets, other, min_shared)
+    effect_of_trial(own, opponent, family, setup, true, rules)
+    prove counts_first(before[setup], sheets, other, rules)
   }
 }
 
@@ -322,18 +316,16 @@ proof fn useful_is_listed_once(
   by_family: [List<Gap>],
   sheets: [Sheet],
   entrant: Int,
-  min_shared: Int,
+  rules: Rules,
 ) {
-  require every at, gaps in by_family {
-    has_counted(gaps, sheets, entrant, at, sheets.size, min_shared)
-  }
+  require every at, gaps in by_family { has_counted(gaps, sheets, entrant, at, sheets.size, rules) }
 
-  spec is_wanted = gap.entrant == entrant and is_useful(gap, sheets, min_shared)
+  spec is_wanted = gap.entrant == entrant and is_useful(gap, sheets, rules)
   claim those_that_help(by_family).count_of(gap) == Int(is_wanted and gap.family < by_family.size)
 
   if by_family.last() is some(last) {
     spec earlier = by_family[..by_family.size - 1]
-    useful_is_listed_once(gap, earlier, sheets, entrant, min_shared)
+    useful_is_listed_once(gap, earlier, sheets, entrant, rules)
     only_at_its_setup(gap, last)
   }
 }

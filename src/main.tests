@@ -21,6 +21,8 @@ data SeenCell is Json {
   shared_setups: Int,
   wins: Int,
   losses: Int,
+  unrun: Int,
+  opponent_unrun: Int,
 }
 
 data SeenRow is Json { version: format.Flat<SeenVersion>, against: List<SeenCell> }
@@ -53,6 +55,9 @@ fn expect_cell(cell: SeenCell, a: Int, expected: Model) {
   b = cell.opponent_id
   expect cell.verdict == expected.verdict(a, b) and cell.shared_setups == expected.shared(a, b)
   expect cell.wins == expected.wins(a, b) and cell.losses == expected.wins(b, a)
+  families = expected.by_family(a, b)
+  expect cell.unrun == families.sum(family => family.unrun)
+  expect cell.opponent_unrun == families.sum(family => family.opponent_unrun)
   expect is_near(cell.score, expected.score(a, b))
   expect is_near(cell.opponent_score, expected.score(b, a))
 }

@@ -35,11 +35,26 @@ pub fn Model.entrants(self) -> List<Int> {
   })
 }
 
+fn Model.shared_among(self, a: Int, b: Int, setups: [Setup]) -> List<Setup> {
+  setups.filter(setup => @has_tried(a, setup) and @has_tried(b, setup))
+}
+
+// The version's outcomes, with a failure for each attempt that it hasn't run.
+fn Model.padded(self, version: Int, setup: Setup) -> List<Bool> {
+  var found = @outcomes(version, setup)
+  while found.size < @quota { found.push(false) }
+  found
+}
+
 fn Model.rounds(self, a: Int, b: Int, setups: [Setup]) -> List<(Bool, Bool)> {
-  setups.flat_map(setup => {
-    (ours, theirs) = (@outcomes(a, setup), @outcomes(b, setup))
-    List.filled_by(min(ours.size, theirs.size), at => (ours[at], theirs[at]))
+  @shared_among(a, b, setups).flat_map(setup => {
+    (ours, theirs) = (@padded(a, setup), @padded(b, setup))
+    List.filled_by(@quota, at => (ours[at], theirs[at]))
   })
+}
+
+fn Model.remaining(self, version: Int, setup: Setup) -> Int {
+  @quota - @outcomes(version, setup).size
 }
 
 pub fn Model.wins(self, a: Int, b: Int) -> Int {
@@ -47,7 +62,7 @@ pub fn Model.wins(self, a: Int, b: Int) -> Int {
 }
 
 pub fn Model.shared(self, a: Int, b: Int) -> Int {
-  @families.sum(family => family.setups.count(each => @has_tried(a, each) and @has_tried(b, each)))
+  @families.sum(family => @shared_among(a, b, family.setups).size)
 }
 
 pub data FamilyDetail is Json {
@@ -58,19 +73,23 @@ pub data FamilyDetail is Json {
   opponent_successes: Int,
   wins: Int,
   losses: Int,
+  unrun: Int,
+  opponent_unrun: Int,
 }
 
 pub fn Model.by_family(self, a: Int, b: Int) -> List<FamilyDetail> {
   @families.map(family => {
-    rounds = @rounds(a, b, family.setups)
+    (shared, rounds) = (@shared_among(a, b, family.setups), @rounds(a, b, family.setups))
     FamilyDetail {
       name: family.name,
-      shared_setups: family.setups.count(each => @has_tried(a, each) and @has_tried(b, each)),
+      shared_setups: shared.size,
       rounds: rounds.size,
       successes: rounds.count(round => round.0),
       opponent_successes: rounds.count(round => round.1),
       wins: rounds.count(round => round == (true, false)),
       losses: rounds.count(round => round == (false, true)),
+      unrun: shared.sum(setup => @remaining(a, setup)),
+      opponent_unrun: shared.sum(setup => @remaining(b, setup)),
     }
   })
 }

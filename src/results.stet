@@ -9,7 +9,7 @@ import server/db { Tx }
 import server/http
 import server/verbs { Verbs }
 import ./access { Member }
-import ./comparison { Comparison, Verdict }
+import ./comparison { Comparison, Rules, Verdict }
 import ./entrants { Entrant, Version }
 import ./gaps
 import ./layout { Setup }
@@ -40,10 +40,14 @@ fn load(suite_id: Int, newcomer: Int? = none) -> (Suite, List<Entrant>) {
   })
 }
 
+fn rules_of(suite: Suite) -> Rules {
+  Rules { quota: suite.quota, min_shared: suite.min_shared_per_family }
+}
+
 fn compare(suite: Suite, own: Entrant, opponent: Entrant) -> Comparison {
   claim compares(result, suite, own, opponent)
 
-  comparison.compare(own.sheet, opponent.sheet, suite.min_shared_per_family)
+  comparison.compare(own.sheet, opponent.sheet, rules_of(suite))
 }
 
 // ## The win table
@@ -57,6 +61,8 @@ data Cell {
   shared_setups: Int,
   wins: Int,
   losses: Int,
+  unrun: Int,
+  opponent_unrun: Int,
 }
 
 Cell is Json { writes_null = true }
@@ -72,6 +78,8 @@ fn Cell.new(opponent: Entrant, found: Comparison) -> Cell {
     shared_setups: found.families.sum(family => family.shared_setups),
     wins: found.families.sum(family => family.wins),
     losses: found.families.sum(family => family.losses),
+    unrun: found.families.sum(family => family.unrun),
+    opponent_unrun: found.families.sum(family => family.opponent_unrun),
   }
 }
 
@@ -199,12 +207,7 @@ fn missing_trials(suite: Suite, all: [Entrant], wanted: Wanted) -> MissingTrials
     wanted.version_id is none or wanted.version_id == all[at].version.version_id
   })
 
-  best = gaps.best(
-    all.map(entrant => entrant.sheet),
-    asked_for,
-    suite.min_shared_per_family,
-    wanted.limit,
-  )
+  best = gaps.best(all.map(entrant => entrant.sheet), asked_for, rules_of(suite), wanted.limit)
   MissingTrials {
     missing_trials: best.map(gap => MissingTrial {
       version: format.Flat(all[gap.entrant].version),
@@ -227,6 +230,8 @@ data FamilyDetail is Json {
   opponent_successes: Int,
   wins: Int,
   losses: Int,
+  unrun: Int,
+  opponent_unrun: Int,
 }
 
 data Detail is Json { version_id: Int, cell: format.Flat<Cell>, families: List<FamilyDetail> }
@@ -247,6 +252,8 @@ fn show_comparison(_: Member, edit tx: Tx, id: Int, version_id: Int, opponent_id
       opponent_successes: tally.losses + tally.both_succeeded,
       wins: tally.wins,
       losses: tally.losses,
+      unrun: tally.unrun,
+      opponent_unrun: tally.opponent_unrun,
     })
   }
 

@@ -39,13 +39,13 @@ test "the win table compares each pair from both sides" {
     expect wins.int_at("rows.size") == 3 and wins.text_at("rows.1.method") == "bo"
     expect wins.json_at("rows.0.against.0")
       == `{"opponent_id":2,"verdict":"loss","score":0.375,`
-        + `"opponent_score":0.75,"shared_setups":3,"wins":2,"losses":2}`
+        + `"opponent_score":0.75,"shared_setups":3,"wins":2,"losses":3,"unrun":1,"opponent_unrun":0}`
     expect wins.json_at("rows.1.against.0")
       == `{"opponent_id":1,"verdict":"win","score":0.75,`
-        + `"opponent_score":0.375,"shared_setups":3,"wins":2,"losses":2}`
+        + `"opponent_score":0.375,"shared_setups":3,"wins":3,"losses":2,"unrun":0,"opponent_unrun":1}`
     expect wins.json_at("rows.2.against.1")
       == `{"opponent_id":2,"verdict":"no_verdict","score":null,`
-        + `"opponent_score":null,"shared_setups":1,"wins":1,"losses":0}`
+        + `"opponent_score":null,"shared_setups":1,"wins":1,"losses":1,"unrun":1,"opponent_unrun":0}`
 
     kill()
     start([])
@@ -65,7 +65,7 @@ test "a comparison shows each family" {
     expect pair.text_at("verdict") == "no_verdict" and pair.int_at("families.1.shared_setups") == 0
     expect pair.json_at("families.0")
       == `{"name":"rigid","shared_setups":2,"rounds":4,`
-        + `"successes":3,"opponent_successes":2,"wins":2,"losses":1}`
+        + `"successes":3,"opponent_successes":2,"wins":2,"losses":1,"unrun":0,"opponent_unrun":0}`
     expect ann.get("/suites/1/comparisons/1/1").status() == 400
     expect ann.get("/suites/1/comparisons/1/9").status() == 404
   })

@@ -26,7 +26,8 @@ spec fn is_cell_of(cell: Cell, suite: Suite, own: Entrant, opponent: Entrant) ->
 
 spec fn compares(found: Comparison, suite: Suite, own: Entrant, opponent: Entrant) -> Bool {
   opaque
-  comparison.is_comparison_of(found, own.sheet, opponent.sheet, suite.min_shared_per_family)
+  rules = Rules { quota: suite.quota, min_shared: suite.min_shared_per_family }
+  comparison.is_comparison_of(found, own.sheet, opponent.sheet, rules)
 }
 
 // This leaves out how the scores are rounded.
@@ -37,6 +38,8 @@ spec fn shows(cell: Cell, found: Comparison) -> Bool {
     and cell.shared_setups == found.families.sum(family => family.shared_setups)
     and cell.wins == found.families.sum(family => family.wins)
     and cell.losses == found.families.sum(family => family.losses)
+    and cell.unrun == found.families.sum(family => family.unrun)
+    and cell.opponent_unrun == found.families.sum(family => family.opponent_unrun)
 }
 
 // The wins in my cell against you are the losses in yours against me, and our verdicts agree.
@@ -45,6 +48,7 @@ pub proof fn cells_mirror(suite: Suite, a: Entrant, b: Entrant, mine: Cell, your
 
   spec are_mirrored = mine.wins == yours.losses
     and mine.shared_setups == yours.shared_setups
+    and mine.unrun == yours.opponent_unrun
     and (mine.verdict == :win) == (yours.verdict == :loss)
     and (mine.verdict == :tie) == (yours.verdict == :tie)
   claim are_mirrored
@@ -59,7 +63,7 @@ pub proof fn cells_mirror(suite: Suite, a: Entrant, b: Entrant, mine: Cell, your
       }
     }
   } by {
-    comparison.both_sides_agree(a.sheet, b.sheet, suite.min_shared_per_family, ours, theirs)
+    comparison.both_sides_agree(a.sheet, b.sheet, rules_of(suite), ours, theirs)
   }
 }
 
@@ -125,6 +129,6 @@ proof fn verdicts_mirror(suite: Suite, a: Entrant, b: Entrant, mine: Verdict, yo
       }
     }
   } by {
-    comparison.both_sides_agree(a.sheet, b.sheet, suite.min_shared_per_family, ours, theirs)
+    comparison.both_sides_agree(a.sheet, b.sheet, rules_of(suite), ours, theirs)
   }
 }
