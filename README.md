@@ -9,7 +9,7 @@ A *setup* is a robot, an object and a starting pose. A *suite* groups setups int
 1. At each setup, a version's first valid attempts count, up to the suite's `quota`. If a supervisor voids one, the next takes its place.
 2. A setup is *shared* when both versions have a valid attempt there, and one that only one attempted counts for neither. Every shared setup has `quota` *rounds*, in which first attempt meets first, second meets second, and so on. An attempt that hasn't been run counts as a failure until it's run. A side wins a round by succeeding where the other failed.
 3. A side's *score* is its success rate in each family's rounds, averaged over the families. The higher score wins the *verdict*, and exactly equal scores tie.
-4. There's no verdict unless the pair shares `min_shared_per_family` setups in every family.
+4. A setup is *complete* when both versions have filled the quota there. There's no verdict unless the pair has `min_shared_per_family` complete setups in every family. The scores still cover all of the shared ones.
 5. A version ranks by how many others it beats, directly or through a chain of wins. With no verdict at all, it has no rank.
 
 **Students: finish each setup that you begin.** Once a rival has attempted it too, every attempt that you've left there counts as a failure. Running them can never worsen a verdict that you have.
@@ -33,7 +33,7 @@ ANN=$(enroll ann) BO=$(enroll bo)
 
 MUG='"robot": "panda", "object": "mug", "pose": "upright"'
 TOWEL='"robot": "panda", "object": "towel", "pose": "folded"'
-post $ADMIN_TOKEN /suites '{"name": "Spring", "quota": 3, "min_shared_per_family": 1, "families": [
+post $ADMIN_TOKEN /suites '{"name": "Spring", "quota": 1, "min_shared_per_family": 1, "families": [
   {"name": "rigid", "setups": [{'"$MUG"'}]}, {"name": "cloth", "setups": [{'"$TOWEL"'}]}]}'
 
 post $ANN /methods '{"name": "Pinch"}'; post $ANN /methods/1/versions '{"name": "v1"}'
@@ -62,18 +62,18 @@ Every route but `/healthz` needs a bearer token. Send an `Idempotency-Key` heade
 | `GET /trials?version_id=` | Anyone | A student's own trials, or everyone's for a supervisor, with any voidings |
 | `POST /trials/:id/void` | Supervisor | Takes `reason` |
 | `POST /suites` | Supervisor | As above. Anyone may `GET /suites` and `GET /suites/:id` |
-| `GET /suites/:id/win-table` | Anyone | A row for each version, with its `verdict` against each other (`win`, `loss`, `tie` or `no_verdict`), both scores, and the rounds that were `wins` and `losses`. Those two are plain counts, so the side with more can still lose on weighted score |
+| `GET /suites/:id/win-table` | Anyone | A row for each version, with its `verdict` against each other (`win`, `loss`, `tie` or `no_verdict`), both scores, its `shared_setups` and `complete_setups`, each side's attempts left at the shared ones (`unrun` and `opponent_unrun`), and the rounds that were `wins` and `losses`. Those two are plain counts, so the side with more can still lose on weighted score |
 | `GET /suites/:id/comparisons/:a/:b` | Anyone | Version a against version b, family by family |
 | `GET /suites/:id/ranking` | Anyone | Each version's `rank`, how many it `outranks`, and against how many it has `won`, `lost`, `tied` or is `undecided` |
 | `GET /suites/:id/missing-trials?version_id=&limit=` | Anyone | The most useful trials first, 20 by default and at most 1,000 |
 
-Missing trials are sorted by how many verdicts each `completes`, then by how many pairs it `advances` one trial toward a verdict, and then by how many opponents it `shares` a new setup with. Each is judged as if it were the only one run, so ask again after running some.
+A missing trial is a setup where a version's quota isn't full, and `remaining` is how many attempts are left there. It's judged as if all of those were run, and no others, so ask again after running some. The list is sorted by how many verdicts each `completes`, then by how many pairs it `advances` one step toward a verdict, then by how many opponents have attempted the setup (`shares`), and then by the fewest `remaining`. A step is one version filling one setup. One whose three counts are all 0 is left out.
 
 A name has up to 100 characters. An account has up to 100 methods and 100 versions. A suite has up to 50 families and 2,000 setups, and a quota of up to 100. Reports are worked out on each request, within 2 minutes and 1 GiB. With 300 versions and 2.7 million trials in the largest suite, each took under 15 seconds on four cores.
 
 ## What's private
 
-**The outcomes that count are not private.** A student can't list a rival's trials, but can read each counted outcome from the reports: log a failure for a throwaway version, one setup at a time, and see whether `losses` goes up. The missing trials also show which of a suite's setups a rival has attempted, and gaps in the trials' ids show how many others were logged.
+**The outcomes that count are not private.** A student can't list a rival's trials, but can read each counted outcome from the reports: log a failure for a throwaway version, one setup at a time, and see whether `losses` goes up. The reports also show how many attempts a rival has that count at each of a suite's setups, and gaps in the trials' ids show how many others were logged.
 
 What a student can't learn of a rival's:
 - How an attempt past the quota went.

@@ -12,12 +12,13 @@ import ./counting { Outcomes }
 // One version's outcomes in a suite, by family and then by setup.
 pub type Sheet = List<List<Outcomes>>
 
-// What a suite asks of each pair.
-pub data Rules { quota: Size, min_shared: Int } where quota >= 1 and min_shared >= 1
+// A verdict needs `min_complete` setups in every family at which both have filled the quota.
+pub data Rules { quota: Size, min_complete: Int } where quota >= 1 and min_complete >= 1
 
 // How a version did against its opponent in one family.
 pub data Tally {
   shared_setups: Int = 0,
+  complete_setups: Int = 0,
   rounds: Int = 0,
   wins: Int = 0,
   losses: Int = 0,
@@ -44,7 +45,7 @@ pub fn compare(own: Sheet, opponent: Sheet, rules: Rules) -> Comparison {
   claim is_comparison_of(result, own, opponent, rules)
 
   families = List.filled_by(own.size, family => tally(own[family], opponent[family], rules.quota))
-  if families.any(family => family.shared_setups < rules.min_shared) {
+  if families.any(family => family.complete_setups < rules.min_complete) {
     return Comparison { families, scores: none, verdict: :no_verdict }
   }
 
@@ -55,7 +56,7 @@ pub fn compare(own: Sheet, opponent: Sheet, rules: Rules) -> Comparison {
 }
 
 fn tally(own: [Outcomes], opponent: [Outcomes], quota: Size) -> Tally {
-  require own.size == opponent.size
+  require own.size == opponent.size and quota >= 1
 
   claim is_tally_of(result, own, opponent, quota)
 
@@ -78,6 +79,7 @@ fn tally(own: [Outcomes], opponent: [Outcomes], quota: Size) -> Tally {
 
     (wins, losses, both_succeeded) = play_rounds(ours, theirs, quota)
     total.shared_setups += 1
+    if ours.size == quota and theirs.size == quota { total.complete_setups += 1 }
     total.rounds += quota
     total.wins += wins
     total.losses += losses

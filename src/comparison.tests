@@ -1,8 +1,8 @@
 import random
 import ./sheets { sheet }
 
-fn verdict_of(own: Str, opponent: Str, quota: Size = 1, min_shared: Int = 1) -> Verdict {
-  compare(sheet(own), sheet(opponent), Rules { quota, min_shared }).verdict
+fn verdict_of(own: Str, opponent: Str, quota: Size = 1, min_complete: Int = 1) -> Verdict {
+  compare(sheet(own), sheet(opponent), Rules { quota, min_complete }).verdict
 }
 
 test "easy objects that the opponent didn't try gain nothing" {
@@ -23,11 +23,13 @@ test "a small family weighs as much as a large one" {
   expect verdict_of("SSS SSS | FFF", "FFF FFF | SSS", quota: 3) == :tie
 }
 
-test "every family needs enough shared setups" {
-  expect verdict_of("S S | S -", "F F | F F", min_shared: 1) == :win
-  expect verdict_of("S S | S -", "F F | F F", min_shared: 2) == :no_verdict
+test "every family needs enough complete setups" {
+  expect verdict_of("S S | S -", "F F | F F", min_complete: 1) == :win
+  expect verdict_of("S S | S -", "F F | F F", min_complete: 2) == :no_verdict
   expect verdict_of("S S | S -", "F F | - F") == :no_verdict
-  expect verdict_of("SSS -", "FFF F", quota: 3, min_shared: 2) == :no_verdict
+  expect verdict_of("SSS -", "FFF F", quota: 3, min_complete: 2) == :no_verdict
+  expect verdict_of("SS | SS", "FF | F", quota: 2) == :no_verdict
+  expect verdict_of("SS S", "F FF", quota: 2) == :no_verdict
 }
 
 test "a tie is exact, though 0.1 + 0.2 isn't 0.3 in floats" {
@@ -39,10 +41,11 @@ test "a tie is exact, though 0.1 + 0.2 isn't 0.3 in floats" {
 }
 
 test "a tally has every round, and the scores average the families" {
-  rules = Rules { quota: 5, min_shared: 1 }
+  rules = Rules { quota: 5, min_complete: 1 }
   found = compare(sheet("SSFSF S - | SSSSS"), sheet("SFSFS FF S | SSSSS"), rules)
   expect found.families[0] == Tally {
     shared_setups: 2,
+    complete_setups: 1,
     rounds: 10,
     wins: 3,
     losses: 2,
@@ -60,7 +63,7 @@ test "one round decides among 50 families of different sizes" {
   opponent: Sheet = List.filled_by(50, family => List.filled(51 + family, [true]))
   var own = copy opponent
   own[49][0][0] = false
-  expect compare(own, opponent, Rules { quota: 1, min_shared: 1 }).verdict == :loss
+  expect compare(own, opponent, Rules { quota: 1, min_complete: 1 }).verdict == :loss
 }
 
 // Two families of three setups, with up to `quota` attempts at each.
@@ -80,7 +83,7 @@ table merit(verdict: Verdict) -> Int {
 test "no attempt at a setup that I've begun worsens my verdict, in any order" (seed: u64) {
   var rng = random.new(seed)
   quota = 1 + rng.below(4)
-  rules = Rules { quota, min_shared: 1 }
+  rules = Rules { quota, min_complete: 1 }
   var own = random_sheet(edit rng, quota)
   opponent = random_sheet(edit rng, quota)
 

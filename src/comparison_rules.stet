@@ -3,7 +3,7 @@ part of comparison
 
 // ## What the claims mean
 
-// What `compare` returns. There's a verdict exactly when every family has enough shared setups.
+// What `compare` returns. There's a verdict exactly when every family has enough complete setups.
 pub spec fn is_comparison_of(found: Comparison, own: Sheet, opponent: Sheet, rules: Rules) -> Bool {
   own.size == opponent.size
     and found.families.size == own.size
@@ -21,7 +21,7 @@ pub spec fn is_comparison_of(found: Comparison, own: Sheet, opponent: Sheet, rul
 
 pub spec fn have_enough_overlap(own: Sheet, opponent: Sheet, rules: Rules) -> Bool {
   every at in 0..min(own.size, opponent.size) {
-    shared_in(own[at], opponent[at]) >= rules.min_shared
+    complete_in(own[at], opponent[at], rules.quota) >= rules.min_complete
   }
 }
 
@@ -49,9 +49,14 @@ spec fn unrun_at(ours: [Bool], theirs: [Bool], quota: Int) -> Int {
   if is_shared(ours, theirs) { quota - ours.size } else { 0 }
 }
 
-pub spec fn shared_in(own: [Outcomes], opponent: [Outcomes]) -> Int {
+spec fn shared_in(own: [Outcomes], opponent: [Outcomes]) -> Int {
   range_list(0, min(own.size, opponent.size))
     .count(at => own[at].size > 0 and opponent[at].size > 0)
+}
+
+pub spec fn complete_in(own: [Outcomes], opponent: [Outcomes], quota: Int) -> Int {
+  range_list(0, min(own.size, opponent.size))
+    .count(at => own[at].size >= quota and opponent[at].size >= quota)
 }
 
 spec fn rounds_in(own: [Outcomes], opponent: [Outcomes], quota: Int) -> Int {
@@ -72,6 +77,7 @@ spec fn successes_in(own: [Outcomes], opponent: [Outcomes]) -> Int {
 
 spec fn is_tally_of(found: Tally, own: [Outcomes], opponent: [Outcomes], quota: Int) -> Bool {
   found.shared_setups == shared_in(own, opponent)
+    and found.complete_setups == complete_in(own, opponent, quota)
     and found.rounds == rounds_in(own, opponent, quota)
     and found.wins == wins_in(own, opponent)
     and found.losses == wins_in(opponent, own)
@@ -145,6 +151,7 @@ spec fn are_mirrored(ours: Tally, theirs: Tally) -> Bool {
     and ours.both_succeeded == theirs.both_succeeded
     and ours.rounds == theirs.rounds
     and ours.shared_setups == theirs.shared_setups
+    and ours.complete_setups == theirs.complete_setups
     and ours.unrun == theirs.opponent_unrun
     and ours.opponent_unrun == theirs.unrun
 }
@@ -192,9 +199,10 @@ spec fn agree_where_tried(a: [Outcomes], other: [Outcomes], b: [Outcomes]) -> Bo
 }
 
 proof fn same_tally(a: [Outcomes], other: [Outcomes], b: [Outcomes], quota: Int) {
-  require agree_where_tried(a, other, b)
+  require agree_where_tried(a, other, b), quota >= 1
 
   claim shared_in(a, b) == shared_in(other, b)
+  claim complete_in(a, b, quota) == complete_in(other, b, quota)
   claim rounds_in(a, b, quota) == rounds_in(other, b, quota)
   claim wins_in(a, b) == wins_in(other, b) and wins_in(b, a) == wins_in(b, other)
   claim successes_in(a, b) == successes_in(other, b)

@@ -1,22 +1,23 @@
-// Finds the missing trials that would fill the most comparisons. This looks only at which setups
-// each version has attempted, so its advice can't favor anyone or give away an outcome.
+// Finds the missing trials that would fill the most comparisons. This looks only at how many
+// attempts each version has made, so its advice can't favor anyone or give away an outcome.
 part gaps_rules
 
-import ./comparison { Comparison, Rules, Sheet, have_enough_overlap, is_comparison_of, shared_in }
+import ./comparison { Comparison, Rules, Sheet, complete_in, have_enough_overlap, is_comparison_of }
 import ./counting { Outcomes }
 
-// A setup that an entrant hasn't attempted, and what one trial there would do. The first three
-// fields are positions, and the rest count opponents.
+// A setup where an entrant's quota isn't full, and what filling it would do. The first three fields
+// are positions, and the last three count opponents. A *step* is one version filling one setup.
 pub data Gap {
   entrant: Int,
   family: Int,
   setup: Int,
+  remaining: Int,      // How many attempts are left there.
   completes: Int = 0,  // The pair would get its verdict.
-  advances: Int = 0,   // The pair would be one trial closer to its verdict, or get it.
-  shares: Int = 0,     // The pair would share one more setup, whether or not it has a verdict.
+  advances: Int = 0,   // The pair would be one step closer to its verdict, or get it.
+  shares: Int = 0,     // The opponent has attempted the setup, so the attempts would count.
 }
 
-// Returns the `limit` best gaps of these entrants. Each is judged as if it were the only new trial.
+// Returns the `limit` best gaps of these entrants. Each is judged as if no other were filled.
 pub fn best(sheets: [Sheet], entrants: [Int], rules: Rules, limit: Size) -> List<Gap> {
   require sheets.all(sheet => have_same_shape(sheet, sheets[0]))
 
@@ -65,7 +66,7 @@ fn best_of_both(first: [Gap], second: [Gap], limit: Size) -> List<Gap> {
   }
 
   var both = first + second
-  both.sort_by(gap => (-gap.completes, -gap.advances, -gap.shares))
+  both.sort_by(gap => (-gap.completes, -gap.advances, -gap.shares, gap.remaining))
   prove is_best_first(both)
 
   prove every gap: Gap {
@@ -94,7 +95,9 @@ fn gaps_of(sheets: [Sheet], entrant: Int, rules: Rules) -> List<Gap> {
 
   own = sheets[entrant]
   var by_family = List.filled_by(own.size, family => {
-    List.filled_by(own[family].size, setup => Gap { entrant, family, setup })
+    List.filled_by(own[family].size, setup => {
+      Gap { entrant, family, setup, remaining: rules.quota - own[family][setup].size }
+    })
   })
 
   for other, opponent in sheets {
@@ -104,8 +107,8 @@ fn gaps_of(sheets: [Sheet], entrant: Int, rules: Rules) -> List<Gap> {
 
     if other == entrant { continue }
     needs = List.filled_by(own.size, family => need(own[family], opponent[family], rules))
-    is_one_short = needs.sum(each => each.trials()) == 1
-    prove is_one_short == (trials_needed(own, opponent, rules) == 1)
+    is_one_short = needs.sum(each => each.steps()) == 1
+    prove is_one_short == (steps_needed(own, opponent, rules) == 1)
 
     for family in 0..own.size {
       invariant every at in 0..family {
@@ -119,6 +122,7 @@ fn gaps_of(sheets: [Sheet], entrant: Int, rules: Rules) -> List<Gap> {
         opponent[family],
         needs[family],
         is_one_short,
+        rules.quota,
       )
       proof one_more_opponent(
         before,
@@ -152,16 +156,16 @@ fn count_opponent(
   opponent: [Outcomes],
   lack: Need,
   is_one_short: Bool,
+  quota: Size,
 ) {
   require gaps.size == own.size and gaps.size == opponent.size
 
-  claim are_raised(old gaps, gaps, own, opponent, lack, is_one_short)
+  claim are_raised(old gaps, gaps, own, opponent, lack, is_one_short, quota)
 
   for setup, edit gap in gaps {
-    if not own[setup].is_empty() { continue }
-    is_shared = not opponent[setup].is_empty()
-    if is_shared { gap.shares += 1 }
-    if lack.is_cut_by(is_shared) {
+    if own[setup].size >= quota { continue }
+    if not opponent[setup].is_empty() { gap.shares += 1 }
+    if lack.is_cut_by(opponent[setup].size >= quota) {
       gap.advances += 1
       if is_one_short { gap.completes += 1 }
     }
@@ -170,8 +174,8 @@ fn count_opponent(
 
 // What a pair lacks for a verdict, in one family.
 data Need {
-  setups: Int,     // How many more they have to share.
-  half_done: Int,  // How many setups only one of them has attempted.
+  setups: Int,     // How many more they have to complete.
+  half_done: Int,  // How many setups only one of them has filled.
 }
 
 fn need(own: [Outcomes], opponent: [Outcomes], rules: Rules) -> Need {
@@ -179,20 +183,20 @@ fn need(own: [Outcomes], opponent: [Outcomes], rules: Rules) -> Need {
 
   claim is_need_of(result, own, opponent, rules)
 
-  var shared = 0, half_done = 0
+  var complete = 0, half_done = 0
   for setup in 0..own.size {
-    attempted_by = Int(not own[setup].is_empty()) + Int(not opponent[setup].is_empty())
-    if attempted_by == 2 { shared += 1 }
-    if attempted_by == 1 { half_done += 1 }
+    filled_by = Int(own[setup].size >= rules.quota) + Int(opponent[setup].size >= rules.quota)
+    if filled_by == 2 { complete += 1 }
+    if filled_by == 1 { half_done += 1 }
   }
 
-  Need { setups: max(rules.min_shared - shared, 0), half_done }
+  Need { setups: max(rules.min_complete - complete, 0), half_done }
 }
 
-// The fewest trials that meet the need. A setup that neither has attempted takes two.
-fn Need.trials(self) -> Int { @setups + max(@setups - @half_done, 0) }
+// The fewest steps that meet the need. A setup that neither has filled takes two.
+fn Need.steps(self) -> Int { @setups + max(@setups - @half_done, 0) }
 
-// Whether a first trial at a setup would lower `trials`.
-fn Need.is_cut_by(self, opponent_attempted: Bool) -> Bool {
-  if opponent_attempted { @setups > 0 } else { @setups > @half_done }
+// Whether filling a setup would lower `steps`.
+fn Need.is_cut_by(self, opponent_has_filled: Bool) -> Bool {
+  if opponent_has_filled { @setups > 0 } else { @setups > @half_done }
 }

@@ -3,39 +3,50 @@ part of gaps
 
 // ## What the claims mean
 
-// The entrant hasn't attempted the setup, and each count is of the opponents for whom a trial there
-// would make that difference.
+// The entrant's quota isn't full at the setup, and each count is of the opponents for whom filling
+// it would make that difference.
 pub spec fn is_gap_of(gap: Gap, sheets: [Sheet], rules: Rules) -> Bool {
-  is_missing(sheets, gap.entrant, gap.family, gap.setup)
+  is_missing(sheets, gap.entrant, gap.family, gap.setup, rules.quota)
     and counts_first(gap, sheets, sheets.size, rules)
 }
 
-spec fn is_missing(sheets: [Sheet], entrant: Int, family: Int, setup: Int) -> Bool {
-  0 <= entrant < sheets.size and is_untried(sheets[entrant], family, setup)
+spec fn is_missing(sheets: [Sheet], entrant: Int, family: Int, setup: Int, quota: Int) -> Bool {
+  0 <= entrant < sheets.size and is_open(sheets[entrant], family, setup, quota)
 }
 
-spec fn is_untried(sheet: Sheet, family: Int, setup: Int) -> Bool {
-  0 <= family < sheet.size and 0 <= setup < sheet[family].size and sheet[family][setup].size == 0
+spec fn has_setup(sheet: Sheet, family: Int, setup: Int) -> Bool {
+  0 <= family < sheet.size and 0 <= setup < sheet[family].size
+}
+
+spec fn is_open(sheet: Sheet, family: Int, setup: Int, quota: Int) -> Bool {
+  has_setup(sheet, family, setup) and sheet[family][setup].size < quota
+}
+
+spec fn has_attempted(sheet: Sheet, family: Int, setup: Int) -> Bool {
+  has_setup(sheet, family, setup) and sheet[family][setup].size > 0
 }
 
 spec fn counts_first(gap: Gap, sheets: [Sheet], done: Int, rules: Rules) -> Bool {
-  if not is_missing(sheets, gap.entrant, gap.family, gap.setup) or done > sheets.size {
+  if not is_missing(sheets, gap.entrant, gap.family, gap.setup, rules.quota) or done > sheets.size {
     return false
   }
 
   own = sheets[gap.entrant]
-  after = with_trial(own, gap.family, gap.setup, true)
-  gap.completes == range_list(0, done)
+  after = with_outcomes(own, gap.family, gap.setup, all_successes(rules.quota))
+  gap.remaining == rules.quota - own[gap.family][gap.setup].size
+    and gap.completes == range_list(0, done)
       .count(at => at != gap.entrant and completes(own, after, sheets[at], rules))
     and gap.advances == range_list(0, done)
       .count(at => at != gap.entrant and advances(own, after, sheets[at], rules))
-    and gap.shares
-      == range_list(0, done).count(at => at != gap.entrant and shares(own, after, sheets[at]))
+    and gap.shares == range_list(0, done)
+      .count(at => at != gap.entrant and has_attempted(sheets[at], gap.family, gap.setup))
 }
 
-spec fn with_trial(sheet: Sheet, family: Int, setup: Int, success: Bool) -> Sheet {
-  if not is_untried(sheet, family, setup) { return sheet }
-  sheet.with_item_at(family, sheet[family].with_item_at(setup, [success]))
+spec fn all_successes(quota: Int) -> [Bool] { range_list(0, quota).map(_ => true) }
+
+spec fn with_outcomes(sheet: Sheet, family: Int, setup: Int, outcomes: Outcomes) -> Sheet {
+  if not has_setup(sheet, family, setup) { return sheet }
+  sheet.with_item_at(family, sheet[family].with_item_at(setup, outcomes))
 }
 
 spec fn completes(before: Sheet, after: Sheet, opponent: Sheet, rules: Rules) -> Bool {
@@ -45,31 +56,25 @@ spec fn completes(before: Sheet, after: Sheet, opponent: Sheet, rules: Rules) ->
 
 spec fn advances(before: Sheet, after: Sheet, opponent: Sheet, rules: Rules) -> Bool {
   opaque
-  trials_needed(after, opponent, rules) < trials_needed(before, opponent, rules)
+  steps_needed(after, opponent, rules) < steps_needed(before, opponent, rules)
 }
 
-spec fn shares(before: Sheet, after: Sheet, opponent: Sheet) -> Bool {
-  opaque
-  any at in 0..min(min(before.size, after.size), opponent.size) {
-    shared_in(after[at], opponent[at]) > shared_in(before[at], opponent[at])
-  }
-}
-
-spec fn trials_needed(own: Sheet, opponent: Sheet, rules: Rules) -> Int {
+spec fn steps_needed(own: Sheet, opponent: Sheet, rules: Rules) -> Int {
   range_list(0, min(own.size, opponent.size)).sum(at => needed_in(own[at], opponent[at], rules))
 }
 
-// Each setup that's lacking takes one trial while there are half-done ones, and then two.
+// Each setup that's lacking takes one step while there are half-done ones, and then two.
 spec fn needed_in(own: [Outcomes], opponent: [Outcomes], rules: Rules) -> Int {
-  claim result >= 0 and (result == 0) == (shared_in(own, opponent) >= rules.min_shared)
+  claim result >= 0
+  claim (result == 0) == (complete_in(own, opponent, rules.quota) >= rules.min_complete)
 
-  lacking = max(rules.min_shared - shared_in(own, opponent), 0)
-  2 * lacking - min(lacking, half_done_in(own, opponent))
+  lacking = max(rules.min_complete - complete_in(own, opponent, rules.quota), 0)
+  2 * lacking - min(lacking, half_done_in(own, opponent, rules.quota))
 }
 
-spec fn half_done_in(own: [Outcomes], opponent: [Outcomes]) -> Int {
+spec fn half_done_in(own: [Outcomes], opponent: [Outcomes], quota: Int) -> Int {
   range_list(0, min(own.size, opponent.size))
-    .count(at => (own[at].size > 0) != (opponent[at].size > 0))
+    .count(at => (own[at].size >= quota) != (opponent[at].size >= quota))
 }
 
 spec fn helps(gap: Gap) -> Bool { gap.completes > 0 or gap.advances > 0 or gap.shares > 0 }
@@ -82,7 +87,8 @@ spec fn is_useful(gap: Gap, sheets: [Sheet], rules: Rules) -> Bool {
 spec fn is_as_good(gap: Gap, other: Gap) -> Bool {
   if gap.completes != other.completes { return gap.completes > other.completes }
   if gap.advances != other.advances { return gap.advances > other.advances }
-  gap.shares >= other.shares
+  if gap.shares != other.shares { return gap.shares > other.shares }
+  gap.remaining <= other.remaining
 }
 
 spec fn is_best_first(gaps: [Gap]) -> Bool {
@@ -101,13 +107,14 @@ spec fn are_same_shape(a: Sheet, b: Sheet) -> Bool {
 
 // ## What's proved of every gap
 
-// Running a missing trial gives exactly as many new verdicts as it `completes`, whether it succeeds
-// or fails, and takes none away. `was` and `now` compare its entrant with each sheet.
+// Running a gap's remaining attempts gives exactly as many new verdicts as it `completes`, however
+// they go, and takes none away. `full` is the setup's outcomes after that, and `was` and `now`
+// compare the entrant with each sheet.
 pub proof fn trial_gives_promised_verdicts(
   gap: Gap,
   sheets: [Sheet],
   rules: Rules,
-  success: Bool,
+  full: Outcomes,
   was: [Comparison],
   now: [Comparison],
 ) {
@@ -115,8 +122,9 @@ pub proof fn trial_gives_promised_verdicts(
   require every sheet in sheets { are_same_shape(sheet, sheets[0]) }
 
   spec own = sheets[gap.entrant]
-  spec after = with_trial(own, gap.family, gap.setup, success)
+  spec after = with_outcomes(own, gap.family, gap.setup, full)
 
+  require full.size == own[gap.family][gap.setup].size + gap.remaining
   require was.size == sheets.size and now.size == sheets.size
   require every at, sheet in sheets {
     is_comparison_of(was[at], own, sheet, rules) and is_comparison_of(now[at], after, sheet, rules)
@@ -130,86 +138,91 @@ pub proof fn trial_gives_promised_verdicts(
     if was[at].verdict != :no_verdict { now[at].verdict != :no_verdict }
   }
 
-  spec promised = with_trial(own, gap.family, gap.setup, true)
+  spec promised = with_outcomes(own, gap.family, gap.setup, all_successes(rules.quota))
   prove every at in 0..sheets.size {
     completes(own, promised, sheets[at], rules)
         == (was[at].verdict == :no_verdict and now[at].verdict != :no_verdict)
       and if was[at].verdict != :no_verdict { now[at].verdict != :no_verdict }
   } by {
-    effect_of_trial(own, sheets[at], gap.family, gap.setup, true, rules)
-    effect_of_trial(own, sheets[at], gap.family, gap.setup, success, rules)
+    effect_of_step(own, sheets[at], gap.family, gap.setup, all_successes(rules.quota), rules)
+    effect_of_step(own, sheets[at], gap.family, gap.setup, full, rules)
     none_needed(own, sheets[at], rules)
   }
 }
 
-// ## What one trial does to one pair
+// ## What one step does to one pair
 
 spec fn is_need_of(found: Need, own: [Outcomes], opponent: [Outcomes], rules: Rules) -> Bool {
-  found.setups == max(rules.min_shared - shared_in(own, opponent), 0)
-    and found.half_done == half_done_in(own, opponent)
+  found.setups == max(rules.min_complete - complete_in(own, opponent, rules.quota), 0)
+    and found.half_done == half_done_in(own, opponent, rules.quota)
 }
 
-proof fn effect_in_family(own: [Outcomes], opponent: [Outcomes], setup: Int, success: Bool) {
-  require own.size == opponent.size and 0 <= setup < own.size and own[setup].size == 0
+proof fn effect_in_family(
+  own: [Outcomes],
+  opponent: [Outcomes],
+  setup: Int,
+  full: Outcomes,
+  quota: Int,
+) {
+  require own.size == opponent.size and 0 <= setup < own.size
+  require own[setup].size < quota and full.size == quota
 
-  spec after = own.with_item_at(setup, [success])
-  spec is_shared = opponent[setup].size > 0
-  claim shared_in(after, opponent) == shared_in(own, opponent) + Int(is_shared)
-  claim half_done_in(after, opponent)
-    == half_done_in(own, opponent) + if is_shared { -1 } else { 1 }
-  claim if is_shared { half_done_in(own, opponent) > 0 }
+  spec after = own.with_item_at(setup, full)
+  spec is_complete = opponent[setup].size >= quota
+  claim complete_in(after, opponent, quota) == complete_in(own, opponent, quota) + Int(is_complete)
+  claim half_done_in(after, opponent, quota)
+    == half_done_in(own, opponent, quota) + if is_complete { -1 } else { 1 }
+  claim if is_complete { half_done_in(own, opponent, quota) > 0 }
 
   count_differs_at(
     range_list(0, own.size),
     setup,
-    at => own[at].size > 0 and opponent[at].size > 0,
-    at => after[at].size > 0 and opponent[at].size > 0,
+    at => own[at].size >= quota and opponent[at].size >= quota,
+    at => after[at].size >= quota and opponent[at].size >= quota,
   )
 }
 
 proof fn none_needed(own: Sheet, opponent: Sheet, rules: Rules) {
-  claim trials_needed(own, opponent, rules) >= 0
-  claim (trials_needed(own, opponent, rules) == 0) == have_enough_overlap(own, opponent, rules)
+  claim steps_needed(own, opponent, rules) >= 0
+  claim (steps_needed(own, opponent, rules) == 0) == have_enough_overlap(own, opponent, rules)
 }
 
-proof fn effect_of_trial(
+proof fn effect_of_step(
   own: Sheet,
   opponent: Sheet,
   family: Int,
   setup: Int,
-  success: Bool,
+  full: Outcomes,
   rules: Rules,
 ) {
-  require are_same_shape(own, opponent), is_untried(own, family, setup)
+  require are_same_shape(own, opponent), is_open(own, family, setup, rules.quota)
+  require full.size == rules.quota
 
-  spec after = with_trial(own, family, setup, success)
-  spec is_shared = opponent[family][setup].size > 0
-  spec lacking = rules.min_shared - shared_in(own[family], opponent[family])
-  spec is_cut = if is_shared {
+  spec after = with_outcomes(own, family, setup, full)
+  spec lacking = rules.min_complete - complete_in(own[family], opponent[family], rules.quota)
+  spec is_cut = if opponent[family][setup].size >= rules.quota {
     lacking > 0
   } else {
-    lacking > half_done_in(own[family], opponent[family])
+    lacking > half_done_in(own[family], opponent[family], rules.quota)
   }
 
-  claim trials_needed(after, opponent, rules) == trials_needed(own, opponent, rules) - Int(is_cut)
-  claim shares(own, after, opponent) == is_shared
+  claim steps_needed(after, opponent, rules) == steps_needed(own, opponent, rules) - Int(is_cut)
   claim advances(own, after, opponent, rules) == is_cut
   claim completes(own, after, opponent, rules)
-    == (is_cut and trials_needed(own, opponent, rules) == 1)
+    == (is_cut and steps_needed(own, opponent, rules) == 1)
 
-  effect_in_family(own[family], opponent[family], setup, success)
+  effect_in_family(own[family], opponent[family], setup, full, rules.quota)
   none_needed(own, opponent, rules)
   none_needed(after, opponent, rules)
   prove needed_in(after[family], opponent[family], rules)
     == needed_in(own[family], opponent[family], rules) - Int(is_cut)
   prove every at in 0..own.size { at == family or after[at] == own[at] }
-  prove trials_needed(after, opponent, rules) == trials_needed(own, opponent, rules) - Int(is_cut)
+  prove steps_needed(after, opponent, rules) == steps_needed(own, opponent, rules) - Int(is_cut)
 }
 
 // ## Counting the opponents
 
-// A family's gaps, with the first `done` sheets counted. A setup that's been attempted helps
-// nobody.
+// A family's gaps, with the first `done` sheets counted. A setup that's been filled helps nobody.
 spec fn has_counted(
   gaps: [Gap],
   sheets: [Sheet],
@@ -225,7 +238,7 @@ spec fn has_counted(
       gap.entrant == entrant
         and gap.family == family
         and gap.setup == setup
-        and if is_missing(sheets, entrant, family, setup) {
+        and if is_missing(sheets, entrant, family, setup, rules.quota) {
           counts_first(gap, sheets, done, rules)
         } else {
           not helps(gap)
@@ -240,28 +253,39 @@ spec fn are_raised(
   opponent: [Outcomes],
   lack: Need,
   is_one_short: Bool,
+  quota: Int,
 ) -> Bool {
   after.size == before.size
     and own.size == before.size
     and opponent.size == before.size
     and every at in 0..before.size {
-      is_raised(before[at], after[at], own[at].size == 0, opponent[at].size > 0, lack, is_one_short)
+      is_raised(
+        before[at],
+        after[at],
+        own[at].size < quota,
+        opponent[at].size,
+        lack,
+        is_one_short,
+        quota,
+      )
     }
 }
 
 spec fn is_raised(
   before: Gap,
   after: Gap,
-  is_open: Bool,
-  is_shared: Bool,
+  has_room: Bool,
+  opponent_attempts: Int,
   lack: Need,
   is_one_short: Bool,
+  quota: Int,
 ) -> Bool {
-  is_cut = is_open and lack.setups > if is_shared { 0 } else { lack.half_done }
+  is_cut = has_room and lack.setups > if opponent_attempts >= quota { 0 } else { lack.half_done }
   after.entrant == before.entrant
     and after.family == before.family
     and after.setup == before.setup
-    and after.shares == before.shares + Int(is_open and is_shared)
+    and after.remaining == before.remaining
+    and after.shares == before.shares + Int(has_room and opponent_attempts > 0)
     and after.advances == before.advances + Int(is_cut)
     and after.completes == before.completes + Int(is_cut and is_one_short)
 }
@@ -289,17 +313,18 @@ proof fn one_more_opponent(
     own[family],
     opponent[family],
     lack,
-    trials_needed(own, opponent, rules) == 1,
+    steps_needed(own, opponent, rules) == 1,
+    rules.quota,
   )
 
   claim has_counted(after, sheets, entrant, family, other + 1, rules)
 
   prove every setup in 0..after.size {
-    if is_missing(sheets, entrant, family, setup) {
+    if is_missing(sheets, entrant, family, setup, rules.quota) {
       counts_first(after[setup], sheets, other + 1, rules)
     }
   } by {
-    effect_of_trial(own, opponent, family, setup, true, rules)
+    effect_of_step(own, opponent, family, setup, all_successes(rules.quota), rules)
     prove counts_first(before[setup], sheets, other, rules)
   }
 }

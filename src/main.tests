@@ -19,6 +19,7 @@ data SeenCell is Json {
   score: F64?,
   opponent_score: F64?,
   shared_setups: Int,
+  complete_setups: Int,
   wins: Int,
   losses: Int,
   unrun: Int,
@@ -56,6 +57,7 @@ fn expect_cell(cell: SeenCell, a: Int, expected: Model) {
   expect cell.verdict == expected.verdict(a, b) and cell.shared_setups == expected.shared(a, b)
   expect cell.wins == expected.wins(a, b) and cell.losses == expected.wins(b, a)
   families = expected.by_family(a, b)
+  expect cell.complete_setups == families.sum(family => family.complete_setups)
   expect cell.unrun == families.sum(family => family.unrun)
   expect cell.opponent_unrun == families.sum(family => family.opponent_unrun)
   expect is_near(cell.score, expected.score(a, b))

@@ -68,6 +68,7 @@ pub fn Model.shared(self, a: Int, b: Int) -> Int {
 pub data FamilyDetail is Json {
   name: Text,
   shared_setups: Int,
+  complete_setups: Int,
   rounds: Int,
   successes: Int,
   opponent_successes: Int,
@@ -83,6 +84,7 @@ pub fn Model.by_family(self, a: Int, b: Int) -> List<FamilyDetail> {
     FamilyDetail {
       name: family.name,
       shared_setups: shared.size,
+      complete_setups: shared.count(setup => @remaining(a, setup) + @remaining(b, setup) == 0),
       rounds: rounds.size,
       successes: rounds.count(round => round.0),
       opponent_successes: rounds.count(round => round.1),
@@ -94,16 +96,17 @@ pub fn Model.by_family(self, a: Int, b: Int) -> List<FamilyDetail> {
   })
 }
 
-// The fewest trials that would give the pair a verdict, by taking each family's cheapest setups.
-fn Model.trials_needed(self, a: Int, b: Int) -> Int {
+// The fewest steps that would give the pair a verdict, by taking each family's cheapest setups. A
+// step is one version filling one setup.
+fn Model.steps_needed(self, a: Int, b: Int) -> Int {
   @families.sum(family => {
-    costs = family.setups.map(setup => [a, b].count(version => not @has_tried(version, setup)))
+    costs = family.setups.map(setup => [a, b].count(version => @remaining(version, setup) > 0))
     costs.sorted().first_items(@min_shared).sum()
   })
 }
 
 pub fn Model.score(self, a: Int, b: Int) -> F64? {
-  if @trials_needed(a, b) > 0 { return none }
+  if @steps_needed(a, b) > 0 { return none }
   var total = 0.0
   for family in @families {
     rounds = @rounds(a, b, family.setups)
@@ -149,33 +152,40 @@ pub data Advice is Json {
   version_id: Int,
   family: Text,
   setup: format.Flat<Setup>,
+  remaining: Int,
   completes: Int,
   advances: Int,
   shares: Int,
 }
 
-// Tries each trial that one of these versions could run, and sees what it changes.
+// Fills each setup in turn for each of these versions, and sees what it changes.
 pub fn Model.missing_trials(self, versions: [Int]) -> List<Advice> {
   found = versions.flat_map(version => @families.flat_map(family => {
-    family.setups.map(setup => @try_trial(version, family.name, setup))
+    family.setups.map(setup => @try_filling(version, family.name, setup))
   }))
 
   found
-    .filter(each => each.advances + each.shares > 0)
-    .sorted_by(each => (-each.completes, -each.advances, -each.shares))
+    .filter(each => each.remaining > 0 and each.completes + each.advances + each.shares > 0)
+    .sorted_by(each => (-each.completes, -each.advances, -each.shares, each.remaining))
 }
 
-fn Model.try_trial(self, version: Int, family: Str, setup: Setup) -> Advice {
+fn Model.try_filling(self, version: Int, family: Str, setup: Setup) -> Advice {
   others = @entrants().filter(other => other != version)
-  after = Model { ..self, log: @log + [Logged { version, setup, success: true }] }
+  remaining = @remaining(version, setup)
+  after = Model {
+    ..self,
+    log: @log + List.filled(remaining, Logged { version, setup, success: true }),
+  }
+
   closer =
-    others.filter(other => after.trials_needed(version, other) < @trials_needed(version, other))
+    others.filter(other => after.steps_needed(version, other) < @steps_needed(version, other))
   Advice {
     version_id: version,
     family,
     setup: format.Flat(setup),
+    remaining,
     completes: closer.count(other => after.verdict(version, other) != "no_verdict"),
     advances: closer.size,
-    shares: others.count(other => after.shared(version, other) > @shared(version, other)),
+    shares: others.count(other => @has_tried(other, setup)),
   }
 }

@@ -41,7 +41,7 @@ fn load(suite_id: Int, newcomer: Int? = none) -> (Suite, List<Entrant>) {
 }
 
 fn rules_of(suite: Suite) -> Rules {
-  Rules { quota: suite.quota, min_shared: suite.min_shared_per_family }
+  Rules { quota: suite.quota, min_complete: suite.min_shared_per_family }
 }
 
 fn compare(suite: Suite, own: Entrant, opponent: Entrant) -> Comparison {
@@ -59,6 +59,7 @@ data Cell {
   score: F64?,
   opponent_score: F64?,
   shared_setups: Int,
+  complete_setups: Int,
   wins: Int,
   losses: Int,
   unrun: Int,
@@ -76,6 +77,7 @@ fn Cell.new(opponent: Entrant, found: Comparison) -> Cell {
     score: found.scores.map(scores => as_float(scores.own, scores.whole)),
     opponent_score: found.scores.map(scores => as_float(scores.opponent, scores.whole)),
     shared_setups: found.families.sum(family => family.shared_setups),
+    complete_setups: found.families.sum(family => family.complete_setups),
     wins: found.families.sum(family => family.wins),
     losses: found.families.sum(family => family.losses),
     unrun: found.families.sum(family => family.unrun),
@@ -190,6 +192,7 @@ data MissingTrial is Json {
   version: format.Flat<Version>,
   family: Text,
   setup: format.Flat<Setup>,
+  remaining: Int,
   completes: Int,
   advances: Int,
   shares: Int,
@@ -213,6 +216,7 @@ fn missing_trials(suite: Suite, all: [Entrant], wanted: Wanted) -> MissingTrials
       version: format.Flat(all[gap.entrant].version),
       family: suite.families[gap.family].name,
       setup: format.Flat(suite.families[gap.family].setups[gap.setup]),
+      remaining: gap.remaining,
       completes: gap.completes,
       advances: gap.advances,
       shares: gap.shares,
@@ -225,6 +229,7 @@ fn missing_trials(suite: Suite, all: [Entrant], wanted: Wanted) -> MissingTrials
 data FamilyDetail is Json {
   name: Text,
   shared_setups: Int,
+  complete_setups: Int,
   rounds: Int,
   successes: Int,
   opponent_successes: Int,
@@ -247,6 +252,7 @@ fn show_comparison(_: Member, edit tx: Tx, id: Int, version_id: Int, opponent_id
     families.push(FamilyDetail {
       name: suite.families[at].name,
       shared_setups: tally.shared_setups,
+      complete_setups: tally.complete_setups,
       rounds: tally.rounds,
       successes: tally.wins + tally.both_succeeded,
       opponent_successes: tally.losses + tally.both_succeeded,

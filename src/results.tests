@@ -29,7 +29,7 @@ fn enter(name: Str, trials: Str) -> TestClient {
 
 test "the win table compares each pair from both sides" {
   with_server(() => {
-    ann = enter("ann", "mug:SS bowl:SF ball:SS towel:F")
+    ann = enter("ann", "mug:SS bowl:SF ball:SS towel:FF")
     _ = enter("bo", "mug:FS bowl:FS towel:SS")
     _ = enter("cy", "mug:S")
     _ = enter("di", "sponge:SS")
@@ -39,13 +39,16 @@ test "the win table compares each pair from both sides" {
     expect wins.int_at("rows.size") == 3 and wins.text_at("rows.1.method") == "bo"
     expect wins.json_at("rows.0.against.0")
       == `{"opponent_id":2,"verdict":"loss","score":0.375,`
-        + `"opponent_score":0.75,"shared_setups":3,"wins":2,"losses":3,"unrun":1,"opponent_unrun":0}`
+        + `"opponent_score":0.75,"shared_setups":3,"complete_setups":3,`
+        + `"wins":2,"losses":3,"unrun":0,"opponent_unrun":0}`
     expect wins.json_at("rows.1.against.0")
       == `{"opponent_id":1,"verdict":"win","score":0.75,`
-        + `"opponent_score":0.375,"shared_setups":3,"wins":3,"losses":2,"unrun":0,"opponent_unrun":1}`
+        + `"opponent_score":0.375,"shared_setups":3,"complete_setups":3,`
+        + `"wins":3,"losses":2,"unrun":0,"opponent_unrun":0}`
     expect wins.json_at("rows.2.against.1")
       == `{"opponent_id":2,"verdict":"no_verdict","score":null,`
-        + `"opponent_score":null,"shared_setups":1,"wins":1,"losses":1,"unrun":1,"opponent_unrun":0}`
+        + `"opponent_score":null,"shared_setups":1,"complete_setups":0,`
+        + `"wins":1,"losses":1,"unrun":1,"opponent_unrun":0}`
 
     kill()
     start([])
@@ -64,7 +67,7 @@ test "a comparison shows each family" {
     pair = ann.get("/suites/1/comparisons/1/2")
     expect pair.text_at("verdict") == "no_verdict" and pair.int_at("families.1.shared_setups") == 0
     expect pair.json_at("families.0")
-      == `{"name":"rigid","shared_setups":2,"rounds":4,`
+      == `{"name":"rigid","shared_setups":2,"complete_setups":2,"rounds":4,`
         + `"successes":3,"opponent_successes":2,"wins":2,"losses":1,"unrun":0,"opponent_unrun":0}`
     expect ann.get("/suites/1/comparisons/1/1").status() == 400
     expect ann.get("/suites/1/comparisons/1/9").status() == 404
@@ -74,8 +77,8 @@ test "a comparison shows each family" {
 test "reruns past the quota change nothing, until a supervisor voids an earlier attempt" {
   with_server(() => {
     add_suite()
-    ann = enter("ann", "mug:FF towel:S")
-    _ = enter("bo", "mug:SFSS towel:S")
+    ann = enter("ann", "mug:FF towel:SS")
+    _ = enter("bo", "mug:SFSS towel:SS")
     before = ann.get("/suites/1/win-table")
     expect before.text_at("rows.0.against.0.verdict") == "loss"
 
@@ -110,8 +113,8 @@ test "the ranking puts the best first, and those with no verdict last" {
 
     // Ann never fails, but she has only tried the easy ball.
     ann = enter("ann", "ball:SS")
-    _ = enter("bo", "mug:SF towel:F")
-    _ = enter("cy", "mug:SF towel:S")
+    _ = enter("bo", "mug:SF towel:FF")
+    _ = enter("cy", "mug:SF towel:SS")
 
     ranked = ann.get("/suites/1/ranking")
     expect ranked.json_at("ranking.0")
@@ -126,19 +129,19 @@ test "the ranking puts the best first, and those with no verdict last" {
 test "running the first missing trial gives the verdicts that it promised" {
   with_server(() => {
     add_suite()
-    ann = enter("ann", "mug:S")
-    _ = enter("bo", "mug:F bowl:S towel:S")
-    _ = enter("cy", "mug:S towel:F")
+    ann = enter("ann", "mug:SS")
+    _ = enter("bo", "mug:FF bowl:SS towel:SS")
+    _ = enter("cy", "mug:SS towel:FF")
 
     missing = ann.get("/suites/1/missing-trials")
     expect missing.int_at("missing_trials.size") == 3
     expect missing.json_at("missing_trials.0")
       == `{"version_id":1,"method":"ann","version":"v1",`
         + `"owner_id":2,"family":"cloth","robot":"panda","object":"towel","pose":"upright",`
-        + `"completes":2,"advances":2,"shares":2}`
+        + `"remaining":2,"completes":2,"advances":2,"shares":2}`
     expect ann.get("/suites/1/missing-trials?limit=1").int_at("missing_trials.size") == 1
 
-    log_all(ann, 1, "towel:S")
+    log_all(ann, 1, "towel:SS")
     expect ann.get("/suites/1/ranking").int_at("ranking.0.won") == 2
   })
 }
@@ -146,8 +149,8 @@ test "running the first missing trial gives the verdicts that it promised" {
 test "one version's missing trials can be asked for, even before it has any" {
   with_server(() => {
     add_suite()
-    ann = enter("ann", "mug:S")
-    _ = enter("bo", "mug:F towel:S")
+    ann = enter("ann", "mug:SS")
+    _ = enter("bo", "mug:FF towel:SS")
     _ = enter("cy", "")
 
     expect ann.get("/suites/1/missing-trials?version_id=2").int_at("missing_trials.size") == 0
@@ -181,7 +184,7 @@ test "repeating only an easy object doesn't turn a loss into a win" {
       == 201
     ann = enter("ann", "mug:SSSSS bowl:F pan:F")
     _ = enter("bo", "mug:FFFFF bowl:SSSSS pan:SSSSS")
-    expect ann.get("/suites/1/comparisons/1/2").text_at("verdict") != "win"
+    expect ann.get("/suites/1/comparisons/1/2").text_at("verdict") == "no_verdict"
 
     log_all(ann, 1, "bowl:FFFF pan:FFFF")
     expect ranks(1) == [(2, 1), (1, 2)]

@@ -26,7 +26,7 @@ spec fn is_cell_of(cell: Cell, suite: Suite, own: Entrant, opponent: Entrant) ->
 
 spec fn compares(found: Comparison, suite: Suite, own: Entrant, opponent: Entrant) -> Bool {
   opaque
-  rules = Rules { quota: suite.quota, min_shared: suite.min_shared_per_family }
+  rules = Rules { quota: suite.quota, min_complete: suite.min_shared_per_family }
   comparison.is_comparison_of(found, own.sheet, opponent.sheet, rules)
 }
 
@@ -36,6 +36,7 @@ spec fn shows(cell: Cell, found: Comparison) -> Bool {
     and (cell.score is none) == (found.scores is none)
     and (cell.opponent_score is none) == (found.scores is none)
     and cell.shared_setups == found.families.sum(family => family.shared_setups)
+    and cell.complete_setups == found.families.sum(family => family.complete_setups)
     and cell.wins == found.families.sum(family => family.wins)
     and cell.losses == found.families.sum(family => family.losses)
     and cell.unrun == found.families.sum(family => family.unrun)
@@ -48,6 +49,7 @@ pub proof fn cells_mirror(suite: Suite, a: Entrant, b: Entrant, mine: Cell, your
 
   spec are_mirrored = mine.wins == yours.losses
     and mine.shared_setups == yours.shared_setups
+    and mine.complete_setups == yours.complete_setups
     and mine.unrun == yours.opponent_unrun
     and (mine.verdict == :win) == (yours.verdict == :loss)
     and (mine.verdict == :tie) == (yours.verdict == :tie)

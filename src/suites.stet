@@ -31,7 +31,7 @@ pub data Suite is Json {
   id: Int,
   name: Text,
   quota: Quota,                      // How many of a version's attempts count at each setup.
-  min_shared_per_family: MinShared,  // How many setups of every family a verdict needs.
+  min_shared_per_family: MinShared,  // How many complete setups a verdict needs in each family.
   families: List<Family>,
 }
 
