@@ -1,5 +1,5 @@
 import keys
-import server/scenarios { TestClient, anonymous, kill, start }
+import server/scenarios { Reply, TestClient, anonymous, kill, start }
 import ./lab { add_version, admin, enroll, log_trial, suite_json, with_server }
 
 with scenarios, Keys, keys.KeyChecks = lab.fake_keys()
@@ -177,17 +177,120 @@ test "a missing trial can be logged as it's shown, though that's longer than it 
 }
 
 // ## Quotas that aren't full
+// Ann's version is 1, and Bo's is 2.
+
+fn add_one_family(quota: Int, min_shared: Int, take objects: List<Text>) {
+  expect admin().post("/suites", suite_json(quota, min_shared, [("rigid", objects)])).status()
+    == 201
+}
+
+fn ann_against_bo() -> Reply { admin().get("/suites/1/comparisons/1/2") }
+
+// Ann's verdict and both scores, as in "win 0.625 0.5".
+fn outcome() -> Text {
+  pair = ann_against_bo()
+  "{pair.text_at("verdict")} {pair.json_at("score")} {pair.json_at("opponent_score")}"
+}
+
+// Expects the comparison to have these counts, which are written as "wins=1 families.0.rounds=4".
+fn expect_counts(counts: Str) {
+  pair = ann_against_bo()
+  fields = counts.words().map(word => copy word.cut('=').0)
+  expect fields.map(field => "{field}={pair.int_at(field)}").join(" ") == counts
+}
+
+// Each missing trial as "method object remaining/completes/advances/shares".
+fn still_missing() -> List<Text> {
+  reply = admin().get("/suites/1/missing-trials")
+  List.filled_by(reply.int_at("missing_trials.size"), at => {
+    item = "missing_trials.{at}"
+    counts =
+      ["remaining", "completes", "advances", "shares"].map(name => reply.json_at("{item}.{name}"))
+    "{reply.text_at("{item}.method")} {reply.text_at("{item}.object")} {counts.join("/")}"
+  })
+}
 
 test "repeating only an easy object doesn't turn a loss into a win" {
   with_server(() => {
-    expect admin().post("/suites", suite_json(5, 3, [("rigid", ["mug", "bowl", "pan"])])).status()
-      == 201
+    add_one_family(5, 3, ["mug", "bowl", "pan"])
     ann = enter("ann", "mug:SSSSS bowl:F pan:F")
     _ = enter("bo", "mug:FFFFF bowl:SSSSS pan:SSSSS")
-    expect ann.get("/suites/1/comparisons/1/2").text_at("verdict") == "no_verdict"
+    expect outcome() == "no_verdict null null"
+    expect_counts("shared_setups=3 complete_setups=1 families.0.rounds=15")
+    expect_counts("wins=5 losses=10 unrun=8 opponent_unrun=0")
+    expect still_missing() == ["ann bowl 4/0/1/1", "ann pan 4/0/1/1"]
 
-    log_all(ann, 1, "bowl:FFFF pan:FFFF")
+    log_all(ann, 1, "bowl:FFFF")
+    expect still_missing() == ["ann pan 4/1/1/1"]
+
+    log_all(ann, 1, "pan:FFFF")
+    expect outcome() == "loss {1.0 / 3.0} {2.0 / 3.0}" and still_missing().is_empty()
     expect ranks(1) == [(2, 1), (1, 2)]
+  })
+}
+
+test "nor does it where one complete setup is enough for a verdict" {
+  with_server(() => {
+    add_one_family(5, 1, ["mug", "bowl", "pan"])
+    ann = enter("ann", "mug:S bowl:F pan:F")
+    _ = enter("bo", "mug:FFFFF bowl:SSSSS pan:SSSSS")
+    expect outcome() == "no_verdict null null"
+    expect_counts("wins=1 losses=10 unrun=12")
+
+    log_all(ann, 1, "mug:SSSS")
+    expect outcome() == "loss {1.0 / 3.0} {2.0 / 3.0}"
+    expect_counts("unrun=8")
+    expect still_missing() == ["ann bowl 4/0/0/1", "ann pan 4/0/0/1"]
+  })
+}
+
+test "an attempt is a failure until it's run, and again once it's voided" {
+  with_server(() => {
+    add_one_family(2, 1, ["mug", "bowl"])
+    ann = enter("ann", "mug:SS bowl:F")  // These are trials 1 to 3.
+    _ = enter("bo", "mug:SF bowl:SS")    // These are 4 to 7.
+    expect outcome() == "loss 0.5 0.75"
+    expect_counts("wins=1 losses=2 unrun=1")
+
+    log_all(ann, 1, "bowl:S")
+    expect outcome() == "tie 0.75 0.75"
+    tied = ann_against_bo().body
+    log_all(ann, 1, "bowl:S")
+    expect ann_against_bo().body == tied
+
+    expect lab.void(admin(), 1).status() == 204
+    expect outcome() == "loss 0.5 0.75"
+    expect_counts("complete_setups=1 wins=0 losses=1 unrun=1")
+
+    expect lab.void(admin(), 6).status() == 204
+    expect outcome() == "no_verdict null null"
+    expect_counts("complete_setups=0 unrun=1 opponent_unrun=1")
+    expect still_missing() == ["ann mug 1/1/1/1", "bo bowl 1/1/1/1"]
+  })
+}
+
+test "the scores cover every shared setup, and not one that only one side has begun" {
+  with_server(() => {
+    families: List<(Text, List<Text>)> = [("rigid", ["mug", "bowl", "pan"]), ("cloth", ["towel"])]
+    expect admin().post("/suites", suite_json(2, 1, families)).status() == 201
+    _ = enter("ann", "mug:SS bowl:S pan:F towel:SF")
+    _ = enter("bo", "mug:FF bowl:F towel:SS")
+    expect outcome() == "win 0.625 0.5"
+    expect_counts("shared_setups=3 complete_setups=2 wins=3 losses=1 unrun=1 opponent_unrun=1")
+    expect_counts("families.0.rounds=4 families.1.rounds=2")
+    expect still_missing() == ["ann bowl 1/0/0/1", "bo bowl 1/0/0/1", "bo pan 2/0/0/1"]
+  })
+}
+
+test "of two missing trials that are equally useful, the one that's nearer to full comes first" {
+  with_server(() => {
+    add_one_family(3, 1, ["mug", "bowl"])
+    ann = enter("ann", "mug:S bowl:SS")
+    _ = enter("bo", "mug:SSS bowl:SSS")
+    expect still_missing() == ["ann bowl 1/1/1/1", "ann mug 2/1/1/1"]
+
+    ranked = ann.get("/suites/1/ranking")
+    expect ranked.json_at("ranking.0.rank") == "null" and ranked.json_at("ranking.1.rank") == "null"
   })
 }
 
