@@ -23,6 +23,7 @@
 8. Another student can't learn how a trial of mine went while it counts in no suite, or why one was voided.
 9. Once my token is replaced, no change can begin with the old one, even if its request had already arrived.
 10. Where I have a verdict, running my remaining attempts at setups that I've begun never worsens it, however they go. So choosing where to repeat, or when to stop repeating, never earns a win that finishing wouldn't.
+11. In a suite with a quota of 1, every verdict, score, rank and missing trial is as it was before unrun attempts counted: a shared setup is complete, and is one round.
 
 ## Other rules
 

@@ -92,19 +92,21 @@ The proofs begin at the rows that the database returns, and end before a report 
 - How a voided trial or a rerun past the quota went makes no difference to what's counted.
 
 **Comparing**
-- Attempts that the opponent hasn't matched, whether reruns or other setups, change neither the wins, the scores nor the verdict. A rerun within the quota that the opponent has matched does count.
+- Every shared setup has `quota` rounds, in which an attempt that hasn't been run is a failure. Attempts at a setup that the opponent hasn't attempted change neither the wins, the scores nor the verdict.
+- Once a version has a verdict, more attempts at setups that it has begun never worsen that verdict or take it away, however they go.
 - Each side's exact score is its success rate averaged over the families, and the verdict gives every family the same weight, with no rounding. A version that lost no round never loses it.
-- A pair has a verdict exactly when it shares enough setups in every family.
-- The win table has each pair's verdict, wins, losses and shared setups. One side's wins equal the other's losses, there and in every family, and their verdicts mirror each other.
+- A pair has a verdict exactly when it has enough complete setups in every family.
+- With a quota of 1, every shared setup is complete and is one round, and nothing is unrun.
+- The win table has each pair's verdict, wins, losses, shared and complete setups, and unrun attempts. One side's wins equal the other's losses, there and in every family, and their verdicts mirror each other.
 
 **Ranking**
 - Each version's `rank` and `outranks` are exactly those of its chains of wins, and `won`, `lost`, `tied` and `undecided` count its verdicts. The best come first, and the unranked last.
 - No version is ranked below one that the win table says it beat. A chain of wins puts a version strictly above the one at its end, unless another chain leads back.
 
 **Missing trials**
-- Running one gives exactly as many new verdicts as it `completes`, whether it succeeds or fails, and leaves no pair without a verdict that had one.
-- `shares` is exactly the opponents that it would share a new setup with, and `advances` those for whom it lowers the count of trials still needed. That this count is the fewest possible is only tested.
-- The most useful come first, none is listed twice, and one that helps is left out only if the list is full of others that are at least as useful.
+- `remaining` is exactly what's left of the quota. Running those attempts gives exactly as many new verdicts as the trial `completes`, however they go, and leaves no pair without a verdict that had one.
+- `shares` is exactly the opponents that have attempted the setup, and `advances` those for whom it lowers the count of steps still needed. That this count is the fewest possible is only tested.
+- The most useful come first, and among equals the fewest `remaining`. None is listed twice, and one that helps is left out only if the list is full of others that are at least as good.
 
 Checked by the database on every write:
 - A trial, a voiding, a method, a version, a suite or a suite's setup is never changed or deleted. Nor is an account, apart from its token.

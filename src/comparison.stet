@@ -62,6 +62,8 @@ fn tally(own: [Outcomes], opponent: [Outcomes], quota: Size) -> Tally {
 
   var total = Tally {}
   for setup in 0..own.size {
+    invariant total.complete_setups
+      == range_list(0, setup).count(at => own[at].size >= quota and opponent[at].size >= quota)
     invariant total.rounds
       == range_list(0, setup).sum(at => rounds_at(own[at], opponent[at], quota))
     invariant total.wins == range_list(0, setup).sum(at => wins_at(own[at], opponent[at]))
@@ -100,7 +102,15 @@ fn play_rounds(ours: [Bool], theirs: [Bool], quota: Size) -> (Int, Int, Int) {
   claim result.1 + result.2 == successes_at(theirs, ours)
 
   var both = 0
-  for round in 0..min(ours.size, theirs.size) { both += Int(ours[round] and theirs[round]) }
+  for round in 0..min(ours.size, theirs.size) {
+    invariant both
+      == range_list(0, round).count(at => succeeded(ours, at) and succeeded(theirs, at))
+
+    both += Int(ours[round] and theirs[round])
+  }
+
+  proof successes_split(ours, theirs)
+  proof successes_split(theirs, ours)
   (ours.count(success => success) - both, theirs.count(success => success) - both, both)
 }
 

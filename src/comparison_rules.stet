@@ -119,6 +119,17 @@ spec fn sum_of_rates(families: [Tally], side: Side) -> Int {
   sum_of_rates(earlier, side) * last.rounds + successes_of(last, side) * product_of_rounds(earlier)
 }
 
+// Each of my successes is either a win, or in a round where we both succeeded.
+proof fn successes_split(ours: [Bool], theirs: [Bool]) {
+  require is_shared(ours, theirs)
+
+  claim successes_at(ours, theirs)
+    == wins_at(ours, theirs) + range_list(0, min(ours.size, theirs.size))
+      .count(at => succeeded(ours, at) and succeeded(theirs, at))
+
+  if ours.size > 1 { successes_split(ours[..ours.size - 1], theirs) }
+}
+
 // ## What's proved of every comparison
 
 // My wins against you are your losses against me, in every family and in the verdict. And we're
@@ -226,6 +237,45 @@ pub proof fn finishing_never_hurts(
   claim if was.verdict != :no_verdict { now.verdict != :no_verdict }
   claim if was.verdict == :win { now.verdict == :win }
   claim if was.verdict == :tie { now.verdict != :loss }
+
+  prove every at in 0..b.size { is_no_worse(now.families[at], was.families[at]) } by {
+    successes_only_grow(a[at], later[at], b[at], rules.quota)
+  }
+
+  lead_only_grows(was.families, now.families)
+}
+
+spec fn is_no_worse(now: Tally, was: Tally) -> Bool {
+  now.rounds == was.rounds and was.rounds >= 0 and now.wins - now.losses >= was.wins - was.losses
+}
+
+proof fn successes_only_grow(a: [Outcomes], later: [Outcomes], b: [Outcomes], quota: Size) {
+  require goes_on_from(a, later)
+
+  claim rounds_in(later, b, quota) == rounds_in(a, b, quota) and rounds_in(a, b, quota) >= 0
+  claim successes_in(later, b) >= successes_in(a, b)
+  claim successes_in(b, later) == successes_in(b, a)
+
+  spec size = min(a.size, b.size)
+  prove every at in 0..size { successes_at(a[at], b[at]) <= successes_at(later[at], b[at]) } by {
+    count_join(a[at], later[at][a[at].size..], success => success)
+    prove later[at] == a[at] + later[at][a[at].size..]
+  }
+
+  sum_le(
+    range_list(0, size),
+    at => successes_at(a[at], b[at]),
+    at => successes_at(later[at], b[at]),
+  )
+}
+
+proof fn lead_only_grows(was: [Tally], now: [Tally]) {
+  require was.size == now.size, every at in 0..was.size { is_no_worse(now[at], was[at]) }
+
+  claim product_of_rounds(now) == product_of_rounds(was) and product_of_rounds(was) >= 0
+  claim lead(now) >= lead(was)
+
+  if was.size > 0 { lead_only_grows(was[..was.size - 1], now[..now.size - 1]) }
 }
 
 // `later` has all of `first`'s attempts, and perhaps more at the setups that it had begun.
@@ -235,6 +285,22 @@ spec fn goes_on_from(first: [Outcomes], later: [Outcomes]) -> Bool {
       and first[at].size <= later[at].size
       and later[at][..first[at].size] == first[at]
   }
+}
+
+// With a quota of 1, a shared setup is complete and is one round, in which both sides really ran.
+// So nothing waits for a quota, and no failure is made up.
+pub proof fn quota_of_one_leaves_nothing_unrun(
+  found: Tally,
+  own: [Outcomes],
+  opponent: [Outcomes],
+) {
+  require is_tally_of(found, own, opponent, 1) and own.size == opponent.size
+  require every at in 0..own.size { own[at].size <= 1 and opponent[at].size <= 1 }
+
+  claim found.complete_setups == found.shared_setups and found.rounds == found.shared_setups
+  claim found.unrun == 0 and found.opponent_unrun == 0
+  claim found.wins
+    == range_list(0, own.size).count(at => own[at] == [true] and opponent[at] == [false])
 }
 
 // Give every family the same number of points, and split them evenly among its rounds. The verdict
