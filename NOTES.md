@@ -8,7 +8,6 @@
 - **How much choice of setups is too much?** An easy object helps the rival just as much, but above the suite's minimum a student still chooses which setups to try, and may pick those that suit their method. Only a minimum as large as the families removes that choice. Nor can the service know of a trial that was never logged.
 - **Should a student be able to see where a rival failed?** Today they can, by probing with a throwaway version (README.md, "What's private"), and can then enter their real version only at those setups. Any win table that's always up to date gives this away. The throwaway stays in the results under its owner's id, and a minimum as large as the families leaves no setups to choose. Should results instead be held back until a supervisor closes the suite?
 - **Are supervisors trusted not to act as someone else?** Here they are. They hand out the tokens, so any of them can sign in as any student, or as any supervisor but the admin. Ruling that out would take a sign-in that supervisors don't control, such as the university's.
-- **Should names that only look alike be the same?** Here they aren't. With an invisible character in it, such as a zero-width space or a spreadsheet's byte order mark, a trial's setup is accepted and counts nowhere, and a method's name can pass for a rival's. Should a trial be refused, or get a warning, if no suite lists its setup?
 - **How many versions can one suite have?** Only each account is limited. The win table comes whole, and grows as the square: it took 14 seconds for 2,000 versions, and got 507 for 3,000, while the other reports still came back. A lab that large would need it in pages.
 
 ## Rules that must always hold
@@ -27,7 +26,8 @@
 
 ## Other rules
 
-- Names are compared without regard to case, or to spaces at either end. A robot, an object and a pose are stored and shown in that form, so `Mug ` becomes `mug`, and `Maß` becomes `mass`. That form can always be sent back, so it's allowed 400 bytes in place of 100 characters.
+- Names are compared without regard to case, or to spaces at either end. A robot, an object and a pose are stored and shown in that form, so `Mug ` becomes `mug`, and `Maß` becomes `mass`. That form can be sent back, so it's allowed 400 bytes in place of 100 characters.
+- A stored setup with an invisible character takes trials only if a suite lists its robot, object and pose together. A new suite can't list it. A stored name with one doesn't reserve the same name without it.
 - Account, method and suite names are unique in the lab, and a version's name in its method. A clash gets 409.
 - A trial may be at any setup, and counts in every suite that lists it, including one that's defined later. A misspelled setup is accepted, and counts nowhere.
 - Attempts are in the order that the server saved them, and a client can't give a time.

@@ -6,11 +6,27 @@ const max_chars = 100
 // A key can be longer than its name, and a setup's three have to fit in one entry of an index.
 const max_key_bytes = 4 * max_chars
 
-pub type Name = Text where is_name(it), "must be 1 to 100 characters, with no control characters"
+pub type Name = Text
+  where is_visible(it), "has an invisible character",
+    is_name(it), "must be 1 to 100 characters, with no control characters"
 
 // A robot, an object or a pose. These are shown as their keys, which a client may send back.
 pub type SetupName = Text
-  where is_name(it) or is_key(it), "must be 1 to 100 characters, with no control characters"
+  where is_visible(it), "has an invisible character",
+    is_setup_name(it), "must be 1 to 100 characters, with no control characters"
+
+// The same in a trial, whose route refuses an invisible character unless a suite lists the setup.
+// The first test only chooses the message for a name that the second would refuse anyway.
+pub type TrialSetupName = Text
+  where is_visible(it) or is_setup_name(it), "has an invisible character",
+    is_setup_name(it), "must be 1 to 100 characters, with no control characters"
+
+// A name with an invisible character would look like another, but have a different key.
+pub fn is_visible(text: Str) -> Bool {
+  not text.chars.any(char => unicode.is_default_ignorable(char))
+}
+
+fn is_setup_name(text: Str) -> Bool { is_name(text) or is_key(text) }
 
 fn is_name(text: Str) -> Bool { text.char_count() <= max_chars and can_be_stored(text) }
 

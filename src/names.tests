@@ -1,9 +1,10 @@
 import json
 import keys
 import random
+import server/db
 import server/scenarios
 import server/test_db
-import ./lab { add_version, admin, enroll, named, with_server }
+import ./lab { add_version, admin, enroll, log_trial, named, suite_json, with_server }
 
 with scenarios, Keys, keys.KeyChecks = lab.fake_keys()
 
@@ -22,6 +23,68 @@ test "a zero-width space doesn't let a method pass for a rival's" {
     expect enroll("ann").post("/methods", named("Pinch")).status() == 201
     expect enroll("bo").post("/methods", named("Pinch\u{200b}")).status() == 400
     expect admin().get("/methods").int_at("items.size") == 1
+  })
+}
+
+test "names in other alphabets are still accepted" {
+  with_server(() => {
+    for name in ["Zürich", "Gefäß", "抓取"] {
+      student = enroll(name)
+      expect log_trial(student, add_version(student, name), name, true).status() == 201
+    }
+  })
+}
+
+// These go around the routes, to save what they used to accept.
+fn add_old_names() {
+  (method, object) = ("Pinch\u{200b}", "m\u{200b}ug")
+  with db.Pool = db.new_pool(), db.Db = test_db.of_scene() {
+    _ = db.execute(
+      "insert into method (owner_id, name, name_key) values (2, {method}, {key(method)})"
+    )
+    _ = db.execute(
+      "insert into suite (name, name_key, quota, min_shared_per_family) values ({method}, {key(method)}, 1, 1)"
+    )
+    _ = db.execute("insert into suite_setup values (1, 0, {method}, 'panda', {object}, 'upright')")
+  }
+}
+
+test "a stored name with an invisible character still shows, and its setup still takes trials" {
+  with_server(() => {
+    (ann, bo) = (enroll("ann"), enroll("bo"))
+    add_old_names()
+    expect bo.get("/methods").text_at("items.0.name") == "Pinch\u{200b}"
+    expect bo.get("/suites").text_at("items.0.name") == "Pinch\u{200b}"
+    shown = bo.get("/suites/1").text_at("families.0.setups.0.object")
+    expect shown == "m\u{200b}ug"
+
+    expect ann.post("/methods/1/versions", named("v1")).int_at("id") == 1
+    expect log_trial(ann, 1, shown, true).status() == 201
+    scoop = add_version(bo, "scoop")
+    expect bo.get("/suites/1/missing-trials?version_id={scoop}").text_at("missing_trials.0.object")
+      == shown
+    expect log_trial(bo, scoop, "M\u{200b}UG ", false).status() == 201
+
+    expect bo.get("/suites/1/comparisons/1/{scoop}").text_at("verdict") == "win"
+    expect bo.get("/suites/1/win-table").text_at("rows.0.method") == "Pinch\u{200b}"
+    expect bo.get("/suites/1/ranking").text_at("ranking.0.method") == "Pinch\u{200b}"
+  })
+}
+
+test "an old suite excuses only trials, and only at the whole setup that it lists" {
+  with_server(() => {
+    ann = enroll("ann")
+    add_old_names()
+    scoop = add_version(ann, "scoop")
+    expect log_trial(ann, scoop, "mu\u{200b}g", true).text_at("field") == "object"
+    for (robot, pose) in [("ur5", "upright"), ("panda", "tipped")] {
+      setup = json.object().put("robot", robot).put("object", "m\u{200b}ug").put("pose", pose)
+      body = setup.put("version_id", scoop).put("success", true).finish()
+      expect ann.post("/trials", body).text_at("field") == "object"
+    }
+
+    expect admin().post("/suites", suite_json(1, 1, [("rigid", ["m\u{200b}ug"])])).text_at("field")
+      == "families[0].setups[0].object"
   })
 }
 
@@ -90,6 +153,15 @@ fn expect_refused_everywhere(name: Str) {
   expect saved_rows() == before
 }
 
+test "the invisible characters that get pasted in are refused" {
+  with_server(() => {
+    expect add_version(admin(), "pinch") == 1
+    for name in ["\u{feff}panda", "\u{ad}", "Pinch\u{200b}", "up\u{2060}right"] {
+      expect_refused_everywhere(name)
+    }
+  })
+}
+
 test "no route saves a name with an invisible character, and each says where it is" {
   var rng = random.new(u64(each(0..4)))
   with_server(() => {
@@ -100,4 +172,14 @@ test "no route saves a name with an invisible character, and each says where it 
       expect_refused_everywhere("{around[rng.below(4)]}{hidden}{around[rng.below(4)]}")
     }
   })
+}
+
+// A trial's names are checked as keys, and one that's shown as its key has to be accepted again.
+test "a character is invisible exactly when Unicode says so, in a name and in its key" {
+  set_time_limit(2m)
+  for code in 0..=0x10ffff {
+    name = "a{Char.of(u32(code)) else continue}"
+    is_hidden = invisible_ranges.any(((first, last)) => first <= code <= last)
+    expect is_visible(name) != is_hidden and is_visible(key(name)) != is_hidden
+  }
 }

@@ -12,7 +12,7 @@ import server/row
 import server/row_ids { Id }
 import server/verbs { Verbs }
 import ./access { Member, Supervisor, Trials }
-import ./names { SetupName }
+import ./names { SetupName, TrialSetupName }
 
 pub fn add_routes(edit router: http.Router<access.Bearer>) {
   router.change("POST /trials", log_trial)
@@ -22,9 +22,9 @@ pub fn add_routes(edit router: http.Router<access.Bearer>) {
 
 data NewTrial is Json {
   version_id: Int,
-  robot: SetupName,
-  object: SetupName,
-  pose: SetupName,
+  robot: TrialSetupName,
+  object: TrialSetupName,
+  pose: TrialSetupName,
   success: Bool,
 }
 
@@ -42,6 +42,9 @@ data Trial is Json, Row {
 // The server numbers the attempts, so a client can't backdate one. It can't go by their ids, since
 // a trial may commit after one with a higher id, and would then push that one out of the quota.
 fn log_trial(member: Member, edit tx: Tx, new: NewTrial) -> Created<Trial> {
+  (robot, object, pose) = (names.key(new.robot), names.key(new.object), names.key(new.pose))
+  check_visible_or_listed(edit tx, robot, object, pose)
+
   owner_id =
     error.found(tx.one<Int>("select owner_id from {access.versions()} where id = {new.version_id}"))
   if owner_id != member.id {
@@ -49,7 +52,6 @@ fn log_trial(member: Member, edit tx: Tx, new: NewTrial) -> Created<Trial> {
   }
 
   own = access.own_trials(member)
-  (robot, object, pose) = (names.key(new.robot), names.key(new.object), names.key(new.pose))
   attempt = row.required(tx.one<Int>("""
     select coalesce(max(attempt), 0) + 1 from {own}
     where version_id = {new.version_id} and robot = {robot} and object = {object} and pose = {pose}
@@ -62,6 +64,21 @@ fn log_trial(member: Member, edit tx: Tx, new: NewTrial) -> Created<Trial> {
     values ({new.version_id}, {owner_id}, {robot}, {object}, {pose}, {attempt}, {new.success})
     on conflict (version_id, robot, object, pose, attempt) do nothing returning *
     """)))
+}
+
+// A setup may have an invisible character only if a suite lists it, as an old one can.
+fn check_visible_or_listed(edit tx: Tx, robot: Str, object: Str, pose: Str) {
+  if [robot, object, pose].all(name => names.is_visible(name)) { return }
+  is_listed = row.required(tx.one<Bool>("""
+    select exists (
+      select 1 from {access.suite_setups()}
+      where robot = {robot} and object = {object} and pose = {pose})
+    """))
+
+  if is_listed { return }
+  for (field, name) in [("robot", robot), ("object", object), ("pose", pose)] {
+    _ = error.check_field(field, SetupName.of(name), "has an invisible character")
+  }
 }
 
 // A trial, and its voiding if it has one.
