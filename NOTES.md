@@ -2,13 +2,7 @@
 
 ## Open questions about the spec
 
-- **Does a new version start afresh?** Here it does: each version of a method competes by itself, with its own quota, since otherwise an improved method could never show it. The service can't tell whether the code really changed, so a student could rerun failures under a new version's name. The old version then stays in the results with its failures, for everyone to see. Should a supervisor have to approve each version?
-- **What is too little overlap?** Each suite says how many setups a pair has to complete in *every* family. So skipping a hard family gets no verdict, and not an easier one.
-- **How do verdicts become a ranking?** A version ranks by how many others it beats, directly or through a chain of wins. Versions that beat each other in a circle share a rank. Beating extra weak versions, even one's own, never passes a rival who beat you, but it can pass one with whom you have a tie or no verdict. And a throwaway version that loses to you, and beats your rival on other setups, makes a circle that brings you level with them. So the ranking is only as settled as the win table is full.
-- **How much choice of setups is too much?** An easy object helps the rival just as much, but above the suite's minimum a student still chooses which setups to try, and may pick those that suit their method. Only a minimum as large as the families removes that choice. Nor can the service know of a trial that was never logged.
-- **Should a student be able to see where a rival failed?** Today they can, by probing with a throwaway version (README.md, "What's private"), and can then enter their real version only at those setups. Any win table that's always up to date gives this away. The throwaway stays in the results under its owner's id, and a minimum as large as the families leaves no setups to choose. Should results instead be held back until a supervisor closes the suite?
-- **Are supervisors trusted not to act as someone else?** Here they are. They hand out the tokens, so any of them can sign in as any student, or as any supervisor but the admin. Ruling that out would take a sign-in that supervisors don't control, such as the university's.
-- **How many versions can one suite have?** Only each account is limited. The win table comes whole, and grows as the square: it took 14 seconds for 2,000 versions, and got 507 for 3,000, while the other reports still came back. A lab that large would need it in pages.
+- **Should stopping short be able to avoid a loss?** It can't earn a win over that rival, but a student who sees a loss coming can leave a required setup one attempt short, and have no verdict in its place. They keep their other wins, so they may share a rank with that rival, or pass them. Everyone sees the `wins`, `losses` and `unrun`, and the setup stays in the missing trials. A minimum as large as the families leaves them with no verdict against anyone. Otherwise it's up to a supervisor to have it run.
 
 ## Rules that must always hold
 
@@ -26,10 +20,17 @@
 
 ## Other rules
 
+- A new version starts afresh, with its own quota and without approval. The service can't tell whether the code really changed. The old version stays in the results with its failures.
+- Results are live, so counted outcomes aren't private (README.md, "What's private").
+- Above the suite's minimum, students choose their setups, and may pick those that suit their method. Only a minimum as large as the families removes that choice. The service can't know of a trial that was never logged.
+- Ranks follow chains of wins, and versions that beat each other in a circle share a rank. Beating extra weak versions, even one's own, never passes a rival who beat you, but it can pass one with whom you have a tie or no verdict. A throwaway version that loses to you, and beats your rival on other setups, brings you level with them.
+- Supervisors are trusted. They hand out the tokens, so any of them can sign in as any student, or as any supervisor but the admin.
+- The win table comes whole, and grows as the square of the versions. It took 14 seconds for 2,000, and got 507 for 3,000, while the other reports still came back.
+- Neither reruns nor requests are limited.
 - Names are compared without regard to case, or to spaces at either end. A robot, an object and a pose are stored and shown in that form, so `Mug ` becomes `mug`, and `Maß` becomes `mass`. That form can be sent back, so it's allowed 400 bytes in place of 100 characters.
 - A stored setup with an invisible character takes trials only if a suite lists its robot, object and pose together. A new suite can't list it. A stored name with one doesn't reserve the same name without it.
 - Account, method and suite names are unique in the lab, and a version's name in its method. A clash gets 409.
-- A trial may be at any setup, and counts in every suite that lists it, including one that's defined later. A misspelled setup is accepted, and counts nowhere.
+- A trial may be at any setup, and counts in every suite that lists it, including one that's defined later. One at a setup that no suite lists is accepted, and counts nowhere until a suite does.
 - Attempts are in the order that the server saved them, and a client can't give a time.
 - Accounts, methods, versions and suites can't be renamed, changed or removed. To shut someone out, replace their token. To correct a suite, define another.
 - A voiding is final, and voiding a trial again gets 409.

@@ -14,7 +14,7 @@ A *setup* is a robot, an object and a starting pose. A *suite* groups setups int
 
 **Students: finish each setup that you begin.** Once a rival has attempted it too, every attempt that you've left there counts as a failure. Running them can never worsen a verdict that you have.
 
-**A student can still gain** by starting afresh under a new version's name. NOTES.md has this and the other open questions, and the smaller rules.
+**A student can still gain** by starting afresh under a new version's name, by choosing their setups above the minimum, or by stopping short of a verdict that they'd lose. NOTES.md has these limits, and the smaller rules.
 
 ## Running it
 

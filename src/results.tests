@@ -295,12 +295,26 @@ test "of two missing trials that are equally useful, the one that's nearer to fu
 }
 
 // ## What a student can still gain
-// NOTES.md puts each of these to the owner.
+// NOTES.md records each of these.
 
 fn ranks(suite: Int) -> List<(Int, Int)> {
   reply = admin().get("/suites/{suite}/ranking")
   List.filled_by(reply.int_at("ranking.size"), at => {
     (reply.int_at("ranking.{at}.version_id"), reply.int_at("ranking.{at}.rank"))
+  })
+}
+
+test "stopping one attempt short leaves no verdict in place of a loss, and keeps other wins" {
+  with_server(() => {
+    add_one_family(2, 1, ["mug", "bowl"])
+    ann = enter("ann", "mug:SS bowl:F")
+    _ = enter("bo", "bowl:SS")
+    _ = enter("cy", "mug:FF bowl:FF")
+    expect outcome() == "no_verdict null null" and ranks(1) == [(1, 1), (2, 1), (3, 3)]
+    expect still_missing()[0] == "ann bowl 1/1/1/2"
+
+    log_all(ann, 1, "bowl:S")
+    expect ranks(1) == [(2, 1), (1, 2), (3, 3)]
   })
 }
 
