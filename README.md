@@ -71,7 +71,7 @@ A missing trial is a setup where a version's quota isn't full, and `remaining` i
 
 A new name, robot, object or pose gets 400 if it has an invisible character, which is one that Unicode calls default-ignorable, such as a zero-width space or a byte order mark. That refuses some emoji too, such as those with a joiner or a variation selector. It doesn't catch look-alike letters or misspellings, and a trial at a misspelled setup is accepted and counts nowhere. Names that are already stored still show and count, and a setup that a suite lists still takes trials.
 
-A name has up to 100 characters. An account has up to 100 methods and 100 versions. A suite has up to 50 families and 2,000 setups, and a quota of up to 100. Reports are worked out on each request, within 2 minutes and 1 GiB. With 300 versions and 2.7 million trials in the largest suite, each took under 15 seconds on four cores.
+A name has up to 100 characters. An account has up to 100 methods and 100 versions. A suite has up to 50 families and 2,000 setups, and a quota of up to 100. Reports are worked out on each request, within 2 minutes and 1 GiB. With 300 versions and 2.7 million trials in the largest suite, each took 11 to 16 seconds on four cores, apart from the quick comparison of one pair.
 
 ## What's private
 
