@@ -151,7 +151,9 @@ pub proof fn both_sides_agree(
     mine.own.value() == yours.opponent.value() and mine.whole.value() == yours.whole.value()
   }
 
-  prove every at in 0..a.size { are_mirrored(ours.families[at], theirs.families[at]) }
+  prove every at in 0..a.size { are_mirrored(ours.families[at], theirs.families[at]) } by {
+    tallies_mirror(ours.families[at], theirs.families[at], a[at], b[at], rules.quota)
+  }
 
   mirrored_lead(ours.families, theirs.families)
 }
@@ -165,6 +167,12 @@ spec fn are_mirrored(ours: Tally, theirs: Tally) -> Bool {
     and ours.complete_setups == theirs.complete_setups
     and ours.unrun == theirs.opponent_unrun
     and ours.opponent_unrun == theirs.unrun
+}
+
+proof fn tallies_mirror(ours: Tally, theirs: Tally, a: [Outcomes], b: [Outcomes], quota: Int) {
+  require is_tally_of(ours, a, b, quota), is_tally_of(theirs, b, a, quota)
+
+  claim are_mirrored(ours, theirs)
 }
 
 proof fn mirrored_lead(ours: [Tally], theirs: [Tally]) {
@@ -259,7 +267,6 @@ proof fn successes_only_grow(a: [Outcomes], later: [Outcomes], b: [Outcomes], qu
   spec size = min(a.size, b.size)
   prove every at in 0..size { successes_at(a[at], b[at]) <= successes_at(later[at], b[at]) } by {
     count_join(a[at], later[at][a[at].size..], success => success)
-    prove later[at] == a[at] + later[at][a[at].size..]
   }
 
   sum_le(
