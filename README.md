@@ -115,11 +115,11 @@ Checked by the database on every write:
 - A trial names its version's owner, and a voiding names a supervisor.
 - No two of a version's attempts at a setup get the same number, which the proofs of counting rely on.
 
-Checked as a report is made: a suite's rows have no gap in their positions, and the versions that are compared have the same families and numbers of setups.
+Checked as a report is made: a suite's rows have no gap in their positions, the versions that are compared have the same families and numbers of setups, and neither has more than the quota at a shared setup.
 
 Only tested:
 - The SQL: giving a new trial the next number, choosing a suite's entrants, and fetching enough of their earliest trials to fill the quota, with each one's setup and voiding.
-- That each route passes the right suite and sheets to the proved functions, and the rest of its reply: its JSON, the names in it, the rounded scores, the order among equals, the family-by-family comparison, and whose missing trials were asked for. These and the SQL are compared with a plain model, on random logs over two suites, two robots and two poses.
+- That each route passes the right suite and sheets to the proved functions, and the rest of its reply: its JSON, the names in it, the rounded scores, the order where all counts are equal, the family-by-family comparison, and whose missing trials were asked for. These and the SQL are compared with a plain model, on random logs over two suites, two robots and two poses.
 - That every new name with an invisible character is refused, and that stored ones still work.
 - Who may call each route and list each trial, and that a token stops working when it's replaced in the middle of a request.
 - That no reply or refusal gives a rival what "What's private" says is hidden.

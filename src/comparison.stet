@@ -59,6 +59,7 @@ fn tally(own: [Outcomes], opponent: [Outcomes], quota: Size) -> Tally {
   require own.size == opponent.size and quota >= 1
 
   claim is_tally_of(result, own, opponent, quota)
+  claim result.rounds >= result.shared_setups
 
   var total = Tally {}
   for setup in 0..own.size {
