@@ -175,3 +175,16 @@ pub fn all_suites(_: Supervisor) -> sql.Writable<Suites, sql.Everyone> { Suites.
 pub fn all_suite_setups(_: Supervisor) -> sql.Writable<SuiteSetups, sql.Everyone> {
   SuiteSetups.rows()
 }
+
+// Everyone sees the contests, and only a supervisor opens or closes one.
+pub type Contests {}
+Contests is tables.Shared { name = "contest" }
+
+pub Contests is row_ids.Table {
+  Key = Int
+  fn column() -> row_ids.Column { Contests.whole().ids_in("id") }
+}
+
+pub fn contests() -> sql.Rows<Contests> { Contests.rows().read_only() }
+
+pub fn all_contests(_: Supervisor) -> sql.Writable<Contests, sql.Everyone> { Contests.rows() }

@@ -7,11 +7,17 @@ import ./lab { add_version, admin, enroll, log_trial, suite_json, with_server }
 
 with scenarios, Keys, keys.KeyChecks = lab.fake_keys()
 
-const supervisor_routes: List<Text> = ["/accounts/*", "POST /suites", "POST /trials/:id/void"]
+const supervisor_routes: List<Text> = [
+  "/accounts/*",
+  "POST /suites",
+  "POST /contests",
+  "POST /trials/:id/void",
+]
 
 fn with_suite(scene: fn()) {
   with_server(() => {
     expect admin().post("/suites", suite_json(2, 1, [("rigid", ["mug", "bowl"])])).status() == 201
+    expect lab.open_contest(admin(), "Spring").status() == 201
     scene()
   })
 }
@@ -30,7 +36,11 @@ fn set_up_student(name: Str) -> Customer {
     people: [student],
     staff: [admin()],
     staff_only: supervisor_routes,
-    never_changes: [([student], "select * from voiding"), ([student], "select * from suite")],
+    never_changes: [
+      ([student], "select * from voiding"),
+      ([student], "select * from suite"),
+      ([student], "select * from contest"),
+    ],
   }
 }
 
@@ -41,6 +51,7 @@ test "no route lets a student reach another's trials, or act as a supervisor" {
     :shared_reply("GET /methods"),
     :shared("GET /methods/:id/versions"),
     :shared("GET /suites/*"),
+    :shared("GET /contests/*"),
   ])
 }
 

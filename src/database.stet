@@ -115,5 +115,25 @@ pub Migrations is db.Schema {
     db_rules.on_update("suite_is_final", "suite", "false"),
     db_rules.on_update("suite_setup_is_final", "suite_setup", "false"),
     db_rules.on_delete("suite_setup_is_kept", "suite_setup", "false"),
+    db.step(
+      "create_contest",
+      """
+        create table contest (
+          id bigserial primary key,
+          name text not null,
+          name_key text not null unique,
+          suite_id bigint not null references suite,
+          status text not null default 'open' check (status in ('open', 'closed')))
+        """,
+    ),
+    db_rules.on_update(
+      "contest_only_closes",
+      "contest",
+      """
+        old.status = 'open' and new.status = 'closed' and new.id = old.id
+          and new.name = old.name and new.name_key = old.name_key and new.suite_id = old.suite_id
+        """,
+    ),
+    db_rules.on_delete("contest_is_kept", "contest", "false"),
   ]
 }

@@ -45,3 +45,18 @@ test "the database keeps a suite as it was defined" {
     }
   })
 }
+
+test "the database lets a contest be closed, and nothing else" {
+  with_server(() => {
+    lab.add_contest_suite()
+    expect lab.open_contest(admin(), "Spring").status() == 201
+    with db.Pool = db.new_pool(), db.Db = test_db.of_scene() {
+      expect refusal(() => db.execute("update contest set name = 'Autumn', status = 'closed'"))
+        == "contest_only_closes"
+      expect db.execute("update contest set status = 'closed'") == 1
+      expect refusal(() => db.execute("update contest set status = 'open'"))
+        == "contest_only_closes"
+      expect refusal(() => db.execute("delete from contest")) == "contest_is_kept"
+    }
+  })
+}

@@ -60,6 +60,19 @@ pub fn suite_json(quota: Int, min_shared: Int, families: [(Text, List<Text>)]) -
   suite.put("min_shared_per_family", min_shared).put("families", bodies).finish()
 }
 
+// Suite 1, with three setups, a quota of 2 and a minimum of 1.
+pub fn add_contest_suite() {
+  families: List<(Text, List<Text>)> = [("rigid", ["mug", "bowl"]), ("cloth", ["towel"])]
+  expect admin().post("/suites", suite_json(2, 1, families)).int_at("id") == 1
+}
+
+pub fn open_contest(client: TestClient, name: Str, suite_id: Int = 1) -> Reply {
+  client.post("/contests", json.object().put("name", name).put("suite_id", suite_id).finish())
+}
+
+// A refusal's status and code, as in "409 name_taken".
+pub fn refused(reply: Reply) -> Text { "{reply.status()} {reply.text_at("code")}" }
+
 // The name of the constraint or rule by which the database refuses a write.
 pub fn refusal(write: fn() -> Int fails error.Error) -> Text {
   _ = write() catch e {

@@ -10,6 +10,7 @@ import server/db { Db }
 import server/http
 import ./access { Role }
 import ./accounts
+import ./contests
 import ./database
 import ./methods
 import ./results
@@ -21,6 +22,7 @@ fn add_routes(edit router: http.Router<access.Bearer>) {
   methods.add_routes(edit router)
   trials.add_routes(edit router)
   suites.add_routes(edit router)
+  contests.add_routes(edit router)
   results.add_routes(edit router)
   router.health("/healthz", () => true)
 }

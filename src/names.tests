@@ -116,6 +116,7 @@ const forms: List<(Text, Text)> = [
   ("/accounts", `{"name":"<name>","role":"student"}`),
   ("/methods", `{"name":"<name>"}`),
   ("/methods/1/versions", `{"name":"<name>"}`),
+  ("/contests", `{"name":"<name>","suite_id":1}`),
   (
     "/trials",
     `{"version_id":1,"robot":"<robot>","object":"<object>","pose":"<pose>","success":true}`,

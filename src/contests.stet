@@ -1,0 +1,48 @@
+// Contests. Each is held on a suite, and has trials and results of its own.
+import error
+import json { Json }
+import sql { Row }
+import server/db { Page, Tx }
+import server/http { Created }
+import server/owned
+import server/row_ids { Id }
+import server/verbs { Verbs }
+import ./access { Contests, Member, Supervisor }
+import ./names { Name }
+
+pub fn add_routes(edit router: http.Router<access.Bearer>) {
+  router.change("POST /contests", add_contest)
+  router.read("GET /contests", list_contests)
+  router.query("GET /contests/:id", show_contest)
+}
+
+pub type Status = open | closed
+pub Status is Json
+pub Status is Row
+
+pub data Contest is Json, Row { id: Id<Contests>, name: Text, suite_id: Int, status: Status }
+
+data NewContest is Json { name: Name, suite_id: Int }
+
+fn add_contest(supervisor: Supervisor, edit tx: Tx, new: NewContest) -> Created<Contest> {
+  _ = error.found(tx.one<Int>("select id from {access.suites()} where id = {new.suite_id}"))
+  Created(
+    tx.execute_one<Contest>("""
+      insert into {access.all_contests(supervisor)} (name, name_key, suite_id)
+      values ({new.name}, {names.key(new.name)}, {new.suite_id})
+      on conflict (name_key) do nothing returning *
+      """)
+      else fail error.conflict("a contest has that name", code: "name_taken")
+  )
+}
+
+fn list_contests(_: Member, paging: owned.Wanted<100>) -> Page<Contest> {
+  db.page<Contest>(access.contests(), "id", paging.page())
+}
+
+fn show_contest(_: Member, edit tx: Tx, id: Int) -> Contest { load(edit tx, id) }
+
+// Fails with 404 if there's no such contest.
+pub fn load(edit tx: Tx, id: Int) -> Contest {
+  error.found(tx.find<Contest>(access.contests(), id))
+}
