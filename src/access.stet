@@ -188,3 +188,14 @@ pub Contests is row_ids.Table {
 pub fn contests() -> sql.Rows<Contests> { Contests.rows().read_only() }
 
 pub fn all_contests(_: Supervisor) -> sql.Writable<Contests, sql.Everyone> { Contests.rows() }
+
+// Everyone sees the entries, and only a student adds one.
+pub type Entries {}
+Entries is tables.Shared { name = "entry" }
+
+pub fn entries() -> sql.Rows<Entries> { Entries.rows().read_only() }
+
+pub fn own_entries(member: Member) -> sql.Writable<Entries, sql.Everyone> {
+  if member.role != :student { fail error.forbidden("only a student can enter a contest") }
+  Entries.rows().restrict_to("owner_id = {member.id}")
+}

@@ -29,6 +29,8 @@ fn set_up_student(name: Str) -> Customer {
   _ = log_trial(student, second, "mug", false)
   _ = log_trial(student, second, "bowl", false)
   _ = lab.void(admin(), log_trial(student, first, "toy of {name}", false).int_at("id"))
+  _ = lab.enter(student, first)
+  _ = student.get("/contests/1/entries/{first}")
   _ = student.get("/suites/1/comparisons/{first}/{second}")
   _ = student.get("/trials?after={student.get("/trials?limit=1").text_at("next")}")
 

@@ -1,5 +1,6 @@
 // Contests. Each is held on a suite, and has trials and results of its own.
 import error
+import format
 import json { Json }
 import sql { Row }
 import server/db { Page, Tx }
@@ -8,6 +9,7 @@ import server/owned
 import server/row_ids { Id }
 import server/verbs { Verbs }
 import ./access { Contests, Member, Supervisor }
+import ./entries { Entry }
 import ./names { Name }
 
 pub fn add_routes(edit router: http.Router<access.Bearer>) {
@@ -40,7 +42,11 @@ fn list_contests(_: Member, paging: owned.Wanted<100>) -> Page<Contest> {
   db.page<Contest>(access.contests(), "id", paging.page())
 }
 
-fn show_contest(_: Member, edit tx: Tx, id: Int) -> Contest { load(edit tx, id) }
+data Detail is Json { contest: format.Flat<Contest>, entries: List<Entry> }
+
+fn show_contest(_: Member, edit tx: Tx, id: Int) -> Detail {
+  Detail { contest: format.Flat(load(edit tx, id)), entries: entries.load_all(edit tx, id) }
+}
 
 // Fails with 404 if there's no such contest.
 pub fn load(edit tx: Tx, id: Int) -> Contest {

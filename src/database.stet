@@ -135,5 +135,19 @@ pub Migrations is db.Schema {
         """,
     ),
     db_rules.on_delete("contest_is_kept", "contest", "false"),
+    db.step(
+      "create_entry",
+      """
+        create table entry (
+          contest_id bigint not null references contest,
+          version_id bigint not null,
+          owner_id bigint not null,
+          primary key (contest_id, version_id),
+          unique (contest_id, owner_id),
+          foreign key (owner_id, version_id) references version (owner_id, id))
+        """,
+    ),
+    db_rules.on_update("entry_is_final", "entry", "false"),
+    db_rules.on_delete("entry_is_kept", "entry", "false"),
   ]
 }

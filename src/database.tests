@@ -60,3 +60,19 @@ test "the database lets a contest be closed, and nothing else" {
     }
   })
 }
+
+test "the database keeps an entry, and refuses a second or one in another's name" {
+  lab.with_contest(() => {
+    ann = enroll("ann")
+    expect lab.enter(ann, add_version(ann, "pinch")).status() == 201
+    expect add_version(ann, "scoop") == 2
+    with db.Pool = db.new_pool(), db.Db = test_db.of_scene() {
+      expect refusal(() => db.execute("update entry set version_id = 2")) == "entry_is_final"
+      expect refusal(() => db.execute("delete from entry")) == "entry_is_kept"
+      expect refusal(() => db.execute("insert into entry values (1, 2, 2)"))
+        == "entry_contest_id_owner_id_key"
+      expect refusal(() => db.execute("insert into entry values (1, 2, 1)"))
+        == "entry_owner_id_version_id_fkey"
+    }
+  })
+}

@@ -42,6 +42,13 @@ fn named_versions() -> sql.Rows<Version> {
     """
 }
 
+pub fn entered(contest_id: Int) -> sql.Rows<Version> {
+  """
+    select named.* from {named_versions()} named join {access.entries()} using (version_id)
+    where contest_id = {contest_id}
+    """
+}
+
 fn with_sheet(edit tx: Tx, suite: Suite, version: Version) -> Entrant {
   claim if succeeds {
     result.version == version and any load_trials(_, of_suite, version_id) returned log {

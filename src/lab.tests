@@ -70,6 +70,19 @@ pub fn open_contest(client: TestClient, name: Str, suite_id: Int = 1) -> Reply {
   client.post("/contests", json.object().put("name", name).put("suite_id", suite_id).finish())
 }
 
+// The server has contest 1 open on that suite.
+pub fn with_contest(scene: fn()) {
+  with_server(() => {
+    add_contest_suite()
+    expect open_contest(admin(), "Spring").int_at("id") == 1
+    scene()
+  })
+}
+
+pub fn enter(client: TestClient, version_id: Int, contest: Int = 1) -> Reply {
+  client.post("/contests/{contest}/entries", json.object().put("version_id", version_id).finish())
+}
+
 // A refusal's status and code, as in "409 name_taken".
 pub fn refused(reply: Reply) -> Text { "{reply.status()} {reply.text_at("code")}" }
 

@@ -12,6 +12,7 @@ import ./access { Role }
 import ./accounts
 import ./contests
 import ./database
+import ./entries
 import ./methods
 import ./results
 import ./suites
@@ -23,6 +24,7 @@ fn add_routes(edit router: http.Router<access.Bearer>) {
   trials.add_routes(edit router)
   suites.add_routes(edit router)
   contests.add_routes(edit router)
+  entries.add_routes(edit router)
   results.add_routes(edit router)
   router.health("/healthz", () => true)
 }
