@@ -140,8 +140,26 @@ pub fn visible_trials(member: Member) -> sql.Rows<Trials> {
   own_trials(member).read_only()
 }
 
-// Everyone's, with no caller. package.stet lets only entrants.stet call this.
-pub fn trials_to_score() -> sql.Rows<Trials> { Trials.rows().read_only() }
+// Picks out one contest's trials, or the ordinary ones if there's no contest.
+pub fn in_contest(contest_id: Int?) -> sql.Where<Trials> {
+  if contest_id is some(id) { "contest_id = {id}" } else { "contest_id is null" }
+}
+
+// Everyone's, with no caller, but never both a contest's and any others. package.stet lets only
+// entrants.stet call this.
+pub fn trials_to_score(contest_id: Int?) -> sql.Rows<Trials> {
+  Trials.rows().where(in_contest(contest_id)).read_only()
+}
+
+pub data ValidAttempt is Row { version_id: Int, robot: Text, object: Text, pose: Text }
+
+// Where a contest's valid attempts were made, but not how they went. Anyone may know that.
+pub fn valid_attempts(contest_id: Int) -> sql.Rows<ValidAttempt> {
+  """
+    select version_id, robot, object, pose from {trials_to_score(contest_id)}
+    where not exists (select 1 from {voidings()} where voiding.trial_id = trial.id)
+    """
+}
 
 pub type Voidings {}
 Voidings is tables.Shared { name = "voiding" }

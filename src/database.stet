@@ -149,5 +149,20 @@ pub Migrations is db.Schema {
     ),
     db_rules.on_update("entry_is_final", "entry", "false"),
     db_rules.on_delete("entry_is_kept", "entry", "false"),
+    // An older build would count a contest's trials in the suites, and so give their outcomes away.
+    db.step(
+      "add_trial_contest",
+      """
+        alter table trial
+          add column contest_id bigint,
+          add foreign key (contest_id, version_id) references entry,
+          drop constraint trial_version_id_robot_object_pose_attempt_key;
+        create unique index trial_version_id_robot_object_pose_attempt_key
+          on trial (version_id, robot, object, pose, attempt) where contest_id is null;
+        create unique index trial_in_contest
+          on trial (contest_id, version_id, robot, object, pose, attempt) where contest_id is not null;
+        create index trial_by_version on trial (version_id, id)
+        """,
+    ).block_rollback(),
   ]
 }

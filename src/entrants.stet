@@ -18,7 +18,7 @@ pub fn load_all(edit tx: Tx, suite: Suite) -> List<Entrant> {
     select * from {named_versions()} named
     where version_id in (
       select trial.version_id
-      from {access.trials_to_score()} join {access.suite_setups()} using (robot, object, pose)
+      from {access.trials_to_score(none)} join {access.suite_setups()} using (robot, object, pose)
       where suite_id = {suite.id}
         and not exists (select 1 from {access.voidings()} where voiding.trial_id = trial.id))
     order by version_id
@@ -71,7 +71,7 @@ fn load_trials(edit tx: Tx, suite: Suite, version_id: Int) -> List<Trial> {
   tx.all<Trial>("""
     select version_id, position, attempt, success, voiding.trial_id is not null as is_void
     from {access.suite_setups()} cross join lateral (
-        select id, version_id, attempt, success from {access.trials_to_score()}
+        select id, version_id, attempt, success from {access.trials_to_score(none)}
         where version_id = {version_id}
           and (robot, object, pose) = (suite_setup.robot, suite_setup.object, suite_setup.pose)
         order by attempt limit {enough}) earliest
@@ -83,7 +83,7 @@ fn load_trials(edit tx: Tx, suite: Suite, version_id: Int) -> List<Trial> {
 fn most_voided_at_a_setup(edit tx: Tx, version_id: Int) -> Int {
   tx.one<Int>("""
     select count(*) as voided
-    from {access.trials_to_score()} join {access.voidings()} on voiding.trial_id = trial.id
+    from {access.trials_to_score(none)} join {access.voidings()} on voiding.trial_id = trial.id
     where version_id = {version_id} group by robot, object, pose order by voided desc limit 1
     """)
     else 0

@@ -5,11 +5,13 @@ import json { Json }
 import sql { Row }
 import server/db { Tx }
 import server/http { Created }
+import server/row
 import server/row_ids
 import server/verbs { Verbs }
 import ./access { Member }
 import ./contests
 import ./entrants { Version }
+import ./layout { Setup }
 
 pub fn add_routes(edit router: http.Router<access.Bearer>) {
   router.change("POST /contests/:id/entries", add_entry)
@@ -58,4 +60,31 @@ fn load(edit tx: Tx, contest_id: Int, version_id: Int) -> Entry {
       "select * from {entrants.entered(contest_id)} entered where version_id = {version_id}"
     )
   )
+}
+
+// Fails unless the version may make another attempt at this setup in the contest.
+pub fn check_room(edit tx: Tx, contest_id: Int, version_id: Int, setup: Setup) {
+  contest = contests.load(edit tx, contest_id)
+  _ = tx.one<Int>("""
+    select version_id from {access.entries()}
+    where contest_id = {contest_id} and version_id = {version_id}
+    """)
+    else fail error.conflict("that version isn't entered in the contest", code: "not_entered")
+
+  quota = tx.one<Int>("""
+    select quota from {access.suites()} join {access.suite_setups()} on suite_id = suite.id
+    where suite.id = {contest.suite_id}
+      and robot = {setup.robot} and object = {setup.object} and pose = {setup.pose}
+    """)
+    else fail error.bad_request("the contest's suite doesn't list that setup")
+
+  used = row.required(tx.one<Int>("""
+    select count(*) from {access.valid_attempts(contest_id)} valid
+    where version_id = {version_id}
+      and robot = {setup.robot} and object = {setup.object} and pose = {setup.pose}
+    """))
+
+  if used >= quota {
+    fail error.conflict("the entry has filled its quota at that setup", code: "quota_full")
+  }
 }

@@ -38,8 +38,15 @@ pub fn add_version(owner: TestClient, method: Str) -> Int {
 }
 
 // Logs a trial on the robot "panda", with the object upright.
-pub fn log_trial(owner: TestClient, version_id: Int, object: Str, success: Bool) -> Reply {
-  setup = json.object().put("robot", "panda").put("object", object).put("pose", "upright")
+pub fn log_trial(
+  owner: TestClient,
+  version_id: Int,
+  object: Str,
+  success: Bool,
+  contest: Int? = none,
+) -> Reply {
+  var setup = json.object().put("robot", "panda").put("object", object).put("pose", "upright")
+  if contest is some(id) { setup = setup.put("contest_id", id) }
   owner.post("/trials", setup.put("version_id", version_id).put("success", success).finish())
 }
 
@@ -81,6 +88,13 @@ pub fn with_contest(scene: fn()) {
 
 pub fn enter(client: TestClient, version_id: Int, contest: Int = 1) -> Reply {
   client.post("/contests/{contest}/entries", json.object().put("version_id", version_id).finish())
+}
+
+// Adds a student and a method, both called `name`, and enters its version in contest 1.
+pub fn contestant(name: Str) -> TestClient {
+  student = enroll(name)
+  expect enter(student, add_version(student, name)).status() == 201
+  student
 }
 
 // A refusal's status and code, as in "409 name_taken".

@@ -1,5 +1,6 @@
 // The log of trials. A trial is one attempt by a version at a setup, which is a robot, an object
-// and a starting pose. It belongs to no suite, and counts in each one that lists its setup.
+// and a starting pose. An ordinary trial belongs to no suite, and counts in each one that lists its
+// setup. One that names a contest counts there alone.
 import error
 import format
 import json { Json }
@@ -12,6 +13,8 @@ import server/row
 import server/row_ids { Id }
 import server/verbs { Verbs }
 import ./access { Member, Supervisor, Trials }
+import ./entries
+import ./layout { Setup }
 import ./names { SetupName, TrialSetupName }
 
 pub fn add_routes(edit router: http.Router<access.Bearer>) {
@@ -26,15 +29,17 @@ data NewTrial is Json {
   object: TrialSetupName,
   pose: TrialSetupName,
   success: Bool,
+  contest_id: Int? = none,
 }
 
 data Trial is Json, Row {
   id: Id<Trials>,
   version_id: Int,
+  contest_id: Int?,
   robot: Text,
   object: Text,
   pose: Text,
-  attempt: Int,  // 1 for the version's first trial at this setup.
+  attempt: Int,  // 1 for the version's first trial at this setup, in its contest or outside any.
   success: Bool,
   logged_at: Moment,
 }
@@ -51,18 +56,23 @@ fn log_trial(member: Member, edit tx: Tx, new: NewTrial) -> Created<Trial> {
     fail error.forbidden("only a method's owner can log its trials")
   }
 
+  if new.contest_id is some(contest_id) {
+    entries.check_room(edit tx, contest_id, new.version_id, Setup { robot, object, pose })
+  }
+
   own = access.own_trials(member)
   attempt = row.required(tx.one<Int>("""
-    select coalesce(max(attempt), 0) + 1 from {own}
+    select coalesce(max(attempt), 0) + 1 from {own.where(access.in_contest(new.contest_id))}
     where version_id = {new.version_id} and robot = {robot} and object = {object} and pose = {pose}
     """))
 
   // If another request has just taken that number, `on conflict` has the transaction run again.
   // Without it, this trial would be refused as a duplicate.
   Created(row.required(tx.execute_one<Trial>("""
-    insert into {own} (version_id, owner_id, robot, object, pose, attempt, success)
-    values ({new.version_id}, {owner_id}, {robot}, {object}, {pose}, {attempt}, {new.success})
-    on conflict (version_id, robot, object, pose, attempt) do nothing returning *
+    insert into {own} (version_id, owner_id, contest_id, robot, object, pose, attempt, success)
+    values (
+      {new.version_id}, {owner_id}, {new.contest_id}, {robot}, {object}, {pose}, {attempt}, {new.success})
+    on conflict do nothing returning *
     """)))
 }
 

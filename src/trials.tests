@@ -2,7 +2,7 @@ import keys
 import tasks
 import server/scenarios
 import server/test_db
-import ./lab { add_version, admin, enroll, refusal, with_server }
+import ./lab { add_version, admin, enroll, contestant, refusal, refused, with_contest, with_server }
 
 with scenarios, Keys, keys.KeyChecks = lab.fake_keys()
 
@@ -78,11 +78,11 @@ test "the database refuses to change or delete a trial" {
 }
 
 // Goes around the routes, to add an attempt by version 1 at the mug.
-fn insert_attempt(attempt: Int, owner_id: Int = 2) -> Int {
+fn insert_attempt(attempt: Int, owner_id: Int = 2, contest_id: Int? = none) -> Int {
   with db.Pool = db.new_pool(), db.Db = test_db.of_scene() {
     db.execute("""
-      insert into trial (version_id, owner_id, robot, object, pose, attempt, success)
-      values (1, {owner_id}, 'panda', 'mug', 'upright', {attempt}, true)
+      insert into trial (version_id, owner_id, robot, object, pose, attempt, success, contest_id)
+      values (1, {owner_id}, 'panda', 'mug', 'upright', {attempt}, true, {contest_id})
       """)
   }
 }
@@ -134,5 +134,89 @@ test "the database refuses a student's voiding, and keeps a supervisor's" {
 
       expect db.execute("delete from voiding") fails error.Error { status: 500, .. }
     }
+  })
+}
+
+// ## In a contest
+
+test "a contest numbers its own attempts, and its trials are listed like any others" {
+  with_contest(() => {
+    (ann, bo) = (contestant("ann"), contestant("bo"))
+    expect lab.open_contest(admin(), "Autumn").int_at("id") == 2
+    expect lab.enter(ann, 1, contest: 2).status() == 201
+
+    contests: List<Int?> = [none, 1, 1, none, 2, none]
+    logged = contests.map(contest => lab.log_trial(ann, 1, "mug", true, contest))
+    expect logged.map(reply => reply.int_at("attempt")) == [1, 1, 2, 2, 1, 3]
+    expect logged[1].int_at("contest_id") == 1 and not logged[0].contains("contest_id")
+
+    for reader in [ann, admin()] {
+      expect reader.get("/trials?version_id=1").json_at("items.4") == logged[4].body
+    }
+
+    expect bo.get("/trials").int_at("items.size") == 0
+  })
+}
+
+test "a contest's trial needs an entry, a listed setup and room, which a voiding makes" {
+  with_contest(() => {
+    (ann, bo) = (contestant("ann"), contestant("bo"))
+    expect refused(lab.log_trial(ann, add_version(ann, "scoop"), "mug", true, 1))
+      == "409 not_entered"
+    expect lab.log_trial(ann, 1, "mugg", true, 1).status() == 400
+    expect lab.log_trial(ann, 1, "mug", true, contest: 9).status() == 404
+    expect lab.log_trial(ann, 99, "mug", true, 1).status() == 404
+    expect lab.log_trial(bo, 1, "mug", true, 1).status() == 403
+
+    for object in ["mug", " MUG"] {
+      expect lab.log_trial(ann, 1, object, false, 1).status() == 201
+    }
+
+    expect refused(lab.log_trial(ann, 1, "mug", true, 1)) == "409 quota_full"
+    expect admin().get("/trials").int_at("items.size") == 2
+
+    expect lab.void(admin(), 1).status() == 204
+    expect lab.log_trial(ann, 1, "mug", true, 1).int_at("attempt") == 3
+    expect refused(lab.log_trial(ann, 1, "mug", true, 1)) == "409 quota_full"
+  })
+}
+
+test "of twenty trials that arrive at once, a contest takes just the quota" {
+  with_contest(() => {
+    ann = contestant("ann")
+    replies = tasks.map_index(20, _ => lab.log_trial(ann, 1, "mug", true, 1))
+    expect replies.count(reply => reply.status() == 201) == 2
+    expect replies
+      .filter(reply => reply.status() != 201)
+      .all(reply => refused(reply) == "409 quota_full")
+    expect ann.get("/trials").int_at("items.size") == 2
+  })
+}
+
+fn suite_reports() -> List<Text> {
+  reports: List<Text> = ["win-table", "ranking", "comparisons/1/2", "missing-trials?version_id=2"]
+  reports.map(report => admin().get("/suites/1/{report}").body)
+}
+
+test "nothing that's logged or voided in a contest changes its suite's reports" {
+  with_contest(() => {
+    (ann, bo) = (contestant("ann"), contestant("bo"))
+    _ = lab.log_trial(ann, 1, "mug", false)
+    before = suite_reports()
+
+    _ = lab.log_trial(ann, 1, "mug", true, 1)
+    _ = lab.log_trial(bo, 2, "mug", true, 1)
+    expect suite_reports() == before
+    expect lab.void(admin(), 2).status() == 204 and suite_reports() == before
+  })
+}
+
+test "the database refuses a contest's trial with no entry, or with a number that's taken" {
+  with_contest(() => {
+    _ = contestant("ann")
+    expect lab.open_contest(admin(), "Autumn").int_at("id") == 2
+    expect insert_attempt(1) == 1 and insert_attempt(1, contest_id: 1) == 1
+    expect refusal(() => insert_attempt(1, contest_id: 1)) == "trial_in_contest"
+    expect refusal(() => insert_attempt(1, contest_id: 2)) == "trial_contest_id_version_id_fkey"
   })
 }
