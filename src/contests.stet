@@ -45,7 +45,8 @@ fn list_contests(_: Member, paging: owned.Wanted<100>) -> Page<Contest> {
 data Detail is Json { contest: format.Flat<Contest>, entries: List<Entry> }
 
 fn show_contest(_: Member, edit tx: Tx, id: Int) -> Detail {
-  Detail { contest: format.Flat(load(edit tx, id)), entries: entries.load_all(edit tx, id) }
+  contest = load(edit tx, id)
+  Detail { contest: format.Flat(contest), entries: entries.load_all(edit tx, contest) }
 }
 
 // Fails with 404 if there's no such contest.

@@ -5,11 +5,10 @@ import json { Json }
 import sql { Row }
 import server/db { Tx }
 import server/http { Created }
-import server/row
 import server/row_ids
 import server/verbs { Verbs }
 import ./access { Member }
-import ./contests
+import ./contests { Contest }
 import ./entrants { Version }
 import ./layout { Setup }
 
@@ -18,7 +17,8 @@ pub fn add_routes(edit router: http.Router<access.Bearer>) {
   router.query("GET /contests/:id/entries/:version_id", show_entry)
 }
 
-pub data Entry is Json, Row { version: format.Flat<Version> }
+// `remaining` is how many attempts it has left in all.
+pub data Entry is Json, Row { version: format.Flat<Version>, remaining: Int }
 
 // A version is never removed, so a retry may always show its names.
 pub Entry is row_ids.Searchable { skip version }
@@ -27,7 +27,7 @@ data NewEntry is Json { version_id: Int }
 
 fn add_entry(member: Member, edit tx: Tx, id: Int, new: NewEntry) -> Created<Entry> {
   own = access.own_entries(member)
-  _ = contests.load(edit tx, id)
+  contest = contests.load(edit tx, id)
   owner_id =
     error.found(tx.one<Int>("select owner_id from {access.versions()} where id = {new.version_id}"))
   if owner_id != member.id { fail error.forbidden("only a version's owner can enter it") }
@@ -41,25 +41,60 @@ fn add_entry(member: Member, edit tx: Tx, id: Int, new: NewEntry) -> Created<Ent
     fail error.conflict("you have an entry in that contest", code: "already_entered")
   }
 
-  Created(load(edit tx, id, new.version_id))
+  Created(load(edit tx, contest, new.version_id))
 }
 
-fn show_entry(_: Member, edit tx: Tx, id: Int, version_id: Int) -> Entry {
-  load(edit tx, id, version_id)
+data ToRun is Json, Row { family: Text, setup: format.Flat<Setup>, remaining: Int }
+data Progress is Json { entry: format.Flat<Entry>, to_run: List<ToRun> }
+
+fn show_entry(_: Member, edit tx: Tx, id: Int, version_id: Int) -> Progress {
+  contest = contests.load(edit tx, id)
+  entry = load(edit tx, contest, version_id)
+  to_run = tx.all<ToRun>("""
+    select * from {left_at_setups(contest, version_id)} setups where remaining > 0 order by position
+    """)
+
+  Progress { entry: format.Flat(entry), to_run }
 }
 
 // Oldest version first.
-pub fn load_all(edit tx: Tx, contest_id: Int) -> List<Entry> {
-  tx.all<Entry>("select * from {entrants.entered(contest_id)} entered order by version_id")
+pub fn load_all(edit tx: Tx, contest: Contest) -> List<Entry> {
+  tx.all<Entry>("select * from {entries_of(contest)} entries order by version_id")
 }
 
 // Fails with 404 if the version isn't entered.
-fn load(edit tx: Tx, contest_id: Int, version_id: Int) -> Entry {
+fn load(edit tx: Tx, contest: Contest, version_id: Int) -> Entry {
   error.found(
-    tx.one<Entry>(
-      "select * from {entrants.entered(contest_id)} entered where version_id = {version_id}"
-    )
+    tx.one<Entry>("select * from {entries_of(contest)} entries where version_id = {version_id}")
   )
+}
+
+// `check_room` lets in no attempt that's past the quota or outside the suite, so each valid one
+// takes one off the total.
+fn entries_of(contest: Contest) -> sql.Rows<Entry> {
+  """
+    select entered.*,
+      quota * (select count(*) from {access.suite_setups()} where suite_id = {contest.suite_id})
+        - (select count(*) from {access.valid_attempts(contest.id.value)} valid
+           where valid.version_id = entered.version_id) as remaining
+    from {entrants.entered(contest.id.value)} entered, {access.suites()}
+    where suite.id = {contest.suite_id}
+    """
+}
+
+data LeftAtSetup is Row { position: Int, to_run: ToRun }
+
+// Every setup of the contest's suite, with what's left of the version's quota there.
+fn left_at_setups(contest: Contest, version_id: Int) -> sql.Rows<LeftAtSetup> {
+  """
+    select position, family, robot, object, pose, quota - (
+        select count(*) from {access.valid_attempts(contest.id.value)} valid
+        where valid.version_id = {version_id}
+          and (valid.robot, valid.object, valid.pose)
+            = (suite_setup.robot, suite_setup.object, suite_setup.pose)) as remaining
+    from {access.suite_setups()} join {access.suites()} on suite.id = suite_id
+    where suite_id = {contest.suite_id}
+    """
 }
 
 // Fails unless the version may make another attempt at this setup in the contest.
@@ -71,20 +106,13 @@ pub fn check_room(edit tx: Tx, contest_id: Int, version_id: Int, setup: Setup) {
     """)
     else fail error.conflict("that version isn't entered in the contest", code: "not_entered")
 
-  quota = tx.one<Int>("""
-    select quota from {access.suites()} join {access.suite_setups()} on suite_id = suite.id
-    where suite.id = {contest.suite_id}
-      and robot = {setup.robot} and object = {setup.object} and pose = {setup.pose}
+  remaining = tx.one<Int>("""
+    select remaining from {left_at_setups(contest, version_id)} setups
+    where robot = {setup.robot} and object = {setup.object} and pose = {setup.pose}
     """)
     else fail error.bad_request("the contest's suite doesn't list that setup")
 
-  used = row.required(tx.one<Int>("""
-    select count(*) from {access.valid_attempts(contest_id)} valid
-    where version_id = {version_id}
-      and robot = {setup.robot} and object = {setup.object} and pose = {setup.pose}
-    """))
-
-  if used >= quota {
+  if remaining <= 0 {
     fail error.conflict("the entry has filled its quota at that setup", code: "quota_full")
   }
 }
