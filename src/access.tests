@@ -11,6 +11,7 @@ const supervisor_routes: List<Text> = [
   "/accounts/*",
   "POST /suites",
   "POST /contests",
+  "POST /contests/:id/close",
   "POST /trials/:id/void",
 ]
 

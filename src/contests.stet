@@ -16,6 +16,9 @@ pub fn add_routes(edit router: http.Router<access.Bearer>) {
   router.change("POST /contests", add_contest)
   router.read("GET /contests", list_contests)
   router.query("GET /contests/:id", show_contest)
+
+  // The reply is read afterward, so that a forced closing doesn't conflict with every trial.
+  router.change_then("POST /contests/:id/close", close_contest, show_closed)
 }
 
 pub type Status = open | closed
@@ -44,7 +47,29 @@ fn list_contests(_: Member, paging: owned.Wanted<100>) -> Page<Contest> {
 
 data Detail is Json { contest: format.Flat<Contest>, entries: List<Entry> }
 
-fn show_contest(_: Member, edit tx: Tx, id: Int) -> Detail {
+fn show_contest(_: Member, edit tx: Tx, id: Int) -> Detail { load_detail(edit tx, id) }
+
+data Closing is Json { force: Bool = false }
+
+fn close_contest(
+  supervisor: Supervisor,
+  edit tx: Tx,
+  id: Int,
+  closing: Closing,
+) -> http.Noted<db.NoNote, Int> {
+  contest = load(edit tx, id)
+  contest.check_open()
+  if not closing.force and entries.load_all(edit tx, contest).any(entry => entry.remaining > 0) {
+    fail error.conflict("an entry is unfinished, so closing needs force", code: "unfinished")
+  }
+
+  tx.must_change("update {access.all_contests(supervisor)} set status = 'closed' where id = {id}")
+  http.Noted { note: (), reply: id }
+}
+
+fn show_closed(_: Supervisor, edit tx: Tx, id: Int) -> Detail? { load_detail(edit tx, id) }
+
+fn load_detail(edit tx: Tx, id: Int) -> Detail {
   contest = load(edit tx, id)
   Detail { contest: format.Flat(contest), entries: entries.load_all(edit tx, contest) }
 }
@@ -52,4 +77,12 @@ fn show_contest(_: Member, edit tx: Tx, id: Int) -> Detail {
 // Fails with 404 if there's no such contest.
 pub fn load(edit tx: Tx, id: Int) -> Contest {
   error.found(tx.find<Contest>(access.contests(), id))
+}
+
+// Once a change has added an entry, a trial or a voiding, the database keeps the contest open until
+// that commits.
+pub fn Contest.check_open(self) {
+  if @status == :closed {
+    fail error.conflict("that contest is closed", code: "contest_closed")
+  }
 }

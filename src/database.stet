@@ -164,5 +164,34 @@ pub Migrations is db.Schema {
         create index trial_by_version on trial (version_id, id)
         """,
     ).block_rollback(),
+    // Serializable isn't enough here: a write that had seen the contest open could still commit
+    // after the closing was answered. So it locks the contest's row, and either the closing waits
+    // for it, or it runs again and finds the contest closed. A db_rule would slow the ordinary
+    // trials too.
+    db.step(
+      "contest_is_open",
+      """
+        create function hold_contest_open() returns trigger language plpgsql as $$
+          declare held bigint;
+          begin
+            if tg_table_name = 'voiding' then
+              held := (select contest_id from trial where id = new.trial_id);
+            else
+              held := new.contest_id;
+            end if;
+            if held is null then return null; end if;
+
+            perform 1 from contest where id = held and status = 'open' for no key update;
+            if not found then raise check_violation using constraint = 'contest_is_open'; end if;
+            return null;
+          end $$;
+        create trigger contest_is_open after insert on entry
+          for each row execute function hold_contest_open();
+        create trigger contest_is_open after insert on trial
+          for each row when (new.contest_id is not null) execute function hold_contest_open();
+        create trigger contest_is_open after insert on voiding
+          for each row execute function hold_contest_open()
+        """,
+    ),
   ]
 }

@@ -76,3 +76,21 @@ test "the database keeps an entry, and refuses a second or one in another's name
     }
   })
 }
+
+test "the database refuses an entry, a trial or a voiding in a closed contest" {
+  lab.with_contest(() => {
+    lab.log_all(lab.contestant("ann"), 1, "mug:S", contest: 1)
+    expect add_version(enroll("bo"), "scoop") == 2
+    expect lab.close(admin(), force: true).status() == 200
+    with db.Pool = db.new_pool(), db.Db = test_db.of_scene() {
+      expect refusal(() => db.execute("insert into entry values (1, 2, 3)")) == "contest_is_open"
+      expect refusal(() => db.execute("insert into voiding values (1, 1, now(), 'late')"))
+        == "contest_is_open"
+      expect refusal(() => db.execute("""
+        insert into trial (contest_id, version_id, owner_id, robot, object, pose, attempt, success)
+        values (1, 1, 2, 'panda', 'mug', 'upright', 2, true)
+        """))
+        == "contest_is_open"
+    }
+  })
+}

@@ -32,6 +32,7 @@ fn add_entry(member: Member, edit tx: Tx, id: Int, new: NewEntry) -> Created<Ent
     error.found(tx.one<Int>("select owner_id from {access.versions()} where id = {new.version_id}"))
   if owner_id != member.id { fail error.forbidden("only a version's owner can enter it") }
 
+  contest.check_open()
   added = tx.execute_and_count("""
     insert into {own} (contest_id, version_id, owner_id) values ({id}, {new.version_id}, {owner_id})
     on conflict do nothing
@@ -100,6 +101,7 @@ fn left_at_setups(contest: Contest, version_id: Int) -> sql.Rows<LeftAtSetup> {
 // Fails unless the version may make another attempt at this setup in the contest.
 pub fn check_room(edit tx: Tx, contest_id: Int, version_id: Int, setup: Setup) {
   contest = contests.load(edit tx, contest_id)
+  contest.check_open()
   _ = tx.one<Int>("""
     select version_id from {access.entries()}
     where contest_id = {contest_id} and version_id = {version_id}

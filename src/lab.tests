@@ -50,6 +50,16 @@ pub fn log_trial(
   owner.post("/trials", setup.put("version_id", version_id).put("success", success).finish())
 }
 
+// Logs trials that are written as "mug:FS towel:S".
+pub fn log_all(owner: TestClient, version_id: Int, trials: Str, contest: Int? = none) {
+  for word in trials.words() {
+    (object, outcomes) = word.cut(':')
+    for letter in (outcomes else panic("a word has a colon")).bytes {
+      expect log_trial(owner, version_id, object, letter == 'S', contest).status() == 201
+    }
+  }
+}
+
 pub fn void(client: TestClient, trial_id: Int) -> Reply {
   client.post("/trials/{trial_id}/void", `{"reason":"The gripper's cable was loose."}`)
 }
@@ -88,6 +98,10 @@ pub fn with_contest(scene: fn()) {
 
 pub fn enter(client: TestClient, version_id: Int, contest: Int = 1) -> Reply {
   client.post("/contests/{contest}/entries", json.object().put("version_id", version_id).finish())
+}
+
+pub fn close(client: TestClient, contest: Int = 1, force: Bool = false) -> Reply {
+  client.post("/contests/{contest}/close", if force { `{"force":true}` } else { "\{}" })
 }
 
 // Adds a student and a method, both called `name`, and enters its version in contest 1.

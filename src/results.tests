@@ -1,6 +1,6 @@
 import keys
 import server/scenarios { Reply, TestClient, anonymous, kill, start }
-import ./lab { add_version, admin, enroll, log_trial, suite_json, with_server }
+import ./lab { add_version, admin, enroll, log_all, log_trial, suite_json, with_server }
 
 with scenarios, Keys, keys.KeyChecks = lab.fake_keys()
 
@@ -8,16 +8,6 @@ with scenarios, Keys, keys.KeyChecks = lab.fake_keys()
 fn add_suite() {
   families: List<(Text, List<Text>)> = [("rigid", ["mug", "bowl", "ball"]), ("cloth", ["towel"])]
   expect admin().post("/suites", suite_json(2, 1, families)).int_at("id") == 1
-}
-
-// Logs trials that are written as "mug:FS towel:S".
-fn log_all(owner: TestClient, version_id: Int, trials: Str) {
-  for word in trials.words() {
-    (object, outcomes) = word.cut(':')
-    for letter in (outcomes else panic("a word has a colon")).bytes {
-      expect log_trial(owner, version_id, object, letter == 'S').status() == 201
-    }
-  }
 }
 
 // Adds a student and a method, both called `name`, with these trials.

@@ -13,6 +13,7 @@ import server/row
 import server/row_ids { Id }
 import server/verbs { Verbs }
 import ./access { Member, Supervisor, Trials }
+import ./contests
 import ./entries
 import ./layout { Setup }
 import ./names { SetupName, TrialSetupName }
@@ -116,7 +117,9 @@ data NewVoiding is Json { reason: Reason }
 
 // The trial stays in the log, and the version's next valid attempt at that setup takes its place.
 fn void_trial(supervisor: Supervisor, edit tx: Tx, id: Int, new: NewVoiding) {
-  _ = error.found(tx.find<Trial>(access.all_trials(supervisor), id))
+  trial = error.found(tx.find<Trial>(access.all_trials(supervisor), id))
+  if trial.contest_id is some(contest_id) { contests.load(edit tx, contest_id).check_open() }
+
   added = tx.execute_and_count("""
     insert into {access.own_voidings(supervisor)} (trial_id, voided_by, void_reason)
     values ({id}, {supervisor.id}, {new.reason})
