@@ -12,8 +12,20 @@ import ./counting { Outcomes }
 // One version's outcomes in a suite, by family and then by setup.
 pub type Sheet = List<List<Outcomes>>
 
-// A verdict needs `min_complete` setups in every family at which both have filled the quota.
-pub data Rules { quota: Size, min_complete: Int } where quota >= 1 and min_complete >= 1
+// How many complete setups a verdict needs in each family. A setup is complete when both have
+// filled the quota there.
+pub type Overlap = at_least(MinComplete) | every_setup
+pub type MinComplete = Int where it >= 1
+
+pub data Rules { quota: Size, overlap: Overlap } where quota >= 1
+
+// What a verdict needs in a family with this many setups.
+pub fn Rules.min_complete(self, setups: Int) -> Int {
+  match @overlap {
+    :at_least(minimum) => minimum
+    :every_setup => setups
+  }
+}
 
 // How a version did against its opponent in one family.
 pub data Tally {
@@ -45,8 +57,10 @@ pub fn compare(own: Sheet, opponent: Sheet, rules: Rules) -> Comparison {
   claim is_comparison_of(result, own, opponent, rules)
 
   families = List.filled_by(own.size, family => tally(own[family], opponent[family], rules.quota))
-  if families.any(family => family.complete_setups < rules.min_complete) {
-    return Comparison { families, scores: none, verdict: :no_verdict }
+  for at, family in families {
+    if family.complete_setups < rules.min_complete(own[at].size) {
+      return Comparison { families, scores: none, verdict: :no_verdict }
+    }
   }
 
   scores = weigh(families)

@@ -2,7 +2,7 @@ import random
 import ./sheets { sheet }
 
 fn verdict_of(own: Str, opponent: Str, quota: Size = 1, min_complete: Int = 1) -> Verdict {
-  compare(sheet(own), sheet(opponent), Rules { quota, min_complete }).verdict
+  compare(sheet(own), sheet(opponent), Rules { quota, overlap: :at_least(min_complete) }).verdict
 }
 
 test "easy objects that the opponent didn't try gain nothing" {
@@ -32,6 +32,16 @@ test "every family needs enough complete setups" {
   expect verdict_of("SS S", "F FF", quota: 2) == :no_verdict
 }
 
+test "where every setup is needed, one attempt short on either side leaves no verdict" {
+  rules = Rules { quota: 2, overlap: :every_setup }
+  finished = sheet("SS SF FF | SS")
+  expect compare(finished, sheet("SS SS SS | FF"), rules).verdict == :win
+
+  short = sheet(each("SS SS S | FF", "SS SS SS | F", "- SS SS | FF"))
+  expect compare(finished, short, rules).verdict == :no_verdict
+  expect compare(short, finished, rules).verdict == :no_verdict
+}
+
 test "a tie is exact, though 0.1 + 0.2 isn't 0.3 in floats" {
   expect verdict_of(
     "SFFFFFFFFF | SSFFFFFFFF | FFFFFFFFFF",
@@ -41,7 +51,7 @@ test "a tie is exact, though 0.1 + 0.2 isn't 0.3 in floats" {
 }
 
 test "a tally has every round, and the scores average the families" {
-  rules = Rules { quota: 5, min_complete: 1 }
+  rules = Rules { quota: 5, overlap: :at_least(1) }
   found = compare(sheet("SSFSF S - | SSSSS"), sheet("SFSFS FF S | SSSSS"), rules)
   expect found.families[0] == Tally {
     shared_setups: 2,
@@ -63,7 +73,7 @@ test "one round decides among 50 families of different sizes" {
   opponent: Sheet = List.filled_by(50, family => List.filled(51 + family, [true]))
   var own = copy opponent
   own[49][0][0] = false
-  expect compare(own, opponent, Rules { quota: 1, min_complete: 1 }).verdict == :loss
+  expect compare(own, opponent, Rules { quota: 1, overlap: :at_least(1) }).verdict == :loss
 }
 
 // Two families of three setups, with up to `quota` attempts at each.
@@ -83,7 +93,7 @@ table merit(verdict: Verdict) -> Int {
 test "no attempt at a setup that I've begun worsens my verdict, in any order" (seed: u64) {
   var rng = random.new(seed)
   quota = 1 + rng.below(4)
-  rules = Rules { quota, min_complete: 1 }
+  rules = Rules { quota, overlap: :at_least(1) }
   var own = random_sheet(edit rng, quota)
   opponent = random_sheet(edit rng, quota)
 

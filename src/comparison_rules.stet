@@ -21,7 +21,7 @@ pub spec fn is_comparison_of(found: Comparison, own: Sheet, opponent: Sheet, rul
 
 pub spec fn have_enough_overlap(own: Sheet, opponent: Sheet, rules: Rules) -> Bool {
   every at in 0..min(own.size, opponent.size) {
-    complete_in(own[at], opponent[at], rules.quota) >= rules.min_complete
+    complete_in(own[at], opponent[at], rules.quota) >= rules.min_complete(own[at].size)
   }
 }
 

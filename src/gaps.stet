@@ -190,7 +190,7 @@ fn need(own: [Outcomes], opponent: [Outcomes], rules: Rules) -> Need {
     if filled_by == 1 { half_done += 1 }
   }
 
-  Need { setups: max(rules.min_complete - complete, 0), half_done }
+  Need { setups: max(rules.min_complete(own.size) - complete, 0), half_done }
 }
 
 // The fewest steps that meet the need. A setup that neither has filled takes two.

@@ -3,9 +3,15 @@ import ./sheets { sheet }
 // Each gap as "entrant@family.setup completes/advances/shares".
 fn listed(texts: [Str], min_complete: Int = 1, limit: Size = 100, quota: Size = 1) -> List<Text> {
   everyone = List.filled_by(texts.size, at => at)
-  best(texts.map(text => sheet(text)), everyone, Rules { quota, min_complete }, limit).map(gap => {
-    "{gap.entrant}@{gap.family}.{gap.setup} {gap.completes}/{gap.advances}/{gap.shares}"
-  })
+  best(
+    texts.map(text => sheet(text)),
+    everyone,
+    Rules { quota, overlap: :at_least(min_complete) },
+    limit,
+  )
+    .map(gap => {
+      "{gap.entrant}@{gap.family}.{gap.setup} {gap.completes}/{gap.advances}/{gap.shares}"
+    })
 }
 
 test "the trial that gives the most verdicts comes first" {

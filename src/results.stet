@@ -41,7 +41,7 @@ fn load(suite_id: Int, newcomer: Int? = none) -> (Suite, List<Entrant>) {
 }
 
 fn rules_of(suite: Suite) -> Rules {
-  Rules { quota: suite.quota, min_complete: suite.min_shared_per_family }
+  Rules { quota: suite.quota, overlap: :at_least(suite.min_shared_per_family) }
 }
 
 fn compare(suite: Suite, own: Entrant, opponent: Entrant) -> Comparison {

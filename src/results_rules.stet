@@ -26,7 +26,7 @@ spec fn is_cell_of(cell: Cell, suite: Suite, own: Entrant, opponent: Entrant) ->
 
 spec fn compares(found: Comparison, suite: Suite, own: Entrant, opponent: Entrant) -> Bool {
   opaque
-  rules = Rules { quota: suite.quota, min_complete: suite.min_shared_per_family }
+  rules = Rules { quota: suite.quota, overlap: :at_least(suite.min_shared_per_family) }
   comparison.is_comparison_of(found, own.sheet, opponent.sheet, rules)
 }
 
