@@ -51,6 +51,8 @@ fn found(bearer: Bearer) -> auth.LookupResult<Bearer> { :found(bearer, Int(beare
 // Anyone in the lab, whatever their role.
 pub check Member { pub id: Int, role: Role }
 
+pub fn Member.is_supervisor(self) -> Bool { @role == :supervisor }
+
 pub Member is verbs.Caller<Bearer> {
   checks = ["current token"]
   fn admit(take by: SignedIn<Bearer>, _: (), edit tx: Tx) -> Member {

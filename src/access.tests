@@ -35,6 +35,9 @@ fn set_up_student(name: Str) -> Customer {
   _ = lab.enter(student, first)
   _ = log_trial(student, first, "bowl", true, contest: 1)
   _ = student.get("/contests/1/entries/{first}")
+  rival = enroll("rival of {name}")
+  entered = lab.enter(rival, add_version(rival, "rival of {name}")).int_at("version_id")
+  _ = admin().get("/contests/1/comparisons/{first}/{entered}")
   _ = student.get("/suites/1/comparisons/{first}/{second}")
   _ = student.get("/trials?after={student.get("/trials?limit=1").text_at("next")}")
 

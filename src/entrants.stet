@@ -1,44 +1,50 @@
-// Reads what versions have done in a suite. Results are worked out from this for each request, so
-// there's no stored score that could fall behind a new trial or a voiding.
+// Reads what versions have done in a suite or a contest. Results are worked out from this for each
+// request, so there's no stored score that could fall behind a new trial or a voiding.
 import error
 import json { Json }
 import sql { Row }
 import server/db { Tx }
-import ./access
+import ./access { Trials }
 import ./comparison { Sheet }
+import ./competitions { Competition }
 import ./scoresheet { Trial }
 import ./suites { Suite }
 
 pub data Version is Json, Row { version_id: Int, method: Text, version: Text, owner_id: Int }
 pub data Entrant { version: Version, sheet: Sheet }
 
-// Every version with a valid attempt at one of the suite's setups, oldest first.
-pub fn load_all(edit tx: Tx, suite: Suite) -> List<Entrant> {
-  versions = tx.all<Version>("""
-    select * from {named_versions()} named
-    where version_id in (
-      select trial.version_id
-      from {access.trials_to_score(none)} join {access.suite_setups()} using (robot, object, pose)
-      where suite_id = {suite.id}
-        and not exists (select 1 from {access.voidings()} where voiding.trial_id = trial.id))
-    order by version_id
-    """)
-
-  versions.map(version => with_sheet(edit tx, suite, version))
+// A contest's entries, or every version with a valid attempt at one of a suite's setups. They're
+// oldest first.
+pub fn load_all(edit tx: Tx, competition: Competition) -> List<Entrant> {
+  rows = if competition.contest_id is some(id) { entered(id) } else { tried(competition.suite) }
+  versions = tx.all<Version>("select * from {rows} named order by version_id")
+  versions.map(version => with_sheet(edit tx, competition, version))
 }
 
-// Fails with 404 if there's no such version. It needn't have tried the suite.
-pub fn load(edit tx: Tx, suite: Suite, version_id: Int) -> Entrant {
-  version = error.found(
-    tx.one<Version>("select * from {named_versions()} named where version_id = {version_id}")
-  )
-  with_sheet(edit tx, suite, version)
+// Fails with 404 if there's no such version, or if a contest has no entry for it. It needn't have
+// tried a suite.
+pub fn load(edit tx: Tx, competition: Competition, version_id: Int) -> Entrant {
+  rows = if competition.contest_id is some(id) { entered(id) } else { named_versions() }
+  version =
+    error.found(tx.one<Version>("select * from {rows} named where version_id = {version_id}"))
+  with_sheet(edit tx, competition, version)
 }
 
 fn named_versions() -> sql.Rows<Version> {
   """
     select version.id as version_id, method.name as method, version.name as version, version.owner_id
     from {access.versions()} join {access.methods()} on method.id = version.method_id
+    """
+}
+
+fn tried(suite: Suite) -> sql.Rows<Version> {
+  """
+    select * from {named_versions()} named
+    where version_id in (
+      select trial.version_id
+      from {access.trials_to_score(none)} join {access.suite_setups()} using (robot, object, pose)
+      where suite_id = {suite.id}
+        and not exists (select 1 from {access.voidings()} where voiding.trial_id = trial.id))
     """
 }
 
@@ -49,41 +55,43 @@ pub fn entered(contest_id: Int) -> sql.Rows<Version> {
     """
 }
 
-fn with_sheet(edit tx: Tx, suite: Suite, version: Version) -> Entrant {
+fn with_sheet(edit tx: Tx, competition: Competition, version: Version) -> Entrant {
   claim if succeeds {
-    result.version == version and any load_trials(_, of_suite, version_id) returned log {
-      of_suite == suite
+    result.version == version and any load_trials(_, source, version_id) returned log {
+      source == competition
         and version_id == version.version_id
-        and scoresheet.is_sheet_of(result.sheet, log, version_id, suite)
+        and scoresheet.is_sheet_of(result.sheet, log, version_id, competition.suite)
     }
   }
 
-  log = load_trials(edit tx, suite, version.version_id)
-  Entrant { version, sheet: scoresheet.fill(log, version.version_id, suite) }
+  log = load_trials(edit tx, competition, version.version_id)
+  Entrant { version, sheet: scoresheet.fill(log, version.version_id, competition.suite) }
 }
 
 // Enough of the version's earliest attempts at each setup to fill the quota, since reruns have no
 // limit. No proof can see what a statement returns, so this one leaves the rules to
 // `scoresheet.fill`.
-fn load_trials(edit tx: Tx, suite: Suite, version_id: Int) -> List<Trial> {
+fn load_trials(edit tx: Tx, competition: Competition, version_id: Int) -> List<Trial> {
+  trials = access.trials_to_score(competition.contest_id)
+
   // As a subquery this would hide the limit from the planner, which would then plan for them all.
-  enough = suite.quota + most_voided_at_a_setup(edit tx, version_id)
+  enough = competition.suite.quota + most_voided_at_a_setup(edit tx, trials, version_id)
   tx.all<Trial>("""
     select version_id, position, attempt, success, voiding.trial_id is not null as is_void
     from {access.suite_setups()} cross join lateral (
-        select id, version_id, attempt, success from {access.trials_to_score(none)}
+        select id, version_id, attempt, success from {trials}
         where version_id = {version_id}
           and (robot, object, pose) = (suite_setup.robot, suite_setup.object, suite_setup.pose)
         order by attempt limit {enough}) earliest
       left join {access.voidings()} on voiding.trial_id = earliest.id
-    where suite_id = {suite.id}
+    where suite_id = {competition.suite.id}
     """)
 }
 
-fn most_voided_at_a_setup(edit tx: Tx, version_id: Int) -> Int {
+fn most_voided_at_a_setup(edit tx: Tx, trials: sql.Rows<Trials>, version_id: Int) -> Int {
   tx.one<Int>("""
     select count(*) as voided
-    from {access.trials_to_score(none)} join {access.voidings()} on voiding.trial_id = trial.id
+    from {trials} join {access.voidings()} on voiding.trial_id = trial.id
     where version_id = {version_id} group by robot, object, pose order by voided desc limit 1
     """)
     else 0

@@ -54,7 +54,7 @@ test "a report reads few rows, however much is logged past the quota or outside 
       }
 
       db.snapshot(tx => {
-        suite = suites.load(edit tx, 1)
+        suite = competitions.of_suite(edit tx, 1)
         expect [1, 2].map(id => load(edit tx, suite, id).sheet) == sheets
         expect load_all(edit tx, suite).map(entrant => entrant.sheet)
           == sheets.filter(sheet => sheet.any(family => family.any(setup => not setup.is_empty())))

@@ -1,4 +1,4 @@
-// The routes that report on a suite. Each reads one snapshot of the database.
+// The routes that report on a suite or a contest. Each reads one snapshot of the database.
 part results_rules
 
 import big { Integer }
@@ -10,11 +10,11 @@ import server/http
 import server/verbs { Verbs }
 import ./access { Member }
 import ./comparison { Comparison, Rules, Verdict }
+import ./competitions { Competition }
 import ./entrants { Entrant, Version }
 import ./gaps
 import ./layout { Setup }
 import ./ranking
-import ./suites { Suite }
 
 pub fn add_routes(edit router: http.Router<access.Bearer>) {
   // A version's sheet is filled in at one go, from up to a full quota at each of 2,000 setups.
@@ -23,31 +23,49 @@ pub fn add_routes(edit router: http.Router<access.Bearer>) {
     group.read("GET /suites/:id/ranking", show_ranking)
     group.read("GET /suites/:id/missing-trials", show_missing_trials)
     group.query("GET /suites/:id/comparisons/:version_id/:opponent_id", show_comparison)
+
+    group.read("GET /contests/:id/win-table", show_contest_win_table)
+    group.query("GET /contests/:id/comparisons/:version_id/:opponent_id", show_contest_comparison)
   })
 }
 
-// The suite and its entrants, which include `newcomer` even if it hasn't tried the suite. A report
-// on them can take seconds, so it's made in `request.compute`, after the connection is given back.
-fn load(suite_id: Int, newcomer: Int? = none) -> (Suite, List<Entrant>) {
+type CompetitionId = suite(Int) | contest(Int)
+
+// The competition and its entrants, which include `newcomer` even if it hasn't tried the suite. A
+// report on them can take seconds, so it's made in `request.compute`, after the connection is given
+// back.
+fn load(
+  member: Member,
+  which: CompetitionId,
+  newcomer: Int? = none,
+) -> (Competition, List<Entrant>) {
   db.snapshot(tx => {
-    suite = suites.load(edit tx, suite_id)
-    var all = entrants.load_all(edit tx, suite)
-    if newcomer is some(id) and not all.any(entrant => entrant.version.version_id == id) {
-      all.push(entrants.load(edit tx, suite, id))
+    competition = match which {
+      :suite(id) => competitions.of_suite(edit tx, id)
+      :contest(id) => competitions.of_contest(edit tx, member, id)
     }
 
-    (suite, all)
+    var all = entrants.load_all(edit tx, competition)
+    if newcomer is some(id) and not all.any(entrant => entrant.version.version_id == id) {
+      all.push(entrants.load(edit tx, competition, id))
+    }
+
+    (competition, all)
   })
 }
 
-fn rules_of(suite: Suite) -> Rules {
-  Rules { quota: suite.quota, overlap: :at_least(suite.min_shared_per_family) }
+fn rules_of(competition: Competition) -> Rules {
+  (quota, minimum) = (competition.suite.quota, competition.suite.min_shared_per_family)
+  Rules {
+    quota,
+    overlap: if competition.contest_id is none { :at_least(minimum) } else { :every_setup },
+  }
 }
 
-fn compare(suite: Suite, own: Entrant, opponent: Entrant) -> Comparison {
-  claim compares(result, suite, own, opponent)
+fn compare(competition: Competition, own: Entrant, opponent: Entrant) -> Comparison {
+  claim compares(result, competition, own, opponent)
 
-  comparison.compare(own.sheet, opponent.sheet, rules_of(suite))
+  comparison.compare(own.sheet, opponent.sheet, rules_of(competition))
 }
 
 // ## The win table
@@ -92,28 +110,38 @@ fn as_float(part: Integer, whole: Integer) -> F64 {
 data TableRow is Json { version: format.Flat<Version>, against: List<Cell> }
 data WinTable is Json { rows: List<TableRow> }
 
-fn show_win_table(_: Member, request: http.Request, id: Int) -> http.Response {
-  (suite, all) = load(id)
-  http.json(200, request.compute(() => json.encode(WinTable { rows: table_rows(suite, all) })))
+fn show_win_table(member: Member, request: http.Request, id: Int) -> http.Response {
+  win_table_of(member, request, :suite(id))
 }
 
-fn table_rows(suite: Suite, all: [Entrant]) -> List<TableRow> {
-  claim result.size == all.size and every a, row in result { is_row_of(row, suite, all, a) }
-
-  List.filled_by(all.size, a => table_row(suite, all, a))
+fn show_contest_win_table(member: Member, request: http.Request, id: Int) -> http.Response {
+  win_table_of(member, request, :contest(id))
 }
 
-fn table_row(suite: Suite, all: [Entrant], own: Int) -> TableRow {
+fn win_table_of(member: Member, request: http.Request, which: CompetitionId) -> http.Response {
+  (competition, all) = load(member, which)
+  http.json(200, request.compute(() => json.encode(WinTable {
+    rows: table_rows(competition, all),
+  })))
+}
+
+fn table_rows(competition: Competition, all: [Entrant]) -> List<TableRow> {
+  claim result.size == all.size and every a, row in result { is_row_of(row, competition, all, a) }
+
+  List.filled_by(all.size, a => table_row(competition, all, a))
+}
+
+fn table_row(competition: Competition, all: [Entrant], own: Int) -> TableRow {
   require 0 <= own < all.size
 
-  claim is_row_of(result, suite, all, own)
+  claim is_row_of(result, competition, all, own)
 
   var against = List<Cell>()
   for other, opponent in all {
     invariant against.size == column_of(own, other)
 
     if other != own {
-      against.push(Cell(opponent, compare(suite, all[own], opponent)))
+      against.push(Cell(opponent, compare(competition, all[own], opponent)))
     }
   }
 
@@ -137,27 +165,33 @@ Standing is Json { writes_null = true }
 
 data Ranking is Json { ranking: List<Standing> }
 
-fn show_ranking(_: Member, request: http.Request, id: Int) -> http.Response {
-  (suite, all) = load(id)
-  http.json(200, request.compute(() => json.encode(Ranking { ranking: standings(suite, all) })))
+fn show_ranking(member: Member, request: http.Request, id: Int) -> http.Response {
+  (competition, all) = load(member, :suite(id))
+  http.json(200, request.compute(() => json.encode(Ranking {
+    ranking: standings(competition, all),
+  })))
 }
 
 // Best first, with the unranked last. Those that share a rank are oldest first.
-fn standings(suite: Suite, all: [Entrant]) -> List<Standing> {
+fn standings(competition: Competition, all: [Entrant]) -> List<Standing> {
   claim result.size == all.size
   claim every at in 0..all.size {
-    any row in result { is_standing_of(row, all, verdict_table(suite, all), at) }
+    any row in result {
+      is_standing_of(row, all, verdict_table(competition, all), at)
+    }
   }
 
   claim every row in result {
-    any at in 0..all.size { is_standing_of(row, all, verdict_table(suite, all), at) }
+    any at in 0..all.size {
+      is_standing_of(row, all, verdict_table(competition, all), at)
+    }
   }
 
   claim every at in 1..result.size {
     if result[at].rank is some(rank) { result[at - 1].rank is some(above) and above <= rank }
   }
 
-  verdicts = verdict_table(suite, all)
+  verdicts = verdict_table(competition, all)
   places = ranking.places(verdicts)
   var rows = List.filled_by(all.size, at => Standing {
     rank: places[at].rank,
@@ -175,11 +209,11 @@ fn standings(suite: Suite, all: [Entrant]) -> List<Standing> {
 }
 
 // `result[a][b]` is how a did against b. Nobody has a verdict against themselves.
-fn verdict_table(suite: Suite, all: [Entrant]) -> List<List<Verdict>> {
-  claim are_verdicts_of(result, suite, all)
+fn verdict_table(competition: Competition, all: [Entrant]) -> List<List<Verdict>> {
+  claim are_verdicts_of(result, competition, all)
 
   List.filled_by(all.size, a => List.filled_by(all.size, b => {
-    if a == b { Verdict.no_verdict } else { compare(suite, all[a], all[b]).verdict }
+    if a == b { Verdict.no_verdict } else { compare(competition, all[a], all[b]).verdict }
   }))
 }
 
@@ -200,22 +234,28 @@ data MissingTrial is Json {
 
 data MissingTrials is Json { missing_trials: List<MissingTrial> }
 
-fn show_missing_trials(_: Member, request: http.Request, id: Int, wanted: Wanted) -> http.Response {
-  (suite, all) = load(id, newcomer: wanted.version_id)
-  http.json(200, request.compute(() => json.encode(missing_trials(suite, all, wanted))))
+fn show_missing_trials(
+  member: Member,
+  request: http.Request,
+  id: Int,
+  wanted: Wanted,
+) -> http.Response {
+  (competition, all) = load(member, :suite(id), newcomer: wanted.version_id)
+  http.json(200, request.compute(() => json.encode(missing_trials(competition, all, wanted))))
 }
 
-fn missing_trials(suite: Suite, all: [Entrant], wanted: Wanted) -> MissingTrials {
+fn missing_trials(competition: Competition, all: [Entrant], wanted: Wanted) -> MissingTrials {
   asked_for = List.filled_by(all.size, at => at).filter(at => {
     wanted.version_id is none or wanted.version_id == all[at].version.version_id
   })
 
-  best = gaps.best(all.map(entrant => entrant.sheet), asked_for, rules_of(suite), wanted.limit)
+  best =
+    gaps.best(all.map(entrant => entrant.sheet), asked_for, rules_of(competition), wanted.limit)
   MissingTrials {
     missing_trials: best.map(gap => MissingTrial {
       version: format.Flat(all[gap.entrant].version),
-      family: suite.families[gap.family].name,
-      setup: format.Flat(suite.families[gap.family].setups[gap.setup]),
+      family: competition.suite.families[gap.family].name,
+      setup: format.Flat(competition.suite.families[gap.family].setups[gap.setup]),
       remaining: gap.remaining,
       completes: gap.completes,
       advances: gap.advances,
@@ -242,15 +282,34 @@ data FamilyDetail is Json {
 data Detail is Json { version_id: Int, cell: format.Flat<Cell>, families: List<FamilyDetail> }
 
 fn show_comparison(_: Member, edit tx: Tx, id: Int, version_id: Int, opponent_id: Int) -> Detail {
+  check_two_versions(version_id, opponent_id)
+  detail_of(edit tx, competitions.of_suite(edit tx, id), version_id, opponent_id)
+}
+
+fn show_contest_comparison(
+  member: Member,
+  edit tx: Tx,
+  id: Int,
+  version_id: Int,
+  opponent_id: Int,
+) -> Detail {
+  contest = competitions.of_contest(edit tx, member, id)
+  check_two_versions(version_id, opponent_id)
+  detail_of(edit tx, contest, version_id, opponent_id)
+}
+
+fn check_two_versions(version_id: Int, opponent_id: Int) {
   error.check(version_id != opponent_id, "a version can't be compared with itself")
-  suite = suites.load(edit tx, id)
-  opponent = entrants.load(edit tx, suite, opponent_id)
-  found = compare(suite, entrants.load(edit tx, suite, version_id), opponent)
+}
+
+fn detail_of(edit tx: Tx, competition: Competition, version_id: Int, opponent_id: Int) -> Detail {
+  opponent = entrants.load(edit tx, competition, opponent_id)
+  found = compare(competition, entrants.load(edit tx, competition, version_id), opponent)
 
   var families = List<FamilyDetail>()
   for at, tally in found.families {
     families.push(FamilyDetail {
-      name: suite.families[at].name,
+      name: competition.suite.families[at].name,
       shared_setups: tally.shared_setups,
       complete_setups: tally.complete_setups,
       rounds: tally.rounds,

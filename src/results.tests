@@ -331,3 +331,52 @@ test "a throwaway version lifts its owner past a rival who tied, or level with o
     expect ranks(1) == if is_tie { [(1, 1), (2, 2), (3, 2)] } else { [(1, 1), (2, 1), (3, 1)] }
   })
 }
+
+// ## A contest's results
+
+test "a contest's reports are sealed from students until it's closed" {
+  lab.with_contest(() => {
+    (ann, bo) = (lab.contestant("ann"), lab.contestant("bo"))
+    log_all(ann, 1, "mug:SS", contest: 1)
+    prof = enroll("prof", "supervisor")
+
+    for report in ["win-table", "comparisons/1/2", "comparisons/1/1", "comparisons/1/9"] {
+      for student in [ann, bo] {
+        expect lab.refused(student.get("/contests/1/{report}")) == "403 sealed"
+      }
+
+      expect ann.get("/contests/9/{report}").status() == 404
+    }
+
+    reports: List<Text> = ["win-table", "comparisons/1/2"]
+    while_open = reports.map(report => prof.get("/contests/1/{report}"))
+    expect while_open.all(reply => reply.status() == 200)
+    expect lab.close(prof, force: true).status() == 200
+    for at, report in reports {
+      expect bo.get("/contests/1/{report}").body == while_open[at].body
+    }
+
+    expect bo.get("/contests/1/comparisons/1/1").status() == 400
+  })
+}
+
+test "a contest compares its entries alone, and has a verdict once both are finished" {
+  lab.with_contest(() => {
+    (ann, bo) = (lab.contestant("ann"), lab.contestant("bo"))
+    _ = enter("cy", "mug:SS")
+    expect admin().get("/contests/1/win-table").int_at("rows.size") == 2
+    for pair in ["1/3", "3/1", "1/9"] {
+      expect admin().get("/contests/1/comparisons/{pair}").status() == 404
+    }
+
+    log_all(ann, 1, "mug:SS bowl:SS towel:SS", contest: 1)
+    log_all(bo, 2, "mug:FF bowl:F towel:FF", contest: 1)
+    log_all(bo, 2, "bowl:SS")
+    expect admin().get("/contests/1/comparisons/1/2").text_at("verdict") == "no_verdict"
+
+    log_all(bo, 2, "bowl:S", contest: 1)
+    expect admin().get("/contests/1/win-table").json_at("rows.0.against.0")
+      == `{"opponent_id":2,"verdict":"win","score":1,"opponent_score":0.125,"shared_setups":3,`
+        + `"complete_setups":3,"wins":5,"losses":0,"unrun":0,"opponent_unrun":0}`
+  })
+}

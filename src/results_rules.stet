@@ -3,13 +3,13 @@ part of results
 
 // ## The win table
 
-spec fn is_row_of(row: TableRow, suite: Suite, all: [Entrant], a: Int) -> Bool {
+spec fn is_row_of(row: TableRow, competition: Competition, all: [Entrant], a: Int) -> Bool {
   0 <= a < all.size
     and row.version.value == all[a].version
     and row.against.size == all.size - 1
     and every b in 0..all.size {
       if b != a {
-        is_cell_of(row.against[column_of(a, b)], suite, all[a], all[b])
+        is_cell_of(row.against[column_of(a, b)], competition, all[a], all[b])
       }
     }
 }
@@ -19,14 +19,27 @@ spec fn column_of(a: Int, b: Int) -> Int {
   if b > a { b - 1 } else { b }
 }
 
-spec fn is_cell_of(cell: Cell, suite: Suite, own: Entrant, opponent: Entrant) -> Bool {
-  cell.opponent_id == opponent.version.version_id
-    and any found: Comparison { compares(found, suite, own, opponent) and shows(cell, found) }
+spec fn is_cell_of(cell: Cell, competition: Competition, own: Entrant, opponent: Entrant) -> Bool {
+  cell.opponent_id == opponent.version.version_id and any found: Comparison {
+    compares(found, competition, own, opponent) and shows(cell, found)
+  }
 }
 
-spec fn compares(found: Comparison, suite: Suite, own: Entrant, opponent: Entrant) -> Bool {
+spec fn compares(
+  found: Comparison,
+  competition: Competition,
+  own: Entrant,
+  opponent: Entrant,
+) -> Bool {
   opaque
-  rules = Rules { quota: suite.quota, overlap: :at_least(suite.min_shared_per_family) }
+  rules = Rules {
+    quota: competition.suite.quota,
+    overlap: match competition.contest_id {
+      none => :at_least(competition.suite.min_shared_per_family)
+      some(_) => :every_setup
+    },
+  }
+
   comparison.is_comparison_of(found, own.sheet, opponent.sheet, rules)
 }
 
@@ -44,8 +57,14 @@ spec fn shows(cell: Cell, found: Comparison) -> Bool {
 }
 
 // The wins in my cell against you are the losses in yours against me, and our verdicts agree.
-pub proof fn cells_mirror(suite: Suite, a: Entrant, b: Entrant, mine: Cell, yours: Cell) {
-  require is_cell_of(mine, suite, a, b), is_cell_of(yours, suite, b, a)
+pub proof fn cells_mirror(
+  competition: Competition,
+  a: Entrant,
+  b: Entrant,
+  mine: Cell,
+  yours: Cell,
+) {
+  require is_cell_of(mine, competition, a, b), is_cell_of(yours, competition, b, a)
 
   spec are_mirrored = mine.wins == yours.losses
     and mine.shared_setups == yours.shared_setups
@@ -57,31 +76,44 @@ pub proof fn cells_mirror(suite: Suite, a: Entrant, b: Entrant, mine: Cell, your
 
   prove every ours: Comparison {
     every theirs: Comparison {
-      if compares(ours, suite, a, b)
+      if compares(ours, competition, a, b)
           and shows(mine, ours)
-          and compares(theirs, suite, b, a)
+          and compares(theirs, competition, b, a)
           and shows(yours, theirs) {
         are_mirrored
       }
     }
   } by {
-    comparison.both_sides_agree(a.sheet, b.sheet, rules_of(suite), ours, theirs)
+    comparison.both_sides_agree(a.sheet, b.sheet, rules_of(competition), ours, theirs)
   }
 }
 
 // ## The ranking
 
-spec fn are_verdicts_of(verdicts: [List<Verdict>], suite: Suite, all: [Entrant]) -> Bool {
+spec fn are_verdicts_of(
+  verdicts: [List<Verdict>],
+  competition: Competition,
+  all: [Entrant],
+) -> Bool {
   verdicts.size == all.size and every a, row in verdicts {
     row.size == all.size and every b, verdict in row {
-      if a == b { verdict == :no_verdict } else { is_verdict_of(verdict, suite, all[a], all[b]) }
+      if a == b {
+        verdict == :no_verdict
+      } else {
+        is_verdict_of(verdict, competition, all[a], all[b])
+      }
     }
   }
 }
 
-spec fn is_verdict_of(verdict: Verdict, suite: Suite, own: Entrant, opponent: Entrant) -> Bool {
+spec fn is_verdict_of(
+  verdict: Verdict,
+  competition: Competition,
+  own: Entrant,
+  opponent: Entrant,
+) -> Bool {
   any found: Comparison {
-    compares(found, suite, own, opponent) and found.verdict == verdict
+    compares(found, competition, own, opponent) and found.verdict == verdict
   }
 }
 
@@ -99,7 +131,7 @@ spec fn is_standing_of(row: Standing, all: [Entrant], verdicts: [List<Verdict>],
 
 // If the win table says that I beat you, we both have a rank, and mine is no worse.
 pub proof fn ranking_respects_the_win_table(
-  suite: Suite,
+  competition: Competition,
   all: [Entrant],
   verdicts: [List<Verdict>],
   a: Int,
@@ -108,29 +140,35 @@ pub proof fn ranking_respects_the_win_table(
   mine: Standing,
   yours: Standing,
 ) {
-  require are_verdicts_of(verdicts, suite, all)
+  require are_verdicts_of(verdicts, competition, all)
   require is_standing_of(mine, all, verdicts, a), is_standing_of(yours, all, verdicts, b)
-  require a != b and is_cell_of(cell, suite, all[a], all[b]) and cell.verdict == :win
+  require a != b and is_cell_of(cell, competition, all[a], all[b]) and cell.verdict == :win
 
   claim mine.rank is some(ours) and yours.rank is some(theirs) and ours <= theirs
 
-  verdicts_mirror(suite, all[a], all[b], cell.verdict, verdicts[b][a])
-  verdicts_mirror(suite, all[a], all[b], verdicts[a][b], verdicts[b][a])
+  verdicts_mirror(competition, all[a], all[b], cell.verdict, verdicts[b][a])
+  verdicts_mirror(competition, all[a], all[b], verdicts[a][b], verdicts[b][a])
   ranking.winner_ranks_no_lower(verdicts, a, b)
 }
 
-proof fn verdicts_mirror(suite: Suite, a: Entrant, b: Entrant, mine: Verdict, yours: Verdict) {
-  require is_verdict_of(mine, suite, a, b), is_verdict_of(yours, suite, b, a)
+proof fn verdicts_mirror(
+  competition: Competition,
+  a: Entrant,
+  b: Entrant,
+  mine: Verdict,
+  yours: Verdict,
+) {
+  require is_verdict_of(mine, competition, a, b), is_verdict_of(yours, competition, b, a)
 
   claim (mine == :win) == (yours == :loss)
 
   prove every ours: Comparison {
     every theirs: Comparison {
-      if compares(ours, suite, a, b) and compares(theirs, suite, b, a) {
+      if compares(ours, competition, a, b) and compares(theirs, competition, b, a) {
         (ours.verdict == :win) == (theirs.verdict == :loss)
       }
     }
   } by {
-    comparison.both_sides_agree(a.sheet, b.sheet, rules_of(suite), ours, theirs)
+    comparison.both_sides_agree(a.sheet, b.sheet, rules_of(competition), ours, theirs)
   }
 }
