@@ -25,6 +25,13 @@ pub spec fn have_enough_overlap(own: Sheet, opponent: Sheet, rules: Rules) -> Bo
   }
 }
 
+// It has filled the quota at every setup.
+pub spec fn is_finished(sheet: Sheet, quota: Int) -> Bool {
+  every family in sheet {
+    every outcomes in family { outcomes.size >= quota }
+  }
+}
+
 spec fn is_shared(ours: [Bool], theirs: [Bool]) -> Bool { ours.size > 0 and theirs.size > 0 }
 
 // An attempt that hasn't been run is a failure.

@@ -111,6 +111,16 @@ pub fn contestant(name: Str) -> TestClient {
   student
 }
 
+// A contest's ranking, as in "bo:1 ann:null".
+pub fn places(client: TestClient, contest: Int) -> Text {
+  reply = client.get("/contests/{contest}/ranking")
+  List
+    .filled_by(reply.int_at("ranking.size"), at => {
+      "{reply.text_at("ranking.{at}.method")}:{reply.json_at("ranking.{at}.rank")}"
+    })
+    .join(" ")
+}
+
 // A refusal's status and code, as in "409 name_taken".
 pub fn refused(reply: Reply) -> Text { "{reply.status()} {reply.text_at("code")}" }
 

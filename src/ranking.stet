@@ -7,18 +7,21 @@ part ranking_rules
 import ./comparison { Verdict }
 
 pub data Place {
-  // 1 is best, and equals share a rank. It's none for a version with no verdict at all.
+  // 1 is best, and equals share a rank. It's none for a version with no verdict at all, unless it
+  // needs none.
   rank: Int?,
   outranks: Int,  // How many others it beats, directly or through a chain of wins.
 }
 
 // `verdicts[a][b]` is how a did against b, and the result has a place for each row.
-pub fn places(verdicts: [List<Verdict>]) -> List<Place> {
-  require verdicts.all(row => row.size == verdicts.size)
+// `needs_no_verdict[a]` gives a a rank even if it has no verdict.
+pub fn places(verdicts: [List<Verdict>], needs_no_verdict: [Bool]) -> List<Place> {
+  require verdicts.all(row => row.size == verdicts.size), needs_no_verdict.size == verdicts.size
 
   claim result.size == verdicts.size
   claim every a in 0..verdicts.size {
-    (result[a].rank is none) == verdicts[a].all(verdict => verdict == :no_verdict)
+    (result[a].rank is none)
+      == (not needs_no_verdict[a] and verdicts[a].all(verdict => verdict == :no_verdict))
   }
 
   // The ranks are exactly those of the rule above.
@@ -80,7 +83,7 @@ pub fn places(verdicts: [List<Verdict>]) -> List<Place> {
   }
 
   List.filled_by(verdicts.size, at => {
-    is_ranked = verdicts[at].any(verdict => verdict != :no_verdict)
+    is_ranked = needs_no_verdict[at] or verdicts[at].any(verdict => verdict != :no_verdict)
     ahead = outranks.count(other => other > outranks[at])
     Place { rank: if is_ranked { ahead + 1 } else { none }, outranks: outranks[at] }
   })

@@ -1,5 +1,5 @@
 // Reads "a>b b=c" as a beat b, and b tied with c. A version with no rank is shown as 0.
-fn ranks(size: Int, games: Str) -> List<Int> {
+fn ranks(size: Int, games: Str, needs_no_verdict: Bool = false) -> List<Int> {
   var verdicts = List.filled(size, List.filled(size, Verdict.no_verdict))
   for game in games.words() {
     (left, right, is_tie) = (Int(game[0] - 'a'), Int(game[2] - 'a'), game[1] == '=')
@@ -7,7 +7,7 @@ fn ranks(size: Int, games: Str) -> List<Int> {
     verdicts[right][left] = if is_tie { :tie } else { :loss }
   }
 
-  places(verdicts).map(place => place.rank else 0)
+  places(verdicts, List.filled(size, needs_no_verdict)).map(place => place.rank else 0)
 }
 
 test "wins rank through a chain, in any order" {
@@ -30,4 +30,8 @@ test "a version with no verdict has no rank, and takes nobody's" {
   expect ranks(3, "b>c") == [0, 1, 2]
   expect ranks(1, "") == [0]
   expect ranks(0, "").is_empty()
+}
+
+test "a version that needs no verdict has a rank by itself" {
+  expect ranks(1, "", needs_no_verdict: true) == [1]
 }

@@ -25,6 +25,7 @@ pub fn add_routes(edit router: http.Router<access.Bearer>) {
     group.query("GET /suites/:id/comparisons/:version_id/:opponent_id", show_comparison)
 
     group.read("GET /contests/:id/win-table", show_contest_win_table)
+    group.read("GET /contests/:id/ranking", show_contest_ranking)
     group.query("GET /contests/:id/comparisons/:version_id/:opponent_id", show_contest_comparison)
   })
 }
@@ -166,7 +167,15 @@ Standing is Json { writes_null = true }
 data Ranking is Json { ranking: List<Standing> }
 
 fn show_ranking(member: Member, request: http.Request, id: Int) -> http.Response {
-  (competition, all) = load(member, :suite(id))
+  ranking_of(member, request, :suite(id))
+}
+
+fn show_contest_ranking(member: Member, request: http.Request, id: Int) -> http.Response {
+  ranking_of(member, request, :contest(id))
+}
+
+fn ranking_of(member: Member, request: http.Request, which: CompetitionId) -> http.Response {
+  (competition, all) = load(member, which)
   http.json(200, request.compute(() => json.encode(Ranking {
     ranking: standings(competition, all),
   })))
@@ -177,13 +186,13 @@ fn standings(competition: Competition, all: [Entrant]) -> List<Standing> {
   claim result.size == all.size
   claim every at in 0..all.size {
     any row in result {
-      is_standing_of(row, all, verdict_table(competition, all), at)
+      is_standing_of(row, competition, all, verdict_table(competition, all), at)
     }
   }
 
   claim every row in result {
     any at in 0..all.size {
-      is_standing_of(row, all, verdict_table(competition, all), at)
+      is_standing_of(row, competition, all, verdict_table(competition, all), at)
     }
   }
 
@@ -192,7 +201,7 @@ fn standings(competition: Competition, all: [Entrant]) -> List<Standing> {
   }
 
   verdicts = verdict_table(competition, all)
-  places = ranking.places(verdicts)
+  places = ranking.places(verdicts, all.map(entrant => has_finished_contest(competition, entrant)))
   var rows = List.filled_by(all.size, at => Standing {
     rank: places[at].rank,
     version: format.Flat(all[at].version),
@@ -203,9 +212,19 @@ fn standings(competition: Competition, all: [Entrant]) -> List<Standing> {
     undecided: verdicts[at].count(verdict => verdict == :no_verdict) - 1,
   })
 
-  prove every at in 0..all.size { is_standing_of(rows[at], all, verdicts, at) }
+  prove every at in 0..all.size { is_standing_of(rows[at], competition, all, verdicts, at) }
   rows.sort_by(row => (row.rank is none, row.rank else 0))
   rows
+}
+
+// That earns a rank, even if nobody else has finished.
+fn has_finished_contest(competition: Competition, entrant: Entrant) -> Bool {
+  claim result == is_finished_entry(competition, entrant)
+
+  competition.contest_id is not none
+    and entrant.sheet.all(
+      family => family.all(outcomes => outcomes.size >= competition.suite.quota)
+    )
 }
 
 // `result[a][b]` is how a did against b. Nobody has a verdict against themselves.

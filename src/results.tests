@@ -340,7 +340,9 @@ test "a contest's reports are sealed from students until it's closed" {
     log_all(ann, 1, "mug:SS", contest: 1)
     prof = enroll("prof", "supervisor")
 
-    for report in ["win-table", "comparisons/1/2", "comparisons/1/1", "comparisons/1/9"] {
+    for report in [
+      "win-table", "ranking", "comparisons/1/2", "comparisons/1/1", "comparisons/1/9",
+    ] {
       for student in [ann, bo] {
         expect lab.refused(student.get("/contests/1/{report}")) == "403 sealed"
       }
@@ -348,7 +350,7 @@ test "a contest's reports are sealed from students until it's closed" {
       expect ann.get("/contests/9/{report}").status() == 404
     }
 
-    reports: List<Text> = ["win-table", "comparisons/1/2"]
+    reports: List<Text> = ["win-table", "ranking", "comparisons/1/2"]
     while_open = reports.map(report => prof.get("/contests/1/{report}"))
     expect while_open.all(reply => reply.status() == 200)
     expect lab.close(prof, force: true).status() == 200
@@ -378,5 +380,29 @@ test "a contest compares its entries alone, and has a verdict once both are fini
     expect admin().get("/contests/1/win-table").json_at("rows.0.against.0")
       == `{"opponent_id":2,"verdict":"win","score":1,"opponent_score":0.125,"shared_setups":3,`
         + `"complete_setups":3,"wins":5,"losses":0,"unrun":0,"opponent_unrun":0}`
+  })
+}
+
+test "a finished entry has a rank even by itself, and an unfinished one has none" {
+  lab.with_contest(() => {
+    expect admin().get("/contests/1/ranking").body == `{"ranking":[]}`
+    (ann, bo) = (lab.contestant("ann"), lab.contestant("bo"))
+    log_all(ann, 1, "mug:SS bowl:SS towel:S", contest: 1)
+    log_all(bo, 2, "mug:FF bowl:FF towel:FF", contest: 1)
+    expect admin().get("/contests/1/ranking").json_at("ranking.0")
+      == `{"rank":1,"version_id":2,"method":"bo","version":"v1",`
+        + `"owner_id":3,"outranks":0,"won":0,"lost":0,"tied":0,"undecided":1}`
+    expect lab.places(admin(), contest: 1) == "bo:1 ann:null"
+
+    log_all(ann, 1, "towel:F", contest: 1)
+    expect lab.places(admin(), contest: 1) == "ann:1 bo:2"
+  })
+}
+
+test "in a suite, filling every quota earns no rank without a verdict" {
+  with_server(() => {
+    lab.add_contest_suite()
+    ann = enter("ann", "mug:SS bowl:SS towel:SS")
+    expect ann.get("/suites/1/ranking").json_at("ranking.0.rank") == "null"
   })
 }

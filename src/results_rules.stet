@@ -117,10 +117,23 @@ spec fn is_verdict_of(
   }
 }
 
-spec fn is_standing_of(row: Standing, all: [Entrant], verdicts: [List<Verdict>], at: Int) -> Bool {
+spec fn is_finished_entry(competition: Competition, entrant: Entrant) -> Bool {
+  competition.contest_id is not none
+    and comparison.is_finished(entrant.sheet, competition.suite.quota)
+}
+
+spec fn is_standing_of(
+  row: Standing,
+  competition: Competition,
+  all: [Entrant],
+  verdicts: [List<Verdict>],
+  at: Int,
+) -> Bool {
   0 <= at < min(all.size, verdicts.size)
     and row.version.value == all[at].version
-    and (row.rank is none) == verdicts[at].all(verdict => verdict == :no_verdict)
+    and (row.rank is none)
+      == (not is_finished_entry(competition, all[at])
+        and verdicts[at].all(verdict => verdict == :no_verdict))
     and (if row.rank is some(rank) { rank == ranking.rank_of(verdicts, at) })
     and row.outranks == ranking.outranked_by(verdicts, at)
     and row.won == verdicts[at].count_of(:win)
@@ -141,7 +154,8 @@ pub proof fn ranking_respects_the_win_table(
   yours: Standing,
 ) {
   require are_verdicts_of(verdicts, competition, all)
-  require is_standing_of(mine, all, verdicts, a), is_standing_of(yours, all, verdicts, b)
+  require is_standing_of(mine, competition, all, verdicts, a),
+    is_standing_of(yours, competition, all, verdicts, b)
   require a != b and is_cell_of(cell, competition, all[a], all[b]) and cell.verdict == :win
 
   claim mine.rank is some(ours) and yours.rank is some(theirs) and ours <= theirs
