@@ -58,6 +58,45 @@ test "a rival can't learn afterward how a voided trial went, or why it was voide
   })
 }
 
+// Both enter a contest on that suite. Bo finishes, and Ann has only the bowl left, so her attempt
+// there decides the verdict. `act` makes it, as in `expect_hidden_from_rival`.
+fn expect_hidden_in_contest(act: concurrent fn(TestClient, Bool) -> Reply) {
+  two_worlds.run(with_server, worlds => {
+    (ann, bo) = rivals()
+    expect lab.open_contest(admin(), "Spring").status() == 201
+    expect lab.enter(ann, 1).status() == 201 and lab.enter(bo, 2).status() == 201
+    lab.log_all(bo, 2, "mug:F bowl:F", contest: 1)
+    lab.log_all(ann, 1, "mug:F", contest: 1)
+
+    secret = worlds.secretly_either(ann, [bo], () => act(ann, true), () => act(ann, false))
+    worlds.also_get([
+      "/contests/1/comparisons/1/2",
+      "/contests/1/entries/1",
+      "/suites/1/comparisons/1/2",
+      "/suites/1/missing-trials?version_id=1",
+      "/trials?version_id=1",
+    ])
+
+    expect log_trial(bo, 1, "bowl", false, contest: 1).status() == 403
+    expect lab.void(bo, secret.int_at("id")).status() == 403
+  })
+}
+
+test "a rival can't learn how a trial went while its contest is open" {
+  set_time_limit(10m)
+  expect_hidden_in_contest((ann, success) => log_trial(ann, 1, "bowl", success, contest: 1))
+}
+
+test "closing a contest doesn't show how a voided trial went" {
+  set_time_limit(10m)
+  expect_hidden_in_contest((ann, success) => {
+    logged = log_trial(ann, 1, "bowl", success, contest: 1)
+    expect lab.void(admin(), logged.int_at("id")).status() == 204
+    expect lab.close(admin(), force: true).status() == 200
+    logged
+  })
+}
+
 // README.md warns of this.
 test "a rival can read every outcome that counts, by failing with a throwaway version" {
   with_server(() => {
