@@ -3,7 +3,7 @@ import format
 import json { Json }
 import keys
 import random
-import server/scenarios { TestClient }
+import server/scenarios { Reply, TestClient }
 import ./lab { admin, enroll, named, with_server }
 import ./model { Advice, Family, Logged, Model, Setup }
 
@@ -44,8 +44,9 @@ data SeenPlace is Json {
   undecided: Int,
 }
 
-fn fetch<T: Json + Owned>(suite: Int, report: Str, field: Str) -> List<T> {
-  json.decode<List<T>>(admin().get("/suites/{suite}/{report}").json_at(field))
+// `path` is a suite's or a contest's.
+fn fetch<T: Json + Owned>(path: Str, report: Str, field: Str) -> List<T> {
+  json.decode<List<T>>(admin().get("{path}/{report}").json_at(field))
 }
 
 fn is_near(seen: F64?, expected: F64?) -> Bool {
@@ -64,9 +65,9 @@ fn expect_cell(cell: SeenCell, a: Int, expected: Model) {
   expect is_near(cell.opponent_score, expected.score(b, a))
 }
 
-fn expect_win_table(suite: Int, expected: Model) {
+fn expect_win_table(path: Str, expected: Model) {
   entered = expected.entrants()
-  rows = fetch<SeenRow>(suite, "win-table", "rows")
+  rows = fetch<SeenRow>(path, "win-table", "rows")
   expect rows.map(row => row.version.value) == entered.map(id => described(id))
   for row in rows {
     a = row.version.value.version_id
@@ -75,7 +76,7 @@ fn expect_win_table(suite: Int, expected: Model) {
   }
 }
 
-fn expect_ranking(suite: Int, expected: Model) {
+fn expect_ranking(path: Str, expected: Model) {
   places = expected.entrants().map(id => SeenPlace {
     version: format.Flat(described(id)),
     rank: expected.rank(id),
@@ -86,15 +87,21 @@ fn expect_ranking(suite: Int, expected: Model) {
     undecided: expected.opponents(id, "no_verdict"),
   })
 
-  expect fetch<SeenPlace>(suite, "ranking", "ranking")
+  expect fetch<SeenPlace>(path, "ranking", "ranking")
     == places.sorted_by(place => place.rank else 99)
 }
 
-// `version` needn't be an entrant.
-fn expect_comparisons(suite: Int, version: Int, expected: Model) {
+// `version` needn't be an entrant, except in a contest.
+fn expect_comparisons(path: Str, version: Int, expected: Model) {
   for opponent in 1..=expected.versions {
     if opponent == version { continue }
-    reply = admin().get("/suites/{suite}/comparisons/{version}/{opponent}")
+    reply = admin().get("{path}/comparisons/{version}/{opponent}")
+    if expected.contest is not none
+        and not [version, opponent].all(id => expected.entries.has(id)) {
+      expect reply.status() == 404
+      continue
+    }
+
     pair = json.decode_strict<SeenPair>(reply.body)
     expect pair.version_id == version and pair.cell.value.opponent_id == opponent
     expect pair.families == expected.by_family(version, opponent)
@@ -102,21 +109,21 @@ fn expect_comparisons(suite: Int, version: Int, expected: Model) {
   }
 }
 
-fn expect_missing_trials(suite: Int, version: Int, limit: Int, expected: Model) {
+fn expect_missing_trials(path: Str, version: Int, limit: Int, expected: Model) {
   everyones = expected.missing_trials(expected.entrants())
-  expect fetch<Advice>(suite, "missing-trials?limit=1000", "missing_trials") == everyones
-  expect fetch<Advice>(suite, "missing-trials?limit={limit}", "missing_trials")
+  expect fetch<Advice>(path, "missing-trials?limit=1000", "missing_trials") == everyones
+  expect fetch<Advice>(path, "missing-trials?limit={limit}", "missing_trials")
     == everyones.first_items(limit)
-  expect fetch<Advice>(suite, "missing-trials?version_id={version}", "missing_trials")
+  expect fetch<Advice>(path, "missing-trials?version_id={version}", "missing_trials")
     == expected.missing_trials([version])
 }
 
 // The reports that are about one version are asked for a random one.
-fn expect_results(edit rng: random.Rng, suite: Int, expected: Model) {
-  expect_win_table(suite, expected)
-  expect_ranking(suite, expected)
-  expect_comparisons(suite, 1 + rng.below(expected.versions), expected)
-  expect_missing_trials(suite, 1 + rng.below(expected.versions), 1 + rng.below(6), expected)
+fn expect_results(edit rng: random.Rng, path: Str, expected: Model) {
+  expect_win_table(path, expected)
+  expect_ranking(path, expected)
+  expect_comparisons(path, 1 + rng.below(expected.versions), expected)
+  expect_missing_trials(path, 1 + rng.below(expected.versions), 1 + rng.below(6), expected)
 }
 
 // ## A random lab
@@ -171,14 +178,15 @@ fn add_suite(edit rng: random.Rng, id: Int, sizes: [Int]) -> Model {
   Model { families, quota, min_shared, versions: owner_ids.size }
 }
 
-fn post_trial(owner: TestClient, trial: Logged) -> Int {
+fn post_trial(owner: TestClient, trial: Logged) -> Reply {
   body = json.object()
+    .put("contest_id", trial.contest)
     .put("version_id", trial.version)
     .put("success", trial.success)
     .put("robot", trial.setup.robot)
     .put("object", trial.setup.object)
     .put("pose", trial.setup.pose)
-  owner.post("/trials", body.finish()).int_at("id")
+  owner.post("/trials", body.finish())
 }
 
 // The results are compared as the log grows, from no verdicts to mostly full quotas. The two suites
@@ -201,7 +209,7 @@ test "the server agrees with a plain model" {
         success: rng.below(2) == 0,
       }
 
-      expect post_trial(owners[trial.version - 1], trial) == step
+      expect post_trial(owners[trial.version - 1], trial).int_at("id") == step
       log.push(trial)
 
       if rng.below(6) == 0 {
@@ -212,7 +220,150 @@ test "the server agrees with a plain model" {
 
       if step == 30 { suites.push(add_suite(edit rng, 2, [2, 3, 2])) }
       if step % 10 == 0 {
-        for at, suite in suites { expect_results(edit rng, at + 1, Model { ..suite, log }) }
+        for at, suite in suites {
+          expect_results(edit rng, "/suites/{at + 1}", Model { ..suite, log })
+        }
+      }
+    }
+  })
+}
+
+// ## Contests in a random lab
+
+data SeenEntry is Json { version: format.Flat<SeenVersion>, remaining: Int }
+
+fn expect_contest(edit rng: random.Rng, id: Int, expected: Model) {
+  path = "/contests/{id}"
+  expect_win_table(path, expected)
+  expect_ranking(path, expected)
+  expect_comparisons(path, 1 + rng.below(expected.versions), expected)
+
+  entries = expected.entrants().map(version => {
+    to_run = expected.to_run(version)
+    expect fetch<model.ToRun>(path, "entries/{version}", "to_run") == to_run
+    SeenEntry {
+      version: format.Flat(described(version)),
+      remaining: to_run.sum(each => each.remaining),
+    }
+  })
+
+  expect json.decode<List<SeenEntry>>(admin().get(path).json_at("entries")) == entries
+}
+
+fn outcome_of(reply: Reply) -> Text {
+  if reply.status() == 409 { reply.text_at("code") } else { "{reply.status()}" }
+}
+
+// A suite, and contests 1 and 2 on it, with what should have been saved.
+data Season { suite: Model, owners: List<TestClient>, entries: List<List<Int>>, closed: List<Int> }
+
+fn Season.contest(self, id: Int) -> Model {
+  Model { ..copy @suite, contest: id, entries: @entries[id - 1] }
+}
+
+fn Season.try_entering(edit self, id: Int, version: Int) {
+  has_entry = @entries[id - 1].any(other => owner_ids[other - 1] == owner_ids[version - 1])
+  expected = if @closed.has(id) {
+    "contest_closed"
+  } else if has_entry {
+    "already_entered"
+  } else {
+    "201"
+  }
+
+  expect outcome_of(lab.enter(@owners[version - 1], version, id)) == expected
+  if expected == "201" { @entries[id - 1].push(version) }
+}
+
+fn Season.outcome_of_logging(self, trial: Logged) -> Str {
+  id = trial.contest else return "201"
+  if @closed.has(id) { return "contest_closed" }
+  if not @entries[id - 1].has(trial.version) { return "not_entered" }
+  if not @suite.families.any(family => family.setups.has(trial.setup)) { return "400" }
+  if @contest(id).remaining(trial.version, trial.setup) == 0 { "quota_full" } else { "201" }
+}
+
+fn Season.try_logging(edit self, trial: Logged) {
+  (expected, reply) =
+    (copy @outcome_of_logging(trial), post_trial(@owners[trial.version - 1], trial))
+  expect outcome_of(reply) == expected
+  if expected != "201" { return }
+
+  @suite.log.push(trial)
+  expect reply.int_at("attempt") == @suite.log.count(other => {
+    (other.contest, other.version) == (trial.contest, trial.version) and other.setup == trial.setup
+  })
+}
+
+fn Season.try_voiding(edit self, at: Int) {
+  is_closed = @suite.log[at].contest is some(id) and @closed.has(id)
+  expected = if is_closed {
+    "contest_closed"
+  } else if @suite.log[at].is_void {
+    "already_void"
+  } else {
+    "204"
+  }
+
+  expect outcome_of(lab.void(admin(), at + 1)) == expected
+  if expected == "204" { @suite.log[at].is_void = true }
+}
+
+fn Season.close(edit self, id: Int) {
+  is_over = @entries[id - 1].all(version => @contest(id).is_finished(version))
+  expect outcome_of(lab.close(admin(), id)) == if is_over { "200" } else { "unfinished" }
+  if not is_over { expect lab.close(admin(), id, force: true).status() == 200 }
+  @closed.push(id)
+}
+
+// Most trials are ones that an entry has left to run, so that some finish. The rest are of any
+// kind.
+fn Season.draw_trial(self, edit rng: random.Rng) -> Logged {
+  (id, success) = (1 + rng.below(2), rng.below(2) == 0)
+  left = @entries[id - 1].flat_map(version => {
+    @contest(id)
+      .to_run(version)
+      .map(each => Logged { version, setup: each.setup.value, success, contest: id })
+  })
+
+  if not left.is_empty() and rng.below(5) < 3 { return left[rng.below(left.size)] }
+  Logged {
+    version: 1 + rng.below(owner_ids.size),
+    setup: all_setups()[rng.below(8)],
+    success,
+    contest: if rng.below(2) == 0 { id } else { none },
+  }
+}
+
+test "a suite and two contests on it each agree with the model" {
+  set_time_limit(5m)
+  var rng = random.new(u64(each(0..8)))
+  with_server(() => {
+    owners = add_versions()
+    var season = Season {
+      suite: add_suite(edit rng, 1, [3, 2]),
+      owners,
+      entries: [[], []],
+      closed: [],
+    }
+
+    for name in ["Spring", "Autumn"] { expect lab.open_contest(admin(), name).status() == 201 }
+
+    for step in 1..=160 {
+      if rng.below(1 + step / 8) == 0 {
+        season.try_entering(1 + rng.below(2), 1 + rng.below(owner_ids.size))
+      }
+
+      season.try_logging(season.draw_trial(edit rng))
+      if rng.below(8) == 0 and not season.suite.log.is_empty() {
+        season.try_voiding(rng.below(season.suite.log.size))
+      }
+
+      if step == 100 { season.close(1) }
+      if step == 150 { season.close(2) }
+      if step % 20 == 0 {
+        expect_results(edit rng, "/suites/1", season.suite)
+        for id in [1, 2] { expect_contest(edit rng, id, season.contest(id)) }
       }
     }
   })

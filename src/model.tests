@@ -6,20 +6,30 @@ import json { Json }
 
 pub data Setup is Json { robot: Text, object: Text, pose: Text }
 pub data Family is Json { name: Text, setups: List<Setup> }
-pub data Logged { version: Int, setup: Setup, success: Bool, is_void: Bool = false }
 
-// One suite, and the whole lab's log.
+pub data Logged {
+  version: Int,
+  setup: Setup,
+  success: Bool,
+  is_void: Bool = false,
+  contest: Int? = none,
+}
+
+// One suite, or one contest on it, and the whole lab's log.
 pub data Model {
   families: List<Family>,
   quota: Int,
   min_shared: Int,
   versions: Int,
   log: List<Logged> = [],
+  contest: Int? = none,
+  entries: List<Int> = [],
 }
 
 fn Model.outcomes(self, version: Int, setup: Setup) -> List<Bool> {
   var found = List<Bool>()
   for trial in @log {
+    if trial.contest != @contest { continue }
     is_valid = trial.version == version and trial.setup == setup and not trial.is_void
     if is_valid and found.size < @quota { found.push(trial.success) }
   }
@@ -30,6 +40,7 @@ fn Model.outcomes(self, version: Int, setup: Setup) -> List<Bool> {
 fn Model.has_tried(self, version: Int, setup: Setup) -> Bool { @outcomes(version, setup).size > 0 }
 
 pub fn Model.entrants(self) -> List<Int> {
+  if @contest is not none { return @entries.sorted() }
   List.filled_by(@versions, at => at + 1).filter(version => {
     @families.any(family => family.setups.any(setup => @has_tried(version, setup)))
   })
@@ -53,9 +64,21 @@ fn Model.rounds(self, a: Int, b: Int, setups: [Setup]) -> List<(Bool, Bool)> {
   })
 }
 
-fn Model.remaining(self, version: Int, setup: Setup) -> Int {
+pub fn Model.remaining(self, version: Int, setup: Setup) -> Int {
   @quota - @outcomes(version, setup).size
 }
+
+pub data ToRun is Json { family: Text, setup: format.Flat<Setup>, remaining: Int }
+
+pub fn Model.to_run(self, version: Int) -> List<ToRun> {
+  all = @families.flat_map(family => family.setups.map(setup => {
+    ToRun { family: family.name, setup: format.Flat(setup), remaining: @remaining(version, setup) }
+  }))
+
+  all.filter(each => each.remaining > 0)
+}
+
+pub fn Model.is_finished(self, version: Int) -> Bool { @to_run(version).is_empty() }
 
 pub fn Model.wins(self, a: Int, b: Int) -> Int {
   @families.sum(family => @rounds(a, b, family.setups).count(round => round == (true, false)))
@@ -106,7 +129,13 @@ fn Model.steps_needed(self, a: Int, b: Int) -> Int {
 }
 
 pub fn Model.score(self, a: Int, b: Int) -> F64? {
-  if @steps_needed(a, b) > 0 { return none }
+  has_verdict = if @contest is none {
+    @steps_needed(a, b) == 0
+  } else {
+    @is_finished(a) and @is_finished(b)
+  }
+
+  if not has_verdict { return none }
   var total = 0.0
   for family in @families {
     rounds = @rounds(a, b, family.setups)
@@ -144,7 +173,13 @@ pub fn Model.outranks(self, version: Int) -> Int {
 
 pub fn Model.rank(self, version: Int) -> Int? {
   others = @entrants().filter(other => other != version)
-  if others.all(other => @verdict(version, other) == "no_verdict") { return none }
+  is_ranked = if @contest is none {
+    others.any(other => @verdict(version, other) != "no_verdict")
+  } else {
+    @is_finished(version)
+  }
+
+  if not is_ranked { return none }
   1 + others.count(other => @outranks(other) > @outranks(version))
 }
 
