@@ -21,6 +21,8 @@ pub data Rules { quota: Size, overlap: Overlap } where quota >= 1
 
 // What a verdict needs in a family with this many setups.
 pub fn Rules.min_complete(self, setups: Int) -> Int {
+  claim result == complete_needed(self, setups)
+
   match @overlap {
     :at_least(minimum) => minimum
     :every_setup => setups

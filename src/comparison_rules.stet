@@ -5,7 +5,7 @@ part of comparison
 
 // What `compare` returns. There's a verdict exactly when every family has enough complete setups.
 pub spec fn is_comparison_of(found: Comparison, own: Sheet, opponent: Sheet, rules: Rules) -> Bool {
-  own.size == opponent.size
+  have_same_setups(own, opponent)
     and found.families.size == own.size
     and (every at in 0..own.size {
       is_tally_of(found.families[at], own[at], opponent[at], rules.quota)
@@ -21,8 +21,13 @@ pub spec fn is_comparison_of(found: Comparison, own: Sheet, opponent: Sheet, rul
 
 pub spec fn have_enough_overlap(own: Sheet, opponent: Sheet, rules: Rules) -> Bool {
   every at in 0..min(own.size, opponent.size) {
-    complete_in(own[at], opponent[at], rules.quota) >= rules.min_complete(own[at].size)
+    complete_in(own[at], opponent[at], rules.quota) >= complete_needed(rules, own[at].size)
   }
+}
+
+// How many of a family's setups have to be complete.
+pub spec fn complete_needed(rules: Rules, setups: Int) -> Int {
+  if rules.overlap is :at_least(minimum) { minimum } else { setups }
 }
 
 // It has filled the quota at every setup.
@@ -30,6 +35,10 @@ pub spec fn is_finished(sheet: Sheet, quota: Int) -> Bool {
   every family in sheet {
     every outcomes in family { outcomes.size >= quota }
   }
+}
+
+spec fn have_same_setups(a: Sheet, b: Sheet) -> Bool {
+  a.size == b.size and every at in 0..a.size { a[at].size == b[at].size }
 }
 
 spec fn is_shared(ours: [Bool], theirs: [Bool]) -> Bool { ours.size > 0 and theirs.size > 0 }
@@ -257,6 +266,10 @@ pub proof fn finishing_never_hurts(
     successes_only_grow(a[at], later[at], b[at], rules.quota)
   }
 
+  prove every at in 0..b.size {
+    complete_in(later[at], b[at], rules.quota) >= complete_in(a[at], b[at], rules.quota)
+  }
+
   lead_only_grows(was.families, now.families)
 }
 
@@ -299,6 +312,14 @@ spec fn goes_on_from(first: [Outcomes], later: [Outcomes]) -> Bool {
       and first[at].size <= later[at].size
       and later[at][..first[at].size] == first[at]
   }
+}
+
+// Where every setup is needed, a pair has a verdict exactly when both are finished.
+pub proof fn verdict_waits_for_both_to_finish(a: Sheet, b: Sheet, rules: Rules, found: Comparison) {
+  require is_comparison_of(found, a, b, rules) and rules.overlap is :every_setup
+
+  claim (found.verdict != :no_verdict)
+    == (is_finished(a, rules.quota) and is_finished(b, rules.quota))
 }
 
 // With a quota of 1, a shared setup is complete and is one round, in which both sides really ran.

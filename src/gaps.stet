@@ -2,7 +2,9 @@
 // attempts each version has made, so its advice can't favor anyone or give away an outcome.
 part gaps_rules
 
-import ./comparison { Comparison, Rules, Sheet, complete_in, have_enough_overlap, is_comparison_of }
+import ./comparison {
+  Comparison, Rules, Sheet, complete_in, complete_needed, have_enough_overlap, is_comparison_of,
+}
 import ./counting { Outcomes }
 
 // A setup where an entrant's quota isn't full, and what filling it would do. The first three fields

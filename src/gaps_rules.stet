@@ -66,9 +66,10 @@ spec fn steps_needed(own: Sheet, opponent: Sheet, rules: Rules) -> Int {
 // Each setup that's lacking takes one step while there are half-done ones, and then two.
 spec fn needed_in(own: [Outcomes], opponent: [Outcomes], rules: Rules) -> Int {
   claim result >= 0
-  claim (result == 0) == (complete_in(own, opponent, rules.quota) >= rules.min_complete(own.size))
+  claim (result == 0)
+    == (complete_in(own, opponent, rules.quota) >= complete_needed(rules, own.size))
 
-  lacking = max(rules.min_complete(own.size) - complete_in(own, opponent, rules.quota), 0)
+  lacking = max(complete_needed(rules, own.size) - complete_in(own, opponent, rules.quota), 0)
   2 * lacking - min(lacking, half_done_in(own, opponent, rules.quota))
 }
 
@@ -153,7 +154,7 @@ pub proof fn trial_gives_promised_verdicts(
 // ## What one step does to one pair
 
 spec fn is_need_of(found: Need, own: [Outcomes], opponent: [Outcomes], rules: Rules) -> Bool {
-  found.setups == max(rules.min_complete(own.size) - complete_in(own, opponent, rules.quota), 0)
+  found.setups == max(complete_needed(rules, own.size) - complete_in(own, opponent, rules.quota), 0)
     and found.half_done == half_done_in(own, opponent, rules.quota)
 }
 
@@ -199,8 +200,8 @@ proof fn effect_of_step(
   require full.size == rules.quota
 
   spec after = with_outcomes(own, family, setup, full)
-  spec lacking =
-    rules.min_complete(own[family].size) - complete_in(own[family], opponent[family], rules.quota)
+  spec lacking = complete_needed(rules, own[family].size)
+    - complete_in(own[family], opponent[family], rules.quota)
   spec is_cut = if opponent[family][setup].size >= rules.quota {
     lacking > 0
   } else {

@@ -186,3 +186,47 @@ proof fn verdicts_mirror(
     comparison.both_sides_agree(a.sheet, b.sheet, rules_of(competition), ours, theirs)
   }
 }
+
+// ## A contest
+
+// A pair has a verdict exactly when both are finished, whatever the suite's minimum.
+pub proof fn contest_verdict_needs_both_finished(
+  competition: Competition,
+  a: Entrant,
+  b: Entrant,
+  verdict: Verdict,
+) {
+  require competition.contest_id is not none, is_verdict_of(verdict, competition, a, b)
+
+  claim (verdict != :no_verdict)
+    == (is_finished_entry(competition, a) and is_finished_entry(competition, b))
+
+  prove every found: Comparison {
+    if compares(found, competition, a, b) {
+      (found.verdict != :no_verdict)
+        == (is_finished_entry(competition, a) and is_finished_entry(competition, b))
+    }
+  } by {
+    comparison.verdict_waits_for_both_to_finish(a.sheet, b.sheet, rules_of(competition), found)
+  }
+}
+
+// Nobody gets a rank by stopping short, and nobody loses theirs because the others did.
+pub proof fn contest_ranks_exactly_the_finished(
+  competition: Competition,
+  all: [Entrant],
+  verdicts: [List<Verdict>],
+  at: Int,
+  row: Standing,
+) {
+  require competition.contest_id is not none and are_verdicts_of(verdicts, competition, all)
+  require is_standing_of(row, competition, all, verdicts, at)
+
+  claim (row.rank is not none) == comparison.is_finished(all[at].sheet, competition.suite.quota)
+
+  prove every other in 0..all.size {
+    if verdicts[at][other] != :no_verdict { is_finished_entry(competition, all[at]) }
+  } by {
+    contest_verdict_needs_both_finished(competition, all[at], all[other], verdicts[at][other])
+  }
+}
