@@ -39,6 +39,7 @@ pub fn best(sheets: [Sheet], entrants: [Int], rules: Rules, limit: Size) -> List
 
   var found = List<Gap>()
   for at, entrant in entrants {
+    // After each entrant, the list is back in order and within the limit.
     invariant found.size <= limit and is_best_first(found)
 
     // The list only gets better, so a gap that was dropped could never have come back.

@@ -167,6 +167,7 @@ proof fn chains_decide_ranks(verdicts: [List<Verdict>], a: Int, b: Int) {
       prove every c in 0..verdicts.size {
         if leads_to(verdicts, a, c) { leads_to(verdicts, b, c) }
       } by {
+        // b reaches c by way of a.
         chains_join(verdicts, b, a, c)
       }
 

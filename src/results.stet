@@ -201,7 +201,8 @@ fn standings(competition: Competition, all: [Entrant]) -> List<Standing> {
   }
 
   verdicts = verdict_table(competition, all)
-  places = ranking.places(verdicts, all.map(entrant => has_finished_contest(competition, entrant)))
+  finished = all.map(entrant => has_finished_contest(competition, entrant))
+  places = ranking.places(verdicts, finished)
   var rows = List.filled_by(all.size, at => Standing {
     rank: places[at].rank,
     version: format.Flat(all[at].version),

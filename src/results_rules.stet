@@ -118,6 +118,7 @@ spec fn is_verdict_of(
 }
 
 spec fn is_finished_entry(competition: Competition, entrant: Entrant) -> Bool {
+  opaque
   competition.contest_id is not none
     and comparison.is_finished(entrant.sheet, competition.suite.quota)
 }

@@ -213,26 +213,8 @@ proof fn same_outcomes_count(
       }
     }
   } by {
-    same_numbers(log, other, version_id, position, log[at].attempt)
-
     // So the same trial holds this place in both logs.
     one_trial_in_each_place(other, version_id, position, other[at], theirs)
-  }
-}
-
-proof fn same_numbers(log: [Trial], other: [Trial], version_id: Int, position: Int, attempt: Int) {
-  require log.size == other.size
-  require every at, trial in log { other[at] == Trial { ..trial, success: other[at].success } }
-
-  claim log.count(trial => is_valid_at(trial, version_id, position))
-    == other.count(trial => is_valid_at(trial, version_id, position))
-  claim log.count(trial => is_valid_at(trial, version_id, position) and trial.attempt == attempt)
-    == other.count(trial => is_valid_at(trial, version_id, position) and trial.attempt == attempt)
-  claim valid_before(log, version_id, position, attempt)
-    == valid_before(other, version_id, position, attempt)
-
-  if log.size > 0 {
-    same_numbers(log[..log.size - 1], other[..log.size - 1], version_id, position, attempt)
   }
 }
 
@@ -315,5 +297,4 @@ proof fn earlier_come_first(log: [Trial], version_id: Int, position: Int, index:
   prove log[..index].count(
     each => is_valid_at(each, version_id, position) and each.attempt == attempt
   ) == 0
-  prove valid_before(log[index..], version_id, position, attempt) == 0
 }
