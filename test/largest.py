@@ -1,5 +1,5 @@
 #!/usr/bin/env python3
-"""Runs the largest suite, with the longest names, through every report.
+"""Runs the largest suite, with the longest names, through every report and a contest.
 
 VERSIONS and ATTEMPTS set how many versions enter, and how often each tries a setup.
 """
@@ -14,9 +14,9 @@ VERSIONS = int(os.environ.get("VERSIONS", 20))
 ATTEMPTS = int(os.environ.get("ATTEMPTS", 2))
 
 
-def timed(path, body=None):
+def timed(path, body=None, token=ADMIN):
     began = time.monotonic()
-    reply = call(ADMIN, path, body)
+    reply = call(token, path, body, may_conflict=path.endswith("/close"))
     print(f"{path}: {time.monotonic() - began:.2f} s", flush=True)
     return reply
 
@@ -81,3 +81,31 @@ with server() as process:
 
     assert len(timed("/suites/1/ranking")["ranking"]) == VERSIONS
     assert len(timed("/suites/1/missing-trials?limit=1000")["missing_trials"]) == 1000
+
+    # The longest list of setups to run.
+    timed("/contests", {"name": "long names", "suite_id": 2})
+    assert timed("/contests/1/entries", {"version_id": 1}, tokens[0])["remaining"] == 200_000
+    assert timed("/trials", dict(setup(0, 0), version_id=1, contest_id=1, success=True), tokens[0])["attempt"] == 1
+    assert [left["remaining"] for left in timed("/contests/1/entries/1")["to_run"]] == [99] + [100] * 1999
+
+    # Every version enters, with the same skill as above, and all but one attempt is run.
+    timed("/contests", {"name": "full quotas", "suite_id": 3})
+    for n, token in enumerate(tokens):
+        call(token, "/contests/2/entries", {"version_id": n + 1})
+    subprocess.run(["psql", os.environ["DATABASE_URL"], "-q", "-v", "ON_ERROR_STOP=1", "-c", f"""
+        insert into trial (contest_id, version_id, owner_id, robot, object, pose, attempt, success)
+        select 2, version.id, owner_id, robot, object, pose, attempt, position / 10 * {VERSIONS} < version.id * 200
+        from version, suite_setup, generate_series(1, {ATTEMPTS}) attempt
+        where suite_id = 3 and (version.id, position, attempt) <> (1, 0, {ATTEMPTS});
+        analyze trial, entry"""], check=True)
+
+    assert [entry["remaining"] for entry in timed("/contests/2")["entries"]] == [1] + [0] * (VERSIONS - 1)
+    assert len(timed("/contests/2/entries/1")["to_run"]) == 1
+    assert timed("/contests/2/close", {}) == "unfinished"
+    timed("/trials", dict(short_setup(0, 0), version_id=1, contest_id=2, success=True), tokens[0])
+    assert timed("/contests/2/close", {})["status"] == "closed"
+
+    assert [(row["rank"], row["version_id"]) for row in timed("/contests/2/ranking")["ranking"]] == expected
+    assert len(timed("/contests/2/win-table")["rows"]) == VERSIONS
+    assert timed(f"/contests/2/comparisons/{VERSIONS}/1")["verdict"] == "win"
+    assert timed("/suites/3/ranking")["ranking"] == ranking

@@ -11,7 +11,8 @@ ADMIN = "the-admin-token-for-scripts"
 PORT = int(os.environ["PORT"])
 
 
-def call(token, path, body=None, port=PORT):
+def call(token, path, body=None, port=PORT, may_conflict=False):
+    """Returns the reply's JSON. With `may_conflict`, a 409 returns its code."""
     request = urllib.request.Request(
         f"http://127.0.0.1:{port}{path}",
         data=None if body is None else json.dumps(body).encode(),
@@ -21,6 +22,8 @@ def call(token, path, body=None, port=PORT):
         with urllib.request.urlopen(request, timeout=150) as reply:
             return json.loads(reply.read() or "null")
     except urllib.error.HTTPError as refusal:
+        if may_conflict and refusal.code == 409:
+            return json.load(refusal)["code"]
         raise AssertionError(f"{path}: {refusal.code} {refusal.read()[:300]}") from None
 
 
