@@ -71,6 +71,20 @@ test "a stored name with an invisible character still shows, and its setup still
   })
 }
 
+test "a contest on such a suite can be finished" {
+  with_server(() => {
+    ann = enroll("ann")
+    add_old_names()
+    scoop = add_version(ann, "scoop")
+    expect lab.open_contest(admin(), "Spring").status() == 201
+    expect lab.enter(ann, scoop).status() == 201
+
+    shown = ann.get("/contests/1/entries/{scoop}").text_at("to_run.0.object")
+    expect log_trial(ann, scoop, shown, true, contest: 1).status() == 201
+    expect lab.close(admin()).status() == 200
+  })
+}
+
 test "an old suite excuses only trials, and only at the whole setup that it lists" {
   with_server(() => {
     ann = enroll("ann")
@@ -136,7 +150,8 @@ fn fields_of(form: Str) -> List<Text> {
 fn saved_rows() -> List<List<Text?>> {
   test_db.rows("""
     select (select count(*) from account), (select count(*) from method), (select count(*) from version),
-      (select count(*) from trial), (select count(*) from suite), (select count(*) from suite_setup)
+      (select count(*) from trial), (select count(*) from suite), (select count(*) from suite_setup),
+      (select count(*) from contest)
     """)
 }
 
