@@ -48,6 +48,6 @@ None.
 - The admin's token is a setting, and can't be replaced by a request.
 - An ordinary trial shows no `contest_id`, and one that's sent with a null there is ordinary.
 - Entering replies with the entry as the contest lists it, and closing with the contest and its entries. A contest with no entries can be closed without `force`.
-- A caller who may not do something gets 403, even in a closed contest. Otherwise `contest_closed` comes before a contest's other refusals, such as `already_entered`, `not_entered`, a setup that isn't listed, `quota_full` and `already_void`.
+- A caller who may not do something gets 403, even in a closed contest. Otherwise `contest_closed` comes before a contest's other refusals, such as `already_entered`, `not_entered`, a setup that isn't listed, `quota_full` and `already_void`. A name with an invisible character still gets 400 first, as any malformed request does.
 - A student gets `sealed` from an open contest's comparison whichever versions it names, and even for their own.
 - Closing a contest shows only the outcomes that count. A student still lists only their own trials, and can't learn how a rival's voided one went.

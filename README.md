@@ -1,6 +1,6 @@
 # Fair Robot Trial Rankings
 
-An HTTP service, on Postgres, that ranks a lab's robot grasping methods only on the setups that both of a pair attempted. Students log trials, and a supervisor defines the official suites. For each suite it returns a win table, a ranking, and the missing trials that would fill the most comparisons.
+An HTTP service, on Postgres, that ranks a lab's robot grasping methods only on the setups that both of a pair attempted. Students log trials, and a supervisor defines the official suites. For each suite it returns a win table, a ranking, and the missing trials that would fill the most comparisons. To settle who is best, a supervisor holds a sealed contest, whose results are final.
 
 ## How versions are compared
 
@@ -14,11 +14,22 @@ A *setup* is a robot, an object and a starting pose. A *suite* groups setups int
 
 **Students: finish each setup that you begin.** Once a rival has attempted it too, every attempt that you've left there counts as a failure. Running them can never worsen a verdict that you have.
 
-**A student can still gain** by starting afresh under a new version's name, by choosing their setups above the minimum, or by stopping short of a verdict that they'd lose. NOTES.md has these limits, and the smaller rules.
+**In a suite, a student can still gain** by starting afresh under a new version's name, by choosing their setups above the minimum, or by stopping short of a verdict that they'd lose. NOTES.md has these limits, and the smaller rules.
+
+## Contests
+
+A *contest* is held on a suite, and takes those three gains away. Each student enters one version, and can't swap or withdraw it. It's scored and ranked as above, with these differences:
+
+- Only trials that are logged with its `contest_id` count, and they count nowhere else. One is refused if its version isn't entered (409 `not_entered`), if the suite doesn't list its setup (400), or if the quota there is full (409 `quota_full`). A voiding makes room for another.
+- An entry is *finished* once it has filled the quota at every setup. A pair has a verdict only when both are finished, whatever the suite's minimum. Every entry is shown, and just the finished ones have a rank.
+- While it's open, only supervisors see the results, and students get 403 `sealed`.
+- Once it's closed, anyone sees them, and they never change. Entering, logging, voiding and closing again get 409 `contest_closed`.
+
+**The service can't know of a trial that was run and never logged,** in a contest or a suite. A student who logs only their successes still gains, so someone has to watch the runs.
 
 ## Running it
 
-Build it with `stet release`, and give it a database on Postgres 14 or later. It makes its own tables.
+Build it with `stet release`, and give it a database on Postgres 14 or later. It makes its own tables. If you upgrade from a build without contests, stop every copy of it first, since it would count a contest's trials in the suites. It won't start again on the upgraded database.
 
     export ADMIN_TOKEN=$(openssl rand -hex 16)
     DATABASE_URL=postgres://lab@localhost/rankings out/main
@@ -48,9 +59,28 @@ get $ANN /suites/1/win-table        # Scoop wins, by a score of 1 to 0.5.
 get $ANN /suites/1/ranking
 ```
 
+Then a contest on that suite, from start to end:
+
+```sh
+post $ADMIN_TOKEN /contests '{"name": "Spring final", "suite_id": 1}'
+post $ANN /contests/1/entries '{"version_id": 1}'
+post $BO /contests/1/entries '{"version_id": 2}'
+
+post $ANN /trials '{"contest_id": 1, "version_id": 1, '"$MUG"', "success": true}'
+post $ANN /trials '{"contest_id": 1, "version_id": 1, '"$TOWEL"', "success": true}'
+post $BO /trials '{"contest_id": 1, "version_id": 2, '"$MUG"', "success": false}'
+
+get $BO /contests/1/entries/2             # Scoop has the towel left to run.
+get $BO /contests/1/ranking               # 403 sealed
+post $ADMIN_TOKEN /contests/1/close '{}'  # 409 unfinished. {"force": true} would leave Scoop unranked.
+post $BO /trials '{"contest_id": 1, "version_id": 2, '"$TOWEL"', "success": true}'
+post $ADMIN_TOKEN /contests/1/close '{}'
+get $BO /contests/1/ranking               # Pinch is first, for good. The suite still has Scoop ahead.
+```
+
 ## Routes
 
-Every route but `/healthz` needs a bearer token. Send an `Idempotency-Key` header with a trial, so that a retry doesn't use up a second attempt. Accounts, methods, versions, trials and suites are listed in pages of up to 100, as `{"items", "next"}`. Pass `next` back as `?after=`.
+Every route but `/healthz` needs a bearer token. Send an `Idempotency-Key` header with a trial, so that a retry doesn't use up a second attempt. Accounts, methods, versions, trials, suites and contests are listed in pages of up to 100, as `{"items", "next"}`. Pass `next` back as `?after=`.
 
 | Route | Who | What |
 |-|-|-|
@@ -58,7 +88,7 @@ Every route but `/healthz` needs a bearer token. Send an `Idempotency-Key` heade
 | `GET /accounts`, `POST /accounts/:id/token` | Supervisor | Lists accounts, or replaces a token and shows the new one. So a supervisor can act as that account |
 | `POST /methods`, `GET /methods` | Anyone | Takes `name`. The caller owns the method |
 | `POST /methods/:id/versions` | Its owner | Takes `name`. Anyone may `GET` the list |
-| `POST /trials` | The version's owner | Takes `version_id`, `robot`, `object`, `pose` and `success` |
+| `POST /trials` | The version's owner | Takes `version_id`, `robot`, `object`, `pose` and `success`, and a `contest_id` if it's for a contest |
 | `GET /trials?version_id=` | Anyone | A student's own trials, or everyone's for a supervisor, with any voidings |
 | `POST /trials/:id/void` | Supervisor | Takes `reason` |
 | `POST /suites` | Supervisor | As above. Anyone may `GET /suites` and `GET /suites/:id` |
@@ -66,21 +96,28 @@ Every route but `/healthz` needs a bearer token. Send an `Idempotency-Key` heade
 | `GET /suites/:id/comparisons/:a/:b` | Anyone | Version a against version b, family by family |
 | `GET /suites/:id/ranking` | Anyone | Each version's `rank`, how many it `outranks`, and against how many it has `won`, `lost`, `tied` or is `undecided` |
 | `GET /suites/:id/missing-trials?version_id=&limit=` | Anyone | The most useful trials first, 20 by default and at most 1,000 |
+| `POST /contests` | Supervisor | Takes `name` and `suite_id`. Anyone may `GET /contests`, which shows each one's `status` (`open` or `closed`) |
+| `GET /contests/:id` | Anyone | Adds its `entries`, oldest version first, each with the attempts `remaining` |
+| `POST /contests/:id/entries` | A student who owns the version | Takes `version_id`. A second entry gets 409 `already_entered` |
+| `GET /contests/:id/entries/:version_id` | Anyone | Adds `to_run`, the setups whose quota isn't full, in the suite's order |
+| `GET /contests/:id/win-table`, `/comparisons/:a/:b`, `/ranking` | Supervisor, or anyone once it's closed | As for a suite |
+| `POST /contests/:id/close` | Supervisor | Takes `{}`, or `{"force": true}` if an entry is unfinished, which otherwise gets 409 `unfinished` |
 
 A missing trial is a setup where a version's quota isn't full, and `remaining` is how many attempts are left there. It's judged as if all of those were run, and no others, so ask again after running some. The list is sorted by how many verdicts each `completes`, then by how many pairs it `advances` one step toward a verdict, then by how many opponents have attempted the setup (`shares`), and then by the fewest `remaining`. A step is one version filling one setup. One whose three counts are all 0 is left out.
 
 A new name, robot, object or pose gets 400 if it has an invisible character, which is one that Unicode calls default-ignorable, such as a zero-width space or a byte order mark. That refuses some emoji too, such as those with a joiner or a variation selector. It doesn't catch look-alike letters or misspellings, and a trial at a misspelled setup is accepted and counts nowhere. Names that are already stored still show and count, and a setup that a suite lists still takes trials.
 
-A name has up to 100 characters. An account has up to 100 methods and 100 versions. A suite has up to 50 families and 2,000 setups, and a quota of up to 100. Reports are worked out on each request, within 2 minutes and 1 GiB. With 300 versions and 2.7 million trials in the largest suite, each took 11 to 16 seconds on four cores, apart from the quick comparison of one pair.
+A name has up to 100 characters. An account has up to 100 methods and 100 versions. A suite has up to 50 families and 2,000 setups, and a quota of up to 100. Reports are worked out on each request, within 2 minutes and 1 GiB. With 300 versions and 2.7 million trials in the largest suite, each took 13 to 18 seconds on four cores, apart from the quick comparison of one pair. With 300 entries and 3 million more trials in a contest, its reports took up to 24 seconds. Showing or closing it took 5 to 8, of the 30 that those are allowed.
 
 ## What's private
 
-**The outcomes that count are not private.** A student can't list a rival's trials, but can read each counted outcome from the reports: log a failure for a throwaway version, one setup at a time, and see whether `losses` goes up. The reports also show how many attempts a rival has that count at each of a suite's setups, and gaps in the trials' ids show how many others were logged.
+**The outcomes that count in a suite or a closed contest are not private.** A student can't list a rival's trials, but can read each of a suite's counted outcomes from the reports: log a failure for a throwaway version, one setup at a time, and see whether `losses` goes up. The reports also show how many attempts a rival has that count at each of a suite's setups. Anyone sees the same for a contest, even while it's open. Gaps in the trials' ids show how many others were logged.
 
 What a student can't learn of a rival's:
 - How an attempt past the quota went.
 - What they tried outside the suites, and how it went.
-- Why a trial was voided, or how it went, unless the student looked while it still counted.
+- Why a trial was voided, or how it went, unless the student looked while it still counted in a suite.
+- How a trial in an open contest went.
 
 The first two last only until the attempt counts somewhere, as when an earlier one is voided, or a new suite lists its setup or has a larger quota. How long a reply takes isn't hidden, and nothing is hidden from a supervisor.
 
@@ -110,18 +147,27 @@ The proofs begin at the rows that the database returns, and end before a report 
 - `shares` is exactly the opponents that have attempted the setup, and `advances` those for whom it lowers the count of steps still needed. That this count is the fewest possible is only tested.
 - The most useful come first, and among equals the fewest `remaining`. None is listed twice, and one that helps is left out only if the list is full of others that are at least as good.
 
+**Contests**
+- What's proved above of counting, comparing and ranking holds in a contest too, where a verdict needs every setup to be complete.
+- A pair has a verdict exactly when both are finished, and an entry has a rank exactly when it's finished.
+- A contest is loaded for a report only if it was read as closed, or the caller is a supervisor. That no other route gives an outcome away is only tested.
+
 Checked by the database on every write:
-- A trial, a voiding, a method, a version, a suite or a suite's setup is never changed or deleted. Nor is an account, apart from its token.
+- A trial, a voiding, a method, a version, a suite, a suite's setup or an entry is never changed or deleted. Nor is an account, apart from its token, or a contest, apart from being closed once.
 - A trial names its version's owner, and a voiding names a supervisor.
-- No two of a version's attempts at a setup get the same number, which the proofs of counting rely on.
+- An entry names its version's owner, who has no other in that contest, and a contest's trial has an entry.
+- No entry, trial or voiding is added to a contest once its closing has been saved.
+- No two of a version's attempts at a setup get the same number, in one contest or among the ordinary trials, which the proofs of counting rely on.
 
 Checked as a report is made: a suite's rows have no gap in their positions, the versions that are compared have the same families and numbers of setups, and neither has more than the quota at a shared setup.
 
 Only tested:
 - The SQL: giving a new trial the next number, choosing a suite's entrants, and fetching enough of their earliest trials to fill the quota, with each one's setup and voiding.
 - That each route passes the right suite and sheets to the proved functions, and the rest of its reply: its JSON, the names in it, the rounded scores, the order where all counts are equal, the family-by-family comparison, and whose missing trials were asked for. These and the SQL are compared with a plain model, on random logs over two suites, two robots and two poses.
+- That a contest and a suite each count only their own trials. This, a contest's refusals, its closing, and each entry's `remaining` and `to_run` are compared with the model, on random logs over a suite and two contests.
 - That every new name with an invisible character is refused, and that stored ones still work.
 - Who may call each route and list each trial, and that a token stops working when it's replaced in the middle of a request.
 - That no reply or refusal gives a rival what "What's private" says is hidden.
-- Trials and voidings that arrive at once, and a retry after a lost reply.
-- That the reports do come back, for the largest suite and for a version with more reruns than the server has memory for.
+- Trials, voidings, entries and closings that arrive at once, and a retry after a lost reply.
+- That a database from before there were contests keeps its results.
+- That the reports do come back, for the largest suite, for a contest on it, and for a version with more reruns than the server has memory for.
