@@ -214,7 +214,10 @@ fn standings(competition: Competition, all: [Entrant]) -> List<Standing> {
   })
 
   // Each opponent is counted once. Saying so first makes the next step quick.
-  prove every row in rows { row.won + row.lost + row.tied + row.undecided == all.size - 1 }
+  prove every row in rows {
+    row.won + row.lost + row.tied + row.undecided == all.size - 1
+  }
+
   prove every at in 0..all.size { is_standing_of(rows[at], competition, all, verdicts, at) }
   rows.sort_by(row => (row.rank is none, row.rank else 0))
   rows
