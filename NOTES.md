@@ -2,7 +2,7 @@
 
 ## Open questions about the spec
 
-None.
+- **Should another student see all of a version's `successes`?** The ticket for track records adds in reruns, setups outside the suites and contest trials, for any caller. But a rival who read that count before and after such a trial would learn how it went, against rules 8 and 12. So those rules are kept: another student's `successes` leaves out each trial that counts in no suite and no closed contest. Their `trials` is the full count, so a rival's record can look worse than it is. The owner and supervisors get both in full. To show everyone the same, rules 8 and 12 would have to go.
 
 ## Rules that must always hold
 
@@ -22,6 +22,8 @@ None.
 14. Nothing that's logged or voided in a contest changes a suite's results or another contest's, and no ordinary trial changes a contest's.
 15. An account has one entry in a contest, which can't be withdrawn or swapped. It never has more than the quota of valid attempts at a setup.
 16. In a contest, an entry has a rank exactly when it's finished.
+17. A version's `trials` and `successes` count a trial once at most, and only for its own version. They never count a voided one.
+18. Those two counts play no part in any verdict, score, rank or missing trial.
 
 ## Other rules
 
@@ -36,7 +38,7 @@ None.
 - Names are compared without regard to case, or to spaces at either end. A robot, an object and a pose are stored and shown in that form, so `Mug ` becomes `mug`, and `Maß` becomes `mass`. That form can be sent back, so it's allowed 400 bytes in place of 100 characters.
 - A stored setup with an invisible character takes trials only if a suite lists its robot, object and pose together. A new suite can't list it. A stored name with one doesn't reserve the same name without it.
 - Account, method, suite and contest names are each unique in the lab, and a version's name in its method. A clash gets 409.
-- An ordinary trial may be at any setup, and counts in every suite that lists it, including one that's defined later. One at a setup that no suite lists is accepted, and counts nowhere until a suite does.
+- An ordinary trial may be at any setup, and counts in every suite that lists it, including one that's defined later. One at a setup that no suite lists is accepted, and counts in no results until a suite does.
 - Attempts are in the order that the server saved them, and a client can't give a time.
 - Accounts, methods, versions and suites can't be renamed, changed or removed. To shut someone out, replace their token. To correct a suite, define another. A contest can only be closed.
 - A voiding is final, and voiding a trial again gets 409.
