@@ -20,7 +20,7 @@ A *setup* is a robot, an object and a starting pose. A *suite* groups setups int
 
 A *contest* is held on a suite, and takes those three gains away. Each student enters one version, and can't swap or withdraw it. It's scored and ranked as above, with these differences:
 
-- Only trials that are logged with its `contest_id` count, and they count nowhere else. One is refused if its version isn't entered (409 `not_entered`), if the suite doesn't list its setup (400), or if the quota there is full (409 `quota_full`). A voiding makes room for another.
+- Only trials that are logged with its `contest_id` count, and they count in no other results. One is refused if its version isn't entered (409 `not_entered`), if the suite doesn't list its setup (400), or if the quota there is full (409 `quota_full`). A voiding makes room for another.
 - An entry is *finished* once it has filled the quota at every setup. A pair has a verdict only when both are finished, whatever the suite's minimum. Every entry is shown, and just the finished ones have a rank.
 - While it's open, only supervisors see the results, and students get 403 `sealed`.
 - Once it's closed, anyone sees them, and they never change. Entering, logging, voiding and closing again get 409 `contest_closed`.
@@ -87,7 +87,8 @@ Every route but `/healthz` needs a bearer token. Send an `Idempotency-Key` heade
 | `POST /accounts` | Supervisor | Takes `name` and `role` (`student` or `supervisor`), and shows the new `token` once |
 | `GET /accounts`, `POST /accounts/:id/token` | Supervisor | Lists accounts, or replaces a token and shows the new one. So a supervisor can act as that account |
 | `POST /methods`, `GET /methods` | Anyone | Takes `name`. The caller owns the method |
-| `POST /methods/:id/versions` | Its owner | Takes `name`. Anyone may `GET` the list |
+| `POST /methods/:id/versions` | Its owner | Takes `name` |
+| `GET /methods/:id/versions` | Anyone | Lists them oldest first, each with its `trials` and `successes` |
 | `POST /trials` | The version's owner | Takes `version_id`, `robot`, `object`, `pose` and `success`, and a `contest_id` if it's for a contest |
 | `GET /trials?version_id=` | Anyone | A student's own trials, or everyone's for a supervisor, with any voidings |
 | `POST /trials/:id/void` | Supervisor | Takes `reason` |
@@ -103,15 +104,17 @@ Every route but `/healthz` needs a bearer token. Send an `Idempotency-Key` heade
 | `GET /contests/:id/win-table`, `/comparisons/:a/:b`, `/ranking` | Supervisor, or anyone once it's closed | As for a suite |
 | `POST /contests/:id/close` | Supervisor | Takes `{}`, or `{"force": true}` if an entry is unfinished, which otherwise gets 409 `unfinished` |
 
+In a list of versions, `trials` is the number of a version's valid trials, and `successes` is how many of those succeeded. They're plain counts that take in reruns, setups outside the suites and contest trials, and leave out voided ones. **They're no fair way to compare two methods,** since easy objects and reruns raise them, and they play no part in any result. The owner and supervisors see every success. Another student sees the same `trials`, but only the successes that count in a suite or a closed contest, because the rest are private. So a rival's other trials weren't necessarily failures.
+
 A missing trial is a setup where a version's quota isn't full, and `remaining` is how many attempts are left there. It's judged as if all of those were run, and no others, so ask again after running some. The list is sorted by how many verdicts each `completes`, then by how many pairs it `advances` one step toward a verdict, then by how many opponents have attempted the setup (`shares`), and then by the fewest `remaining`. A step is one version filling one setup. One whose three counts are all 0 is left out.
 
-A new name, robot, object or pose gets 400 if it has an invisible character, which is one that Unicode calls default-ignorable, such as a zero-width space or a byte order mark. That refuses some emoji too, such as those with a joiner or a variation selector. It doesn't catch look-alike letters or misspellings, and a trial at a misspelled setup is accepted and counts nowhere. Names that are already stored still show and count, and a setup that a suite lists still takes trials.
+A new name, robot, object or pose gets 400 if it has an invisible character, which is one that Unicode calls default-ignorable, such as a zero-width space or a byte order mark. That refuses some emoji too, such as those with a joiner or a variation selector. It doesn't catch look-alike letters or misspellings, and a trial at a misspelled setup is accepted and counts in no results. Names that are already stored still show and count, and a setup that a suite lists still takes trials.
 
 A name has up to 100 characters. An account has up to 100 methods and 100 versions. A suite has up to 50 families and 2,000 setups, and a quota of up to 100. Reports are worked out on each request, within 2 minutes and 1 GiB. With 300 versions and 2.7 million trials in the largest suite, each took 13 to 18 seconds on four cores, apart from the quick comparison of one pair. With 300 entries and 3 million more trials in a contest, its reports took up to 24 seconds. Showing or closing it took 5 to 8, of the 30 that those are allowed.
 
 ## What's private
 
-**The outcomes that count in a suite or a closed contest are not private.** A student can't list a rival's trials, but can read each of a suite's counted outcomes from the reports: log a failure for a throwaway version, one setup at a time, and see whether `losses` goes up. The reports also show how many attempts a rival has that count at each of a suite's setups. Anyone sees the same for a contest, even while it's open. Gaps in the trials' ids show how many others were logged.
+**The outcomes that count in a suite or a closed contest are not private.** A student can't list a rival's trials, but can read each of a suite's counted outcomes from the reports: log a failure for a throwaway version, one setup at a time, and see whether `losses` goes up. The reports also show how many attempts a rival has that count at each of a suite's setups. Anyone sees the same for a contest, even while it's open. The list of versions shows how many valid trials each has in all, and gaps in the trials' ids show how many others were logged.
 
 What a student can't learn of a rival's:
 - How an attempt past the quota went.
@@ -119,7 +122,7 @@ What a student can't learn of a rival's:
 - Why a trial was voided, or how it went, unless the student looked while it still counted in a suite.
 - How a trial in an open contest went.
 
-The first two last only until the attempt counts somewhere, as when an earlier one is voided, or a new suite lists its setup or has a larger quota. How long a reply takes isn't hidden, and nothing is hidden from a supervisor.
+The first two last only until the attempt counts in a suite, as when an earlier one is voided, or a new suite lists its setup or has a larger quota. How long a reply takes isn't hidden, and nothing is hidden from a supervisor.
 
 ## What's proved, and what's only tested
 

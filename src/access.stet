@@ -8,7 +8,7 @@ import sql { Row }
 import server/auth
 import server/db { Tx }
 import server/http { SignedIn, Staff }
-import server/row_ids
+import server/row_ids { Id }
 import server/tables
 import server/verbs
 
@@ -160,6 +160,58 @@ pub fn valid_attempts(contest_id: Int) -> sql.Rows<ValidAttempt> {
   """
     select version_id, robot, object, pose from {trials_to_score(contest_id)}
     where not exists (select 1 from {voidings()} where voiding.trial_id = trial.id)
+    """
+}
+
+pub data TrackRecord is Json, Row { trials: Int, successes: Int }
+
+// One row, which counts the valid trials of this version of this owner's. Another student is told
+// only of the public successes, or they'd learn how a trial went by asking before and after it.
+pub fn track_record(
+  member: Member,
+  owner_id: Int,
+  version_id: Id<Versions>,
+) -> sql.Rows<TrackRecord> {
+  if member.id == owner_id or member.is_supervisor() {
+    return """
+      select count(*) as trials, count(*) filter (where success) as successes
+      from {only_valid(visible_trials(member), version_id)}
+      """
+  }
+
+  valid = only_valid(Trials.rows().read_only(), version_id)
+  """
+    select (select count(*) from {valid}) as trials, count(*) as successes
+    from {public_outcomes(valid)} outcome where success
+    """
+}
+
+fn only_valid(trials: sql.Rows<Trials>, version_id: Id<Versions>) -> sql.Rows<Trials> {
+  trials.where("""
+    version_id = {version_id}
+      and not exists (select 1 from {voidings()} where voiding.trial_id = trial.id)
+    """)
+}
+
+data Outcome is Row { success: Bool }
+
+// Those of one version's valid trials that count in a suite or a closed contest. Several suites may
+// list a setup, and then the largest quota decides. In a contest, every valid trial counts.
+fn public_outcomes(valid: sql.Rows<Trials>) -> sql.Rows<Outcome> {
+  """
+    select success
+    from (
+        select robot, object, pose, success,
+          row_number() over (partition by robot, object, pose order by attempt) as place
+        from {valid.where(in_contest(none))}) ordinary
+      join (
+        select robot, object, pose, max(quota) as quota
+        from {suite_setups()} join {suites()} on suite.id = suite_setup.suite_id
+        group by robot, object, pose) listed using (robot, object, pose)
+    where place <= quota
+    union all
+    select success from {valid} join {contests()} on contest.id = trial.contest_id
+    where status = 'closed'
     """
 }
 

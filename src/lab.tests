@@ -121,6 +121,18 @@ pub fn places(client: TestClient, contest: Int) -> Text {
     .join(" ")
 }
 
+// Method 1's versions with their trials and successes, as in "v1:5,3 v2:1,0".
+pub fn records(client: TestClient, query: Str = "") -> Text {
+  reply = client.get("/methods/1/versions{query}")
+  List
+    .filled_by(reply.int_at("items.size"), at => {
+      (trials, successes) =
+        (reply.int_at("items.{at}.trials"), reply.int_at("items.{at}.successes"))
+      "{reply.text_at("items.{at}.name")}:{trials},{successes}"
+    })
+    .join(" ")
+}
+
 // A refusal's status and code, as in "409 name_taken".
 pub fn refused(reply: Reply) -> Text { "{reply.status()} {reply.text_at("code")}" }
 

@@ -1,6 +1,7 @@
 // Grasping methods and their versions. It's a version that makes trials and is ranked. Neither can
 // be renamed or removed, so a poor record can't be made to disappear.
 import error
+import format
 import json { Json }
 import sql { Row }
 import server/db { Page, Tx }
@@ -9,7 +10,7 @@ import server/owned
 import server/row
 import server/row_ids { Id }
 import server/verbs { Verbs }
-import ./access { Member, Methods, Versions }
+import ./access { Member, Methods, TrackRecord, Versions }
 import ./names { Name }
 
 pub fn add_routes(edit router: http.Router<access.Bearer>) {
@@ -64,9 +65,19 @@ fn add_version(member: Member, edit tx: Tx, id: Int, new: Named) -> Created<Vers
   )
 }
 
-fn list_versions(_: Member, edit tx: Tx, id: Int, paging: owned.Wanted<100>) -> Page<Version> {
-  _ = error.found(tx.find<Method>(access.methods(), id))
-  tx.page<Version>(access.versions().where("method_id = {id}"), "id", paging.page())
+data Listed is Json { version: format.Flat<Version>, record: format.Flat<TrackRecord> }
+
+// The trials are counted on each request, so there's no stored total that could fall behind.
+fn list_versions(member: Member, edit tx: Tx, id: Int, paging: owned.Wanted<100>) -> Page<Listed> {
+  method = error.found(tx.find<Method>(access.methods(), id))
+  page = tx.page<Version>(access.versions().where("method_id = {id}"), "id", paging.page())
+  items = page.items.map(version => {
+    counts = access.track_record(member, method.owner_id, version.id)
+    record = row.required(tx.one<TrackRecord>("select * from {counts} counts"))
+    Listed { version: format.Flat(version), record: format.Flat(record) }
+  })
+
+  Page { items, next: page.next }
 }
 
 fn check_room(used: Int) {

@@ -1,6 +1,6 @@
 import keys
-import server/scenarios
-import ./lab { admin, enroll, named, with_server }
+import server/scenarios { TestClient }
+import ./lab { admin, enroll, log_all, log_trial, named, records, with_server }
 
 with scenarios, Keys, keys.KeyChecks = lab.fake_keys()
 
@@ -14,7 +14,8 @@ test "everyone sees a method, and only its owner adds versions" {
     expect admin().post(path, named("v2")).status() == 403
 
     expect bo.get("/methods").text_at("items.0.name") == "GraspNet"
-    expect bo.get(path).json_at("items") == `[{"id":1,"method_id":1,"name":"v1"}]`
+    expect bo.get(path).json_at("items")
+      == `[{"id":1,"method_id":1,"name":"v1","trials":0,"successes":0}]`
     expect bo.get("/methods/9/versions").status() == 404
     expect bo.post("/methods/9/versions", named("v1")).status() == 404
   })
@@ -40,5 +41,78 @@ test "an account can have 100 methods and 100 versions" {
     expect ann.post("/methods", named("more")).text_at("code") == "over_quota"
     expect ann.post("/methods/1/versions", named("v2")).text_at("code") == "over_quota"
     expect lab.add_version(enroll("bo"), "more") == 101
+  })
+}
+
+// ## Track records
+
+// Ann's method 1 has versions 1 and 2.
+fn add_pinch() -> TestClient {
+  ann = enroll("ann")
+  expect lab.add_version(ann, "Pinch") == 1
+  expect ann.post("/methods/1/versions", named("v2")).body == `{"id":2,"method_id":1,"name":"v2"}`
+  ann
+}
+
+fn suite_reports() -> List<Text> {
+  ["win-table", "ranking", "missing-trials", "comparisons/1/2"].map(name => {
+    reply = admin().get("/suites/1/{name}")
+    expect reply.status() == 200
+    reply.body
+  })
+}
+
+test "a version's track record has all of its valid trials" {
+  lab.with_contest(() => {
+    (ann, bo) = (add_pinch(), enroll("bo"))
+    expect records(ann) == "v1:0,0 v2:0,0"
+
+    log_all(ann, 1, "mug:SF bowl:S towel:FS")
+    log_all(ann, 2, "mug:F")
+    for reader in [ann, admin(), bo] { expect records(reader) == "v1:5,3 v2:1,0" }
+
+    expect lab.void(admin(), 3).status() == 204
+    for _ in 0..2 {
+      log_all(ann.with_header("idempotency-key", "bowl"), 2, "bowl:S")
+    }
+
+    expect records(ann) == "v1:4,2 v2:2,1"
+    reports = suite_reports()
+
+    log_all(ann, 1, "mug:S sponge:F")
+    expect records(ann) == "v1:6,3 v2:2,1"
+
+    expect lab.enter(ann, 2).status() == 201
+    log_all(ann, 2, "mug:SS", contest: 1)
+    expect lab.refused(log_trial(ann, 2, "mug", true, contest: 1)) == "409 quota_full"
+    for reader in [ann, admin()] { expect records(reader) == "v1:6,3 v2:4,3" }
+    expect suite_reports() == reports
+
+    next = ann.get("/methods/1/versions?limit=1").text_at("next")
+    expect records(ann, "?limit=1") == "v1:6,3"
+      and records(ann, "?limit=1&after={next}") == "v2:4,3"
+    expect ann.get("/methods/9/versions").status() == 404
+  })
+}
+
+test "a rival's count has a success only while it counts in a suite or a closed contest" {
+  lab.with_contest(() => {
+    (ann, bo) = (add_pinch(), enroll("bo"))
+    expect lab.enter(ann, 2).status() == 201
+    log_all(ann, 1, "mug:FSSS sponge:S")
+    log_all(ann, 2, "mug:SS bowl:F", contest: 1)
+    expect records(bo) == "v1:5,1 v2:3,0"
+
+    // The third attempt at the mug takes the first one's place.
+    expect lab.void(admin(), 1).status() == 204
+    expect records(bo) == "v1:4,2 v2:3,0"
+
+    // A new suite lists the sponge, and has a larger quota for the mug.
+    wider = lab.suite_json(3, 1, [("all", ["mug", "sponge"])]).replace("Spring", "Summer")
+    expect admin().post("/suites", wider).status() == 201
+    expect records(bo) == "v1:4,4 v2:3,0"
+
+    expect lab.void(admin(), 6).status() == 204 and lab.close(admin(), force: true).status() == 200
+    for reader in [ann, admin(), bo] { expect records(reader) == "v1:4,4 v2:2,1" }
   })
 }

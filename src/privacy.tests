@@ -25,6 +25,7 @@ fn expect_hidden_from_rival(act: concurrent fn(TestClient, Bool) -> Reply) {
     (ann, bo) = rivals()
     secret = worlds.secretly_either(ann, [bo], () => act(ann, true), () => act(ann, false))
     worlds.also_get([
+      "/methods/1/versions",
       "/suites/1/comparisons/1/2",
       "/suites/1/comparisons/2/1",
       "/suites/1/missing-trials?version_id=1",
@@ -72,6 +73,7 @@ fn expect_hidden_in_contest(act: concurrent fn(TestClient, Bool) -> Reply) {
     worlds.also_get([
       "/contests/1/comparisons/1/2",
       "/contests/1/entries/1",
+      "/methods/1/versions",
       "/suites/1/comparisons/1/2",
       "/suites/1/missing-trials?version_id=1",
       "/trials?version_id=1",

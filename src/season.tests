@@ -205,6 +205,7 @@ test "a database from before there were contests keeps its results, and can hold
     expect ann.get("/trials").json_at("items.1")
       == `{"id":2,"version_id":1,"robot":"panda","object":"mug","pose":"upright",`
         + `"attempt":2,"success":true,"logged_at":"2026-01-01T00:00:00.000Z"}`
+    expect lab.records(ann) == "v1:1,1"
     before = ann.get("/suites/1/win-table")
     expect before.json_at("rows.0.against.0")
       == `{"opponent_id":2,"verdict":"win","score":1,"opponent_score":0,"shared_setups":1,`
