@@ -126,6 +126,28 @@ fn expect_results(edit rng: random.Rng, path: Str, expected: Model) {
   expect_missing_trials(path, 1 + rng.below(expected.versions), 1 + rng.below(6), expected)
 }
 
+data SeenRecord is Json { id: Int, trials: Int, successes: Int }
+
+fn record_seen_by(reader: TestClient, version: Int) -> (Int, Int) {
+  reply = reader.get("/methods/{owner_ids[version - 1] - 1}/versions")
+  listed = json.decode<List<SeenRecord>>(reply.json_at("items"))
+  seen = listed.first_where(each => each.id == version) else panic("its method lists a version")
+  (seen.trials, seen.successes)
+}
+
+// `public` has the suites and the closed contests, each with the whole log.
+fn expect_track_records(owners: [TestClient], public: [Model]) {
+  log = public[0].log
+  for version in 1..=owners.size {
+    whole = model.track_record(log, version, _ => true)
+    for reader in [owners[version - 1], admin()] { expect record_seen_by(reader, version) == whole }
+
+    rival = owner_ids.find_where(id => id != owner_ids[version - 1]) else panic("there are three")
+    expect record_seen_by(owners[rival], version)
+      == model.track_record(log, version, at => public.any(results => results.counts(at)))
+  }
+}
+
 // ## A random lab
 
 // Each setup has others that differ only in the robot, only in the object and only in the pose.
@@ -223,6 +245,10 @@ test "the server agrees with a plain model" {
         for at, suite in suites {
           expect_results(edit rng, "/suites/{at + 1}", Model { ..suite, log })
         }
+      }
+
+      if step % 20 == 0 {
+        expect_track_records(owners, suites.map(suite => Model { ..suite, log }))
       }
     }
   })
@@ -364,6 +390,8 @@ test "a suite and two contests on it each agree with the model" {
       if step % 20 == 0 {
         expect_results(edit rng, "/suites/1", season.suite)
         for id in [1, 2] { expect_contest(edit rng, id, season.contest(id)) }
+        closed = season.closed.map(id => season.contest(id))
+        expect_track_records(season.owners, [season.suite] + closed)
       }
     }
   })

@@ -224,3 +224,25 @@ fn Model.try_filling(self, version: Int, family: Str, setup: Setup) -> Advice {
     shares: others.count(other => @has_tried(other, setup)),
   }
 }
+
+// Whether the trial at this place in the log is one that this suite or contest counts.
+pub fn Model.counts(self, at: Int) -> Bool {
+  trial = @log[at]
+  earlier = Model { ..copy self, log: copy @log[..at] }
+  not trial.is_void
+    and trial.contest == @contest
+    and @families.any(family => family.setups.has(trial.setup))
+    and earlier.remaining(trial.version, trial.setup) > 0
+}
+
+// A version's valid trials, and the successes among those whose place in the log `is_shown`.
+pub fn track_record(log: [Logged], version: Int, is_shown: fn(Int) -> Bool) -> (Int, Int) {
+  var trials = 0, successes = 0
+  for at, trial in log {
+    if trial.version != version or trial.is_void { continue }
+    trials += 1
+    if trial.success and is_shown(at) { successes += 1 }
+  }
+
+  (trials, successes)
+}
