@@ -201,14 +201,13 @@ fn public_outcomes(valid: sql.Rows<Trials>) -> sql.Rows<Outcome> {
   """
     select success
     from (
-        select robot, object, pose, success,
-          row_number() over (partition by robot, object, pose order by attempt) as place
-        from {valid.where(in_contest(none))}) ordinary
-      join (
         select robot, object, pose, max(quota) as quota
         from {suite_setups()} join {suites()} on suite.id = suite_setup.suite_id
-        group by robot, object, pose) listed using (robot, object, pose)
-    where place <= quota
+        group by robot, object, pose) listed
+      cross join lateral (
+        select success from {valid.where(in_contest(none))}
+        where (robot, object, pose) = (listed.robot, listed.object, listed.pose)
+        order by attempt limit listed.quota) earliest
     union all
     select success from {valid} join {contests()} on contest.id = trial.contest_id
     where status = 'closed'

@@ -17,7 +17,11 @@ pub fn add_routes(edit router: http.Router<access.Bearer>) {
   router.change("POST /methods", add_method)
   router.read("GET /methods", list_methods)
   router.change("POST /methods/:id/versions", add_version)
-  router.query("GET /methods/:id/versions", list_versions)
+
+  // A page of versions that have filled the largest suite has 20 million trials to count.
+  router.with(http.Options { time_limit: 2m }, group => {
+    group.query("GET /methods/:id/versions", list_versions)
+  })
 }
 
 // The limit on each account's methods, and on its versions. A win table grows as the square of the

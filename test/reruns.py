@@ -30,3 +30,8 @@ with server(STET_MEMORY="128M"):
         analyze trial"""], check=True)
 
     assert reports() == before
+
+    # The track record has them all, but Bo isn't told how they went.
+    for reader, successes in [(ADMIN, RERUNS), (token, 0)]:
+        [listed] = call(reader, "/methods/1/versions")["items"]
+        assert (listed["trials"], listed["successes"]) == (1 + RERUNS, successes)
