@@ -126,47 +126,49 @@ The first two last only until the attempt counts in a suite, as when an earlier 
 
 ## What's proved, and what's only tested
 
-The proofs begin at the rows that the database returns, and end before a report is written as JSON. They cover every input that the code returns an answer for.
+The proofs cover how results are worked out from the rows that the database returns. Fetching the right rows, and putting the results into a reply, are only tested. So is everything about a version's `trials` and `successes`. Nothing proves that a request gets an answer.
 
 **Counting**
-- A suite's setups keep their families and their order, when they're laid out in rows and when those are read back.
-- At each setup of each family, exactly a version's own first valid attempts count, in the order of their numbers and up to the quota, in whatever order the rows come. No attempt with a later number displaces one.
+- A suite's setups keep their families and their order, when they're turned into rows and when rows are turned back into a suite.
+- At each setup, exactly a version's own first valid attempts count, up to the quota. They go by their `attempt` numbers, and no later one displaces them.
 - How a voided trial or a rerun past the quota went makes no difference to what's counted.
 
 **Comparing**
-- Every shared setup has `quota` rounds, in which an attempt that hasn't been run is a failure. Attempts at a setup that the opponent hasn't attempted change neither the wins, the scores nor the verdict.
-- Once a version has a verdict, more attempts at setups that it has begun never worsen that verdict or take it away, however they go.
-- Each side's exact score is its success rate averaged over the families, and the verdict gives every family the same weight, with no rounding. A version that lost no round never loses it.
+- Every shared setup has `quota` rounds, in which an attempt that hasn't been run is a failure.
+- Attempts at a setup that the opponent hasn't attempted don't change that pair's wins, scores or verdict. They can still change a rank, through other opponents.
+- Once a version has a verdict, its own further attempts at setups that it has begun never worsen that verdict or take it away, however they go. A new setup, the opponent's attempts or a voiding still can.
+- Each side's exact score is its success rate averaged over the families, and the verdict gives every family the same weight, with no rounding. A version that lost no round to an opponent never loses the verdict.
 - A pair has a verdict exactly when it has enough complete setups in every family.
 - With a quota of 1, every shared setup is complete and is one round, and nothing is unrun.
 - The win table has each pair's verdict, wins, losses, shared and complete setups, and unrun attempts. One side's wins equal the other's losses, there and in every family, and their verdicts mirror each other.
 
 **Ranking**
-- Each version's `rank` and `outranks` are exactly those of its chains of wins, and `won`, `lost`, `tied` and `undecided` count its verdicts. The best come first, and the unranked last.
+- `outranks` is exactly how many others a version beats, directly or through a chain of wins, and `rank` goes by that. `won`, `lost`, `tied` and `undecided` count its verdicts. The best come first, and the unranked last.
 - No version is ranked below one that the win table says it beat. A chain of wins puts a version strictly above the one at its end, unless another chain leads back.
 
 **Missing trials**
 - `remaining` is exactly what's left of the quota. Running those attempts gives exactly as many new verdicts as the trial `completes`, however they go, and leaves no pair without a verdict that had one.
-- `shares` is exactly the opponents that have attempted the setup, and `advances` those for whom it lowers the count of steps still needed. That this count is the fewest possible is only tested.
+- `shares` is exactly the opponents that have attempted the setup, and `advances` those with whom it leaves fewer steps to a verdict. That the steps are counted by the shortest way is only tested.
 - The most useful come first, and among equals the fewest `remaining`. None is listed twice, and one that helps is left out only if the list is full of others that are at least as good.
+- These proofs end at the chosen list. That the reply shows each one with the right version, setup and counts is only tested.
 
 **Contests**
 - What's proved above of counting, comparing and ranking holds in a contest too, where a verdict needs every setup to be complete.
 - A pair has a verdict exactly when both are finished, and an entry has a rank exactly when it's finished.
-- A contest is loaded for a report only if it was read as closed, or the caller is a supervisor. That no other route gives an outcome away is only tested.
+- An open contest's win table, ranking and comparisons go to nobody but a supervisor. Telling who is a supervisor is only tested. So is that no other route, such as the list of versions, gives an outcome away.
 
 Checked by the database on every write:
-- A trial, a voiding, a method, a version, a suite, a suite's setup or an entry is never changed or deleted. Nor is an account, apart from its token, or a contest, apart from being closed once.
+- A trial, a voiding, a method, a version, a suite, a suite's setup or an entry is never changed or deleted. Nor is an account, apart from its token, or a contest, apart from being closed once. The database doesn't refuse a setup that's added to a suite later, though no route adds one. Doing that by hand would change results, even a closed contest's.
 - A trial names its version's owner, and a voiding names a supervisor.
 - An entry names its version's owner, who has no other in that contest, and a contest's trial has an entry.
 - No entry, trial or voiding is added to a contest once its closing has been saved.
 - No two of a version's attempts at a setup get the same number, in one contest or among the ordinary trials, which the proofs of counting rely on.
 
-Checked as a report is made: a suite's rows have no gap in their positions, the versions that are compared have the same families and numbers of setups, and neither has more than the quota at a shared setup.
+Checked as a report is made: a suite's setups are numbered with no gap, the versions that are compared have the same numbers of families and setups, and neither has more than the quota counted at a shared setup.
 
 Only tested:
 - The SQL: giving a new trial the next number, choosing a suite's entrants, and fetching enough of their earliest trials to fill the quota, with each one's setup and voiding.
-- That each route passes the right suite and sheets to the proved functions, and the rest of its reply: its JSON, the names in it, the rounded scores, the order where all counts are equal, the family-by-family comparison, and whose missing trials were asked for. These and the SQL are compared with a plain model, on random logs over two suites, two robots and two poses.
+- That each route gives the proved code the right suite and versions, and the rest of its reply: its JSON, the names in it, the rounded scores, the order where all counts are equal, the family-by-family comparison, and whose missing trials were asked for. These and the SQL are compared with a plain model, on random logs over two suites, two robots and two poses.
 - That a contest and a suite each count only their own trials. This, a contest's refusals, its closing, and each entry's `remaining` and `to_run` are compared with the model, on random logs over a suite and two contests.
 - A version's `trials` and `successes`, as its owner, a supervisor and a rival see them. These are compared with the model on both kinds of log.
 - That every new name with an invisible character is refused, and that stored ones still work.
