@@ -40,3 +40,44 @@ Each of these was seen. README.md or NOTES.md names all but the last.
 - Killing the server during 1,500 keyed trials, and sending them all again after a restart. Each was saved once.
 - The reports of the largest suite, with 2 million trials (4 to 13 s) and with 1,000 versions (7 to 15 s).
 - The database's own rules let SQL add a setup to an existing suite, which took the rank from a closed contest's winner. No route does that, so it isn't counted as a bug.
+
+## 2027-01-07, second review, at 54b3ff0
+
+This looked where the review above didn't. It found one more bug of speed, which also needs an unusually large lab, and no wrong verdict, lost trial or leak. The code is unchanged, so the bug above still stands.
+
+### Bug: a first contest's results can take minutes, or never come, in a lab with a long history
+
+- **Input:** 40 versions have 10 ordinary attempts at each of a suite's 2,000 setups, and autovacuum has analyzed those 800,000 trials. The suite's quota is 5. A supervisor opens the lab's first contest on it. Seven students each add a new version, enter it and fill the quota, which is 70,000 trials. The supervisor closes it, and anyone asks for `GET /contests/1/ranking`. Postgres 15 has its default settings, and **nobody runs `analyze` by hand**, as test/largest.py and the review above did.
+- **Right answer:** The ranking, in the 0.3 s that it takes after `analyze trial`. README.md gives at most 24 s for a contest of 3 million trials, and doesn't ask anyone to look after the database.
+- **What it did,** in the built program on four cores:
+
+  | Ordinary trials (versions × attempts × setups) | Entries × quota | Ranking | After `analyze trial` |
+  |-|-|-|-|
+  | 30 × 10 × 500 | 5 × 5 | 1.4 s | 0.05 s |
+  | 40 × 10 × 2,000, as above | 7 × 5 | 27 to 39 s | 0.3 s |
+  | 80 × 20 × 2,000 | 15 × 10 | 504 after 120 s | 1 s |
+
+  In the middle row the contest's trials went in by HTTP. The other trials went in by SQL, and in the other rows the history was analyzed by hand before the contest opened.
+- **It doesn't pass by itself.** Two minutes later autovacuum hadn't run again, since the contest added under a tenth to the table. In a similar lab, restarting the server didn't help.
+- **Other routes have it too.** The win table took 40 s. `GET /contests/1/entries/:version_id` took 23 s in place of 0.06 s, for a new version with 20,000 ordinary trials and 8,000 in the contest. With no contest at all and objects' names of 50 characters, a rival's list of two versions, one of them new, took 5 to 7 s in place of 0.1 s.
+- **It depends on the sizes.** These were quick: 20 × 10 × 200 with 3 × 5, 40 × 5 × 2,000 with 6 × 3, 40 × 25 × 2,000 with 4 × 24, and 300 × 5 × 2,000 with 28 × 5. So were the middle row after an earlier contest, and every suite's report.
+
+### More gaps for the owner to decide
+
+Each of these was seen. README.md or NOTES.md gives the rule behind 11 and 12, and neither names the rest.
+
+11. **Tying the winner can rank last.** Ann ties Bo, and has no other verdict. Bo beats Cy and Di, and Cy beats Di. The suite ranks Bo 1, Cy 2, and Ann 3 with Di, though Ann has never lost.
+12. **A false trial that's found after the closing stays.** Voiding the winner's trial gets 409 `contest_closed`, and students can't see the results until then. The only remedy is another contest.
+13. **`contest_id` in the address is ignored without a word.** `POST /trials?contest_id=1` gets 201 and logs an ordinary trial. It fills none of the contest's quota, it counts in the suite, and a rival can read how it went there. `GET /trials?contest_id=1` lists ordinary trials too. An unknown field in the body gets 400.
+14. **An `ADMIN_TOKEN` that ends in a newline locks the admin out,** as one that's read from a file may. The server starts, and answers 401 to the token.
+15. **A few names of 100 characters are refused** with "must be 1 to 100 characters", such as an object that's U+0958 100 times. No real name is likely to meet this.
+
+### What was tried, and held
+
+- Cutting the database's connections at random, 294 times and most readily at a commit, during 2,400 keyed trials in and out of a contest. Retries went to two copies of the server, and each trial was saved once. Of 400 reads under such cuts, each was exactly right or got 503.
+- Starting two copies at once on an empty database. Adding 160 versions at once through both, which stopped at the limit of 100.
+- 200 closings without `force` that raced a voiding. Exactly one of the two succeeded each time.
+- Paging through the log while eight clients wrote to it. No trial was skipped.
+- Keys that were resent after a refusal, a voiding, a closing or a new token, and on another route or id. Keys on entries, voidings and closings.
+- About 18,500 objects' names, from the characters that change case, decompose, combine or are blank, alone and in random mixes. Each accepted one was the same setup when sent back as shown, or decomposed. The largest suite, with names that are costly to fold, took under 1 s to add.
+- Odd reasons for a voiding, numbers written in other ways, empty query values, and other HTTP methods.
