@@ -116,3 +116,35 @@ test "a rival's count has a success only while it counts in a suite or a closed 
     for reader in [ann, admin(), bo] { expect records(reader) == "v1:4,4 v2:2,1" }
   })
 }
+
+test "successes outside the suites don't look like failures to a rival" {
+  lab.with_contest(() => {
+    (ann, bo) = (add_pinch(), enroll("bo"))
+    log_all(ann, 1, "mug:S sponge:SSSSSSSSSS")
+    expect records(ann) == "v1:11,11 v2:0,0"
+    expect records(bo) == "v1:1,1 v2:0,0"
+  })
+}
+
+test "a rival's two counts follow a voiding, a new suite and a closing together" {
+  with_server(() => {
+    spring = lab.suite_json(2, 1, [("rigid", ["mug", "red bowl"])])
+    expect admin().post("/suites", spring).status() == 201
+    (ann, bo) = (enroll("ann"), enroll("bo"))
+    log_all(ann, lab.add_version(ann, "Pinch"), "mug:SFS sponge:SS")
+    for reader in [ann, admin()] { expect records(reader) == "v1:5,4" }
+    expect records(bo) == "v1:2,1"
+
+    expect lab.void(admin(), 2).status() == 204
+    expect records(ann) == "v1:4,4" and records(bo) == "v1:2,2"
+    summer = lab.suite_json(1, 1, [("all", ["mug", "sponge"])]).replace("Spring", "Summer")
+    expect admin().post("/suites", summer).status() == 201
+    expect records(bo) == "v1:3,3"
+
+    expect lab.open_contest(admin(), "Spring").status() == 201 and lab.enter(ann, 1).status() == 201
+    log_all(ann, 1, "mug:SF", contest: 1)
+    expect records(ann) == "v1:6,5" and records(bo) == "v1:3,3"
+    expect lab.close(admin(), force: true).status() == 200
+    expect records(bo) == "v1:5,4"
+  })
+}
