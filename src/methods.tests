@@ -1,4 +1,5 @@
 import keys
+import random
 import server/scenarios { TestClient }
 import ./lab { admin, enroll, log_all, log_trial, named, records, with_server }
 
@@ -146,5 +147,34 @@ test "a rival's two counts follow a voiding, a new suite and a closing together"
     expect records(ann) == "v1:6,5" and records(bo) == "v1:3,3"
     expect lab.close(admin(), force: true).status() == 200
     expect records(bo) == "v1:5,4"
+  })
+}
+
+// This doesn't ask which trials a reader is shown. Version 1 succeeds wherever version 2 fails, so
+// if both counts cover the same trials, then each of those is a success for just one of them.
+test "nobody is shown a failure or a success that didn't happen" {
+  var rng = random.new(u64(each(0..4)))
+  lab.with_contest(() => {
+    (ann, bo, cy) = (lab.contestant("ann"), lab.contestant("bo"), enroll("cy"))
+    for step in 1..=30 {
+      (object, success) = (["mug", "bowl", "sponge"][rng.below(3)], rng.below(2) == 0)
+      contest: Int? = if rng.below(3) == 0 { 1 } else { none }
+      logged = [
+        log_trial(ann, 1, object, success, contest),
+        log_trial(bo, 2, object, not success, contest),
+      ]
+      if logged[0].status() == 201 and rng.below(5) == 0 {
+        for trial in logged { expect lab.void(admin(), trial.int_at("id")).status() == 204 }
+      }
+
+      if step == 20 { expect lab.close(admin(), force: true).status() == 200 }
+      for readers in [[ann, bo], [admin(), admin()], [bo, ann], [cy, cy]] {
+        (first, second) =
+          (readers[0].get("/methods/1/versions"), readers[1].get("/methods/2/versions"))
+        successes = first.int_at("items.0.successes") + second.int_at("items.0.successes")
+        expect first.int_at("items.0.trials") == successes
+        expect second.int_at("items.0.trials") == successes
+      }
+    }
   })
 }

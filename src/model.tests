@@ -235,13 +235,13 @@ pub fn Model.counts(self, at: Int) -> Bool {
     and earlier.remaining(trial.version, trial.setup) > 0
 }
 
-// A version's valid trials, and the successes among those whose place in the log `is_shown`.
+// A version's valid trials whose place in the log `is_shown`, and the successes among those.
 pub fn track_record(log: [Logged], version: Int, is_shown: fn(Int) -> Bool) -> (Int, Int) {
   var trials = 0, successes = 0
   for at, trial in log {
-    if trial.version != version or trial.is_void { continue }
+    if trial.version != version or trial.is_void or not is_shown(at) { continue }
     trials += 1
-    if trial.success and is_shown(at) { successes += 1 }
+    if trial.success { successes += 1 }
   }
 
   (trials, successes)
