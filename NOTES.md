@@ -2,7 +2,7 @@
 
 ## Open questions about the spec
 
-- **Should another student see all of a version's `successes`?** The ticket for track records adds in reruns, setups outside the suites and contest trials, for any caller. But a rival who read that count before and after such a trial would learn how it went, against rules 8 and 12. So those rules are kept: another student's `successes` leaves out each trial that counts in no suite and no closed contest. Their `trials` is the full count, so a rival's record can look worse than it is. The owner and supervisors get both in full. To show everyone the same, rules 8 and 12 would have to go.
+None.
 
 ## Rules that must always hold
 
@@ -22,7 +22,7 @@
 14. Nothing that's logged or voided in a contest changes a suite's results or another contest's, and no ordinary trial changes a contest's.
 15. An account has one entry in a contest, which can't be withdrawn or swapped. It never has more than the quota of valid attempts at a setup.
 16. In a contest, an entry has a rank exactly when it's finished.
-17. A version's `trials` and `successes` count a trial once at most, and only for its own version. They never count a voided one.
+17. A version's `trials` and `successes` count a trial once at most, and only for its own version. They never count a voided one. Whoever asks, they cover the same trials.
 18. Those two counts play no part in any verdict, score, rank or missing trial.
 
 ## Other rules

@@ -104,7 +104,7 @@ Every route but `/healthz` needs a bearer token. Send an `Idempotency-Key` heade
 | `GET /contests/:id/win-table`, `/comparisons/:a/:b`, `/ranking` | Supervisor, or anyone once it's closed | As for a suite |
 | `POST /contests/:id/close` | Supervisor | Takes `{}`, or `{"force": true}` if an entry is unfinished, which otherwise gets 409 `unfinished` |
 
-In a list of versions, `trials` is the number of a version's valid trials, and `successes` is how many of those succeeded. They're plain counts that take in reruns, setups outside the suites and contest trials, and leave out voided ones. **They're no fair way to compare two methods,** since easy objects and reruns raise them, and they play no part in any result. The owner and supervisors see every success. Another student sees the same `trials`, but only the successes that count in a suite or a closed contest, because the rest are private. So a rival's other trials weren't necessarily failures.
+In a list of versions, `trials` is the number of a version's valid trials, and `successes` is how many of those succeeded. They're plain counts that take in reruns, setups outside the suites and contest trials, and leave out voided ones. **They're no fair way to compare two methods,** since easy objects and reruns raise them, and they play no part in any result. The owner and supervisors see them in full. For another student, both cover just the valid trials that count in a suite or a closed contest, each once, because the rest are private.
 
 A missing trial is a setup where a version's quota isn't full, and `remaining` is how many attempts are left there. It's judged as if all of those were run, and no others, so ask again after running some. The list is sorted by how many verdicts each `completes`, then by how many pairs it `advances` one step toward a verdict, then by how many opponents have attempted the setup (`shares`), and then by the fewest `remaining`. A step is one version filling one setup. One whose three counts are all 0 is left out.
 
@@ -114,7 +114,7 @@ A name has up to 100 characters. An account has up to 100 methods and 100 versio
 
 ## What's private
 
-**The outcomes that count in a suite or a closed contest are not private.** A student can't list a rival's trials, but can read each of a suite's counted outcomes from the reports: log a failure for a throwaway version, one setup at a time, and see whether `losses` goes up. The reports also show how many attempts a rival has that count at each of a suite's setups. Anyone sees the same for a contest, even while it's open. The list of versions shows how many valid trials each has in all, and gaps in the trials' ids show how many others were logged.
+**The outcomes that count in a suite or a closed contest are not private.** A student can't list a rival's trials, but can read each of a suite's counted outcomes from the reports: log a failure for a throwaway version, one setup at a time, and see whether `losses` goes up. The reports also show how many attempts a rival has that count at each of a suite's setups. Anyone sees the same for a contest, even while it's open. Gaps in the trials' ids show how many others were logged.
 
 What a student can't learn of a rival's:
 - How an attempt past the quota went.
@@ -170,7 +170,7 @@ Only tested:
 - The SQL: giving a new trial the next number, choosing a suite's entrants, and fetching enough of their earliest trials to fill the quota, with each one's setup and voiding.
 - That each route gives the proved code the right suite and versions, and the rest of its reply: its JSON, the names in it, the rounded scores, the order where all counts are equal, the family-by-family comparison, and whose missing trials were asked for. These and the SQL are compared with a plain model, on random logs over two suites, two robots and two poses.
 - That a contest and a suite each count only their own trials. This, a contest's refusals, its closing, and each entry's `remaining` and `to_run` are compared with the model, on random logs over a suite and two contests.
-- A version's `trials` and `successes`, as its owner, a supervisor and a rival see them. These are compared with the model on both kinds of log.
+- A version's `trials` and `successes`, as its owner, a supervisor and a rival see them. These are compared with the model on both kinds of log, and both have to cover the same trials.
 - That every new name with an invisible character is refused, and that stored ones still work.
 - Who may call each route and list each trial, and that a token stops working when it's replaced in the middle of a request.
 - That no reply or refusal gives a rival what "What's private" says is hidden.

@@ -166,24 +166,19 @@ pub fn valid_attempts(contest_id: Int) -> sql.Rows<ValidAttempt> {
 pub data TrackRecord is Json, Row { trials: Int, successes: Int }
 
 // One row, which counts the valid trials of this version of this owner's. Another student is told
-// only of the public successes, or they'd learn how a trial went by asking before and after it.
+// only of the public ones, or they'd learn how a trial went by asking before and after it.
 pub fn track_record(
   member: Member,
   owner_id: Int,
   version_id: Id<Versions>,
 ) -> sql.Rows<TrackRecord> {
-  if member.id == owner_id or member.is_supervisor() {
-    return """
-      select count(*) as trials, count(*) filter (where success) as successes
-      from {only_valid(visible_trials(member), version_id)}
-      """
+  shown: sql.Rows<Outcome> = if member.id == owner_id or member.is_supervisor() {
+    "select success from {only_valid(visible_trials(member), version_id)}"
+  } else {
+    public_outcomes(only_valid(Trials.rows().read_only(), version_id))
   }
 
-  valid = only_valid(Trials.rows().read_only(), version_id)
-  """
-    select (select count(*) from {valid}) as trials, count(*) as successes
-    from {public_outcomes(valid)} outcome where success
-    """
+  "select count(*) as trials, count(*) filter (where success) as successes from {shown} shown"
 }
 
 fn only_valid(trials: sql.Rows<Trials>, version_id: Id<Versions>) -> sql.Rows<Trials> {

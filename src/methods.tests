@@ -96,22 +96,22 @@ test "a version's track record has all of its valid trials" {
   })
 }
 
-test "a rival's count has a success only while it counts in a suite or a closed contest" {
+test "a rival's counts have a trial only while it counts in a suite or a closed contest" {
   lab.with_contest(() => {
     (ann, bo) = (add_pinch(), enroll("bo"))
     expect lab.enter(ann, 2).status() == 201
     log_all(ann, 1, "mug:FSSS sponge:S")
     log_all(ann, 2, "mug:SS bowl:F", contest: 1)
-    expect records(bo) == "v1:5,1 v2:3,0"
+    expect records(bo) == "v1:2,1 v2:0,0"
 
     // The third attempt at the mug takes the first one's place.
     expect lab.void(admin(), 1).status() == 204
-    expect records(bo) == "v1:4,2 v2:3,0"
+    expect records(bo) == "v1:2,2 v2:0,0"
 
     // A new suite lists the sponge, and has a larger quota for the mug.
     wider = lab.suite_json(3, 1, [("all", ["mug", "sponge"])]).replace("Spring", "Summer")
     expect admin().post("/suites", wider).status() == 201
-    expect records(bo) == "v1:4,4 v2:3,0"
+    expect records(bo) == "v1:4,4 v2:0,0"
 
     expect lab.void(admin(), 6).status() == 204 and lab.close(admin(), force: true).status() == 200
     for reader in [ann, admin(), bo] { expect records(reader) == "v1:4,4 v2:2,1" }

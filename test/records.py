@@ -34,4 +34,4 @@ with server():
         began = time.monotonic()
         items = call(token, "/methods/1/versions?limit=100")["items"]
         print(f"{reader}: {time.monotonic() - began:.2f} s", flush=True)
-        assert [(item["trials"], item["successes"]) for item in items] == [(2000 * ATTEMPTS, n * shown) for n in range(1, 101)]
+        assert [(item["trials"], item["successes"]) for item in items] == [(2000 * shown, n * shown) for n in range(1, 101)]

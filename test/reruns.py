@@ -31,7 +31,7 @@ with server(STET_MEMORY="128M"):
 
     assert reports() == before
 
-    # The track record has them all, but Bo isn't told how they went.
-    for reader, successes in [(ADMIN, RERUNS), (token, 0)]:
+    # The track record has them all, but Bo isn't told of them.
+    for reader, reruns in [(ADMIN, RERUNS), (token, 0)]:
         [listed] = call(reader, "/methods/1/versions")["items"]
-        assert (listed["trials"], listed["successes"]) == (1 + RERUNS, successes)
+        assert (listed["trials"], listed["successes"]) == (1 + reruns, reruns)
