@@ -220,3 +220,32 @@ test "the database refuses a contest's trial with no entry, or with a number tha
     expect refusal(() => insert_attempt(1, contest_id: 2)) == "trial_contest_id_version_id_fkey"
   })
 }
+
+// ## Parameters in the address
+
+const mug: Str = `{"version_id":1,"robot":"panda","object":"mug","pose":"upright","success":true}`
+
+fn expect_refused_for(reply: scenarios.Reply, name: Str) {
+  expect reply.status() == 400 and reply.text_at("field") == name
+  expect reply.text_at("error") == "{name}: isn't a parameter that this route takes"
+}
+
+test "a contest that's named in the address doesn't get an ordinary trial" {
+  with_contest(() => {
+    ann = contestant("ann")
+    lab.log_all(ann, 1, "mug:SFS")
+    for body in [copy mug, mug.replace("}", `,"contest_id":1}`)] {
+      expect_refused_for(ann.post("/trials?contest_id=1", body), "contest_id")
+    }
+
+    expect lab.records(ann) == "v1:3,2"
+    expect ann.get("/contests/1/entries/1").int_at("remaining") == 6
+    expect_refused_for(ann.get("/trials?contest_id=1"), "contest_id")
+    expect_refused_for(ann.get("/trials?version=1"), "version")
+
+    first = ann.get("/trials?version_id=1&limit=2")
+    expect first.int_at("items.size") == 2 and first.int_at("items.1.id") == 2
+    rest = ann.get("/trials?version_id=1&limit=2&after={first.text_at("next")}")
+    expect rest.int_at("items.size") == 1 and rest.int_at("items.0.id") == 3
+  })
+}
