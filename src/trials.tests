@@ -1,4 +1,5 @@
 import keys
+import random
 import tasks
 import server/scenarios
 import server/test_db
@@ -247,5 +248,46 @@ test "a contest that's named in the address doesn't get an ordinary trial" {
     expect first.int_at("items.size") == 2 and first.int_at("items.1.id") == 2
     rest = ann.get("/trials?version_id=1&limit=2&after={first.text_at("next")}")
     expect rest.int_at("items.size") == 1 and rest.int_at("items.0.id") == 3
+  })
+}
+
+// Each is a name as it's sent, and as it's read.
+const strays: List<(Text, Text)> = [
+  ("contest_id", "contest_id"),
+  ("contest%5Fid", "contest_id"),
+  ("success", "success"),
+  ("Version_id", "Version_id"),
+  ("version_id%5B%5D", "version_id[]"),
+  ("limits", "limits"),
+  ("lim", "lim"),
+  ("after+", "after "),
+  ("gr%C3%B6sse", "grösse"),
+]
+
+// The stray one goes anywhere among some that are taken, with a value, an empty one or none.
+fn query_with(edit rng: random.Rng, stray: Str, taken: [Text]) -> Text {
+  var params = taken.filter(_ => rng.below(2) == 0)
+  params.insert(rng.below(params.size + 1), "{stray}{["=1", "=", ""][rng.below(3)]}")
+  params.join("&")
+}
+
+test "logging and listing refuse any parameter that they don't take, and save nothing" {
+  var rng = random.new(u64(each(0..4)))
+  with_contest(() => {
+    ann = contestant("ann").with_header("idempotency-key", "mug")
+    for (sent, name) in strays {
+      query = query_with(edit rng, sent, ["version_id=1", "limit=2", "after="])
+      expect_refused_for(ann.get("/trials?{query}"), name)
+      expect_refused_for(ann.post("/trials?{query_with(edit rng, sent, [])}", mug), name)
+    }
+
+    for name in ["version_id", "limit", "after"] {
+      expect_refused_for(ann.post("/trials?{name}=1", mug), name)
+    }
+
+    expect ann.post("/trials?", mug).int_at("attempt") == 1
+    expect ann.get("/trials?version%5Fid=1&&").int_at("items.size") == 1
+    expect ann.get("/trials?version%5Fid=2").int_at("items.size") == 0
+    expect ann.get("/methods?contest_id=1").status() == 200
   })
 }
