@@ -24,6 +24,7 @@ None.
 16. In a contest, an entry has a rank exactly when it's finished.
 17. A version's `trials` and `successes` count a trial once at most, and only for its own version. They never count a voided one. Whoever asks, they cover the same trials.
 18. Those two counts play no part in any verdict, score, rank or missing trial.
+19. A trial that's refused is logged nowhere, and uses up no attempt.
 
 ## Other rules
 

@@ -89,8 +89,8 @@ Every route but `/healthz` needs a bearer token. Send an `Idempotency-Key` heade
 | `POST /methods`, `GET /methods` | Anyone | Takes `name`. The caller owns the method |
 | `POST /methods/:id/versions` | Its owner | Takes `name` |
 | `GET /methods/:id/versions` | Anyone | Lists them oldest first, each with its `trials` and `successes` |
-| `POST /trials` | The version's owner | Takes `version_id`, `robot`, `object`, `pose` and `success`, and a `contest_id` if it's for a contest |
-| `GET /trials?version_id=` | Anyone | A student's own trials, or everyone's for a supervisor, with any voidings |
+| `POST /trials` | The version's owner | Takes `version_id`, `robot`, `object`, `pose` and `success`, and a `contest_id` if it's for a contest, all in the body |
+| `GET /trials?version_id=&limit=&after=` | Anyone | A student's own trials, or everyone's for a supervisor, with any voidings |
 | `POST /trials/:id/void` | Supervisor | Takes `reason` |
 | `POST /suites` | Supervisor | As above. Anyone may `GET /suites` and `GET /suites/:id` |
 | `GET /suites/:id/win-table` | Anyone | A row for each version, with its `verdict` against each other (`win`, `loss`, `tie` or `no_verdict`), both scores, its `shared_setups` and `complete_setups`, each side's attempts left at the shared ones (`unrun` and `opponent_unrun`), and the rounds that were `wins` and `losses`. Those two are plain counts, so the side with more can still lose on weighted score |
@@ -103,6 +103,8 @@ Every route but `/healthz` needs a bearer token. Send an `Idempotency-Key` heade
 | `GET /contests/:id/entries/:version_id` | Anyone | Adds `to_run`, the setups whose quota isn't full, in the suite's order |
 | `GET /contests/:id/win-table`, `/comparisons/:a/:b`, `/ranking` | Supervisor, or anyone once it's closed | As for a suite |
 | `POST /contests/:id/close` | Supervisor | Takes `{}`, or `{"force": true}` if an entry is unfinished, which otherwise gets 409 `unfinished` |
+
+`POST /trials` and `GET /trials` refuse any other parameter in the address, such as `?contest_id=1`, with a 400 that names it. The other routes ignore one that they don't take.
 
 In a list of versions, `trials` is the number of a version's valid trials, and `successes` is how many of those succeeded. They're plain counts that take in reruns, setups outside the suites and contest trials, and leave out voided ones. **They're no fair way to compare two methods,** since easy objects and reruns raise them, and they play no part in any result. The owner and supervisors see them in full. For another student, both cover just the valid trials that count in a suite or a closed contest, each once, because the rest are private.
 
@@ -172,6 +174,7 @@ Only tested:
 - That a contest and a suite each count only their own trials. This, a contest's refusals, its closing, and each entry's `remaining` and `to_run` are compared with the model, on random logs over a suite and two contests.
 - A version's `trials` and `successes`, as its owner, a supervisor and a rival see them. These are compared with the model on both kinds of log, and both have to cover the same trials.
 - That every new name with an invisible character is refused, and that stored ones still work.
+- That logging and listing trials refuse a parameter that they don't take, and that a refused trial uses up no attempt.
 - Who may call each route and list each trial, and that a token stops working when it's replaced in the middle of a request.
 - That no reply or refusal gives a rival what "What's private" says is hidden.
 - Trials, voidings, entries and closings that arrive at once, and a retry after a lost reply.

@@ -6,6 +6,7 @@ import format
 import json { Json }
 import sql { Row }
 import unicode
+import url
 import server/db { Page, Tx }
 import server/http { Created }
 import server/owned
@@ -22,6 +23,20 @@ pub fn add_routes(edit router: http.Router<access.Bearer>) {
   router.change("POST /trials", log_trial)
   router.read("GET /trials", list_trials)
   router.change("POST /trials/:id/void", void_trial)
+}
+
+// The library ignores a parameter that no input reads. Here that could put a contest's trial among
+// the ordinary ones.
+fn check_params(request: http.Request, taken: [Str]) {
+  query = request.target().cut('?').1 else return
+  for param in url.parse_query(query) {
+    if not taken.has(param.name) {
+      fail error.with_field(
+        error.bad_request("isn't a parameter that this route takes"),
+        param.name,
+      )
+    }
+  }
 }
 
 data NewTrial is Json {
@@ -47,7 +62,8 @@ data Trial is Json, Row {
 
 // The server numbers the attempts, so a client can't backdate one. It can't go by their ids, since
 // a trial may commit after one with a higher id, and would then push that one out of the quota.
-fn log_trial(member: Member, edit tx: Tx, new: NewTrial) -> Created<Trial> {
+fn log_trial(member: Member, edit tx: Tx, request: http.Request, new: NewTrial) -> Created<Trial> {
+  check_params(request, [])
   (robot, object, pose) = (names.key(new.robot), names.key(new.object), names.key(new.pose))
   check_visible_or_listed(edit tx, robot, object, pose)
 
@@ -102,7 +118,13 @@ data Entry is Json, Row {
 
 data Filter is http.Query { version_id: Int? = none }
 
-fn list_trials(member: Member, filter: Filter, paging: owned.Wanted<100>) -> Page<Entry> {
+fn list_trials(
+  member: Member,
+  request: http.Request,
+  filter: Filter,
+  paging: owned.Wanted<100>,
+) -> Page<Entry> {
+  check_params(request, ["version_id", "limit", "after"])
   var trials = access.visible_trials(member)
   if filter.version_id is some(version_id) { trials = trials.where("version_id = {version_id}") }
   entries: sql.Rows<Entry> =
