@@ -2,7 +2,7 @@ import json
 import keys
 import random
 import server/db
-import server/scenarios
+import server/scenarios { Reply }
 import server/test_db
 import ./lab { add_version, admin, enroll, log_trial, named, suite_json, with_server }
 
@@ -198,4 +198,30 @@ test "a character is invisible exactly when Unicode says so, in a name and in it
     is_hidden = invisible_ranges.any(((first, last)) => first <= code <= last)
     expect is_visible(name) != is_hidden and is_visible(key(name)) != is_hidden
   }
+}
+
+// ## Whitespace in a setup
+
+fn expect_stray_space(reply: Reply, field: Str) {
+  expect reply.status() == 400 and reply.text_at("field") == field
+  expect reply.text_at("error") == "{field}: has whitespace other than single plain spaces"
+}
+
+test "a stray space doesn't lose a trial" {
+  with_server(() => {
+    spring = suite_json(2, 1, [("rigid", ["mug", "red bowl"])])
+    expect admin().post("/suites", spring).status() == 201
+    ann = enroll("ann")
+    pinch = add_version(ann, "pinch")
+    for gap in ["  ", "\u{a0}", "\u{202f}", "\u{3000}"] {
+      expect_stray_space(log_trial(ann, pinch, "red{gap}bowl", true), "object")
+      summer = spring.replace("Spring", "Summer").replace("red bowl", "red{gap}bowl")
+      expect_stray_space(admin().post("/suites", summer), "families[0].setups[1].object")
+    }
+
+    padded = log_trial(ann, pinch, "\u{a0}Red bowl\u{a0}", true)
+    expect padded.status() == 201
+    expect padded.int_at("attempt") == 1 and padded.text_at("object") == "red bowl"
+    expect lab.records(ann) == "v1:1,1" and lab.records(enroll("bo")) == "v1:1,1"
+  })
 }
