@@ -225,3 +225,51 @@ test "a stray space doesn't lose a trial" {
     expect lab.records(ann) == "v1:1,1" and lab.records(enroll("bo")) == "v1:1,1"
   })
 }
+
+// White_Space in Unicode 17, apart from the control characters and the two separators.
+const blanks: Str = " \u{a0}\u{1680}\u{2000}\u{2001}\u{2002}\u{2003}\u{2004}\u{2005}\u{2006}\u{2007}\u{2008}\u{2009}\u{200a}\u{202f}\u{205f}\u{3000}"
+
+const breaks: Str = "\t\n\u{b}\u{c}\r\u{85}\u{2028}\u{2029}"
+
+fn draw_blanks(edit rng: random.Rng, count: Int) -> Text {
+  all = blanks.char_list()
+  List.filled_by(count, _ => "{all[rng.below(2) * rng.below(all.size)]}").join("")
+}
+
+test "no route saves a setup with any other whitespace inside, and each says where it is" {
+  var rng = random.new(u64(each(0..2)))
+  with_server(() => {
+    expect add_version(admin(), "pinch") == 1
+    before = saved_rows()
+    alone = "{blanks[1..]}{breaks}".char_list().map(char => "{char}")
+    for gap in alone + List.filled_by(6, at => draw_blanks(edit rng, 2 + at % 2)) {
+      words = [["red", "bowl"], ["a red", "bowl"], ["red", "bowl lid"]][rng.below(3)]
+      name = "{draw_blanks(edit rng, rng.below(2))}{words[0]}{gap}{words[1]}"
+      for (path, form) in forms {
+        for field in fields_of(form).filter(field => not field.ends_with("name")) {
+          reply = admin().post(path, form.replace("\"<{field}>\"", json.quote(name)))
+          expect_stray_space(reply, field)
+        }
+      }
+    }
+
+    expect saved_rows() == before
+  })
+}
+
+test "whitespace is dropped from a setup's ends, and other names may have it anywhere" {
+  var rng = random.new(u64(each(0..2)))
+  with_server(() => {
+    ann = enroll("ann  lee")
+    pinch = add_version(ann, "pinch\u{a0}2")
+    family: (Text, List<Text>) = ("very  rigid", ["  a red bowl\u{3000}"])
+    suite = suite_json(100, 1, [family]).replace("Spring", "Spring\u{a0}27")
+    expect admin().post("/suites", suite).status() == 201
+    for attempt in 1..=10 {
+      (start, end) = (draw_blanks(edit rng, rng.below(4)), draw_blanks(edit rng, rng.below(4)))
+      expect log_trial(ann, pinch, "{start}a red bowl{end}", true).int_at("attempt") == attempt
+    }
+
+    expect lab.records(enroll("bo")) == "v1:10,10"
+  })
+}
