@@ -37,7 +37,7 @@ None.
 - The win table comes whole, and grows as the square of the versions. It took 14 seconds for 2,000, and got 507 for 3,000, while the other reports still came back.
 - Neither reruns nor requests are limited.
 - Names are compared without regard to case, or to spaces at either end. A robot, an object and a pose are stored and shown in that form, so `Mug ` becomes `mug`, and `Maß` becomes `mass`. That form can be sent back, so it's allowed 400 bytes in place of 100 characters.
-- A stored setup with an invisible character takes trials only if a suite lists its robot, object and pose together. A new suite can't list it. A stored name with one doesn't reserve the same name without it.
+- A stored setup with an invisible character or a stray space takes trials only if a suite lists its robot, object and pose together. A new suite can't list it. A stored name with one doesn't reserve the same name without it.
 - Account, method, suite and contest names are each unique in the lab, and a version's name in its method. A clash gets 409.
 - An ordinary trial may be at any setup, and counts in every suite that lists it, including one that's defined later. One at a setup that no suite lists is accepted, and counts in no results until a suite does.
 - Attempts are in the order that the server saved them, and a client can't give a time.
@@ -51,6 +51,6 @@ None.
 - The admin's token is a setting, and can't be replaced by a request.
 - An ordinary trial shows no `contest_id`, and one that's sent with a null there is ordinary.
 - Entering replies with the entry as the contest lists it, and closing with the contest and its entries. A contest with no entries can be closed without `force`.
-- A caller who may not do something gets 403, even in a closed contest. Otherwise `contest_closed` comes before a contest's other refusals, such as `already_entered`, `not_entered`, a setup that isn't listed, `quota_full` and `already_void`. A name with an invisible character still gets 400 first, as any malformed request does.
+- A caller who may not do something gets 403, even in a closed contest. Otherwise `contest_closed` comes before a contest's other refusals, such as `already_entered`, `not_entered`, a setup that isn't listed, `quota_full` and `already_void`. A name with an invisible character, a setup with a stray space or an unknown parameter still gets 400 first, as any malformed request does.
 - A student gets `sealed` from an open contest's comparison whichever versions it names, and even for their own.
 - Closing a contest shows only the outcomes that count. A student still lists only their own trials, and can't learn how a rival's voided one went.

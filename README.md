@@ -110,7 +110,7 @@ In a list of versions, `trials` is the number of a version's valid trials, and `
 
 A missing trial is a setup where a version's quota isn't full, and `remaining` is how many attempts are left there. It's judged as if all of those were run, and no others, so ask again after running some. The list is sorted by how many verdicts each `completes`, then by how many pairs it `advances` one step toward a verdict, then by how many opponents have attempted the setup (`shares`), and then by the fewest `remaining`. A step is one version filling one setup. One whose three counts are all 0 is left out.
 
-A new name, robot, object or pose gets 400 if it has an invisible character, which is one that Unicode calls default-ignorable, such as a zero-width space or a byte order mark. That refuses some emoji too, such as those with a joiner or a variation selector. It doesn't catch look-alike letters or misspellings, and a trial at a misspelled setup is accepted and counts in no results. Names that are already stored still show and count, and a setup that a suite lists still takes trials.
+A new name, robot, object or pose gets 400 if it has an invisible character, which is one that Unicode calls default-ignorable, such as a zero-width space or a byte order mark. That refuses some emoji too, such as those with a joiner or a variation selector. Inside a robot, an object or a pose, the only whitespace allowed is a single plain space at a time, so two spaces or a no-break space get 400 too. Whitespace at either end is dropped. Neither check catches look-alike letters or misspellings, and a trial at a misspelled setup is accepted and counts in no results. Names that are already stored still show and count, and a setup that a suite lists still takes trials.
 
 A name has up to 100 characters. An account has up to 100 methods and 100 versions. A suite has up to 50 families and 2,000 setups, and a quota of up to 100. Reports are worked out on each request, within 2 minutes and 1 GiB. With 300 versions and 2.7 million trials in the largest suite, each took 13 to 18 seconds on four cores, apart from the quick comparison of one pair. With 300 entries and 3 million more trials in a contest, its reports took up to 24 seconds. Showing or closing it took 5 to 8, of the 30 that those are allowed. A list of versions is counted on each request too, within 2 minutes. For 100 versions with 400,000 trials in all, it took 0.2 seconds, or 1.3 for another student. With 20 million it took 5 to 8, or about 30 for another student.
 
@@ -173,7 +173,7 @@ Only tested:
 - That each route gives the proved code the right suite and versions, and the rest of its reply: its JSON, the names in it, the rounded scores, the order where all counts are equal, the family-by-family comparison, and whose missing trials were asked for. These and the SQL are compared with a plain model, on random logs over two suites, two robots and two poses.
 - That a contest and a suite each count only their own trials. This, a contest's refusals, its closing, and each entry's `remaining` and `to_run` are compared with the model, on random logs over a suite and two contests.
 - A version's `trials` and `successes`, as its owner, a supervisor and a rival see them. These are compared with the model on both kinds of log, and both have to cover the same trials.
-- That every new name with an invisible character is refused, and that stored ones still work.
+- That every new name with an invisible character is refused, as is every new setup with a stray space, and that stored ones still work.
 - That logging and listing trials refuse a parameter that they don't take, and that a refused trial uses up no attempt.
 - Who may call each route and list each trial, and that a token stops working when it's replaced in the middle of a request.
 - That no reply or refusal gives a rival what "What's private" says is hidden.

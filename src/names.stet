@@ -13,17 +13,33 @@ pub type Name = Text
 // A robot, an object or a pose. These are shown as their keys, which a client may send back.
 pub type SetupName = Text
   where is_visible(it), "has an invisible character",
+    is_single_spaced(it), "has whitespace other than single plain spaces",
     is_setup_name(it), "must be 1 to 100 characters, with no control characters"
 
-// The same in a trial, whose route refuses an invisible character unless a suite lists the setup.
-// The first test only chooses the message for a name that the second would refuse anyway.
+// The same in a trial, whose route refuses an invisible character or a stray space unless a suite
+// lists the setup. The first two tests only choose the message for a name that the last would
+// refuse anyway.
 pub type TrialSetupName = Text
   where is_visible(it) or is_setup_name(it), "has an invisible character",
+    is_single_spaced(it) or is_setup_name(it), "has whitespace other than single plain spaces",
     is_setup_name(it), "must be 1 to 100 characters, with no control characters"
 
+// What would make this robot, object or pose look like another, which has a different key.
+pub fn hidden_flaw(name: Str) -> Literal? {
+  if not is_visible(name) { return "has an invisible character" }
+  if not is_single_spaced(name) { return "has whitespace other than single plain spaces" }
+  none
+}
+
 // A name with an invisible character would look like another, but have a different key.
-pub fn is_visible(text: Str) -> Bool {
+fn is_visible(text: Str) -> Bool {
   not text.chars.any(char => unicode.is_default_ignorable(char))
+}
+
+// Whitespace at either end is no part of the key.
+fn is_single_spaced(text: Str) -> Bool {
+  inside = unicode.trim(text)
+  not inside.contains("  ") and not inside.chars.any(char => char.is_space() and char != ' ')
 }
 
 fn is_setup_name(text: Str) -> Bool { is_name(text) or is_key(text) }

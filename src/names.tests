@@ -273,3 +273,55 @@ test "whitespace is dropped from a setup's ends, and other names may have it any
     expect lab.records(enroll("bo")) == "v1:10,10"
   })
 }
+
+// Goes around the routes, to save what they used to accept. Version 1 fails at the setup, and
+// version 2 succeeds.
+fn add_old_setup(object: Str) {
+  with db.Pool = db.new_pool(), db.Db = test_db.of_scene() {
+    _ = db.execute(
+      "insert into suite (name, name_key, quota, min_shared_per_family) values ('Old', 'old', 2, 1)"
+    )
+    _ = db.execute("insert into suite_setup values (1, 0, 'rigid', 'panda', {object}, 'upright')")
+    _ = db.execute("""
+      insert into trial (version_id, owner_id, robot, object, pose, attempt, success)
+      select id, owner_id, 'panda', {object}, 'upright', 1, id = 2 from version
+      """)
+  }
+}
+
+test "a stored setup with a stray space still shows, counts and takes trials" {
+  object = each("red\u{a0}bowl", "red  bowl")
+  with_server(() => {
+    (ann, bo) = (enroll("ann"), enroll("bo"))
+    expect add_version(ann, "pinch") == 1 and add_version(bo, "scoop") == 2
+    add_old_setup(object)
+    shown = ann.get("/suites/1").text_at("families.0.setups.0.object")
+    expect shown == object and ann.get("/trials").text_at("items.0.object") == object
+    expect ann.get("/suites/1/comparisons/2/1").int_at("wins") == 1
+    expect ann.get("/suites/1/missing-trials").text_at("missing_trials.0.object") == object
+
+    expect log_trial(ann, 1, shown, false).int_at("attempt") == 2
+    expect log_trial(bo, 2, shown, true).int_at("attempt") == 2
+    expect ann.get("/suites/1/comparisons/2/1").text_at("verdict") == "win"
+    expect lab.open_contest(admin(), "Spring").status() == 201 and lab.enter(ann, 1).status() == 201
+    expect log_trial(ann, 1, shown, true, contest: 1).int_at("attempt") == 1
+
+    // That excuses neither another setup nor a new suite.
+    tipped = json.object().put("robot", "panda").put("object", shown).put("pose", "tipped")
+    body = tipped.put("version_id", 1).put("success", true).finish()
+    expect_stray_space(ann.post("/trials", body), "object")
+    again = suite_json(1, 1, [("rigid", [shown])])
+    expect_stray_space(admin().post("/suites", again), "families[0].setups[0].object")
+  })
+}
+
+// A suite's names are checked as they're sent, and a trial's as keys, so the two have to agree.
+test "a character is stray whitespace exactly when Unicode says so, in a name and in its key" {
+  set_time_limit(2m)
+  strays = "{blanks[1..]}{breaks}".char_list()
+  for code in 0..=0x10ffff {
+    char = Char.of(u32(code)) else continue
+    (name, is_stray) = ("a{char}b", strays.has(char))
+    expect is_single_spaced(name) != is_stray and is_single_spaced(key(name)) != is_stray
+  }
+}

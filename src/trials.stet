@@ -17,7 +17,7 @@ import ./access { Member, Supervisor, Trials }
 import ./contests
 import ./entries
 import ./layout { Setup }
-import ./names { SetupName, TrialSetupName }
+import ./names { TrialSetupName }
 
 pub fn add_routes(edit router: http.Router<access.Bearer>) {
   router.change("POST /trials", log_trial)
@@ -65,7 +65,7 @@ data Trial is Json, Row {
 fn log_trial(member: Member, edit tx: Tx, request: http.Request, new: NewTrial) -> Created<Trial> {
   check_params(request, [])
   (robot, object, pose) = (names.key(new.robot), names.key(new.object), names.key(new.pose))
-  check_visible_or_listed(edit tx, robot, object, pose)
+  check_flawless_or_listed(edit tx, robot, object, pose)
 
   owner_id =
     error.found(tx.one<Int>("select owner_id from {access.versions()} where id = {new.version_id}"))
@@ -93,18 +93,17 @@ fn log_trial(member: Member, edit tx: Tx, request: http.Request, new: NewTrial) 
     """)))
 }
 
-// A setup may have an invisible character only if a suite lists it, as an old one can.
-fn check_visible_or_listed(edit tx: Tx, robot: Str, object: Str, pose: Str) {
-  if [robot, object, pose].all(name => names.is_visible(name)) { return }
-  is_listed = row.required(tx.one<Bool>("""
-    select exists (
-      select 1 from {access.suite_setups()}
-      where robot = {robot} and object = {object} and pose = {pose})
-    """))
-
-  if is_listed { return }
+// A setup may have an invisible character or a stray space only if a suite lists it, as an old one
+// can.
+fn check_flawless_or_listed(edit tx: Tx, robot: Str, object: Str, pose: Str) {
   for (field, name) in [("robot", robot), ("object", object), ("pose", pose)] {
-    _ = error.check_field(field, SetupName.of(name), "has an invisible character")
+    flaw = names.hidden_flaw(name) else continue
+    listing = tx.one<Int>("""
+      select suite_id from {access.suite_setups()}
+      where robot = {robot} and object = {object} and pose = {pose} limit 1
+      """)
+
+    _ = error.check_field(field, listing, flaw)
   }
 }
 
