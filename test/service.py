@@ -46,6 +46,25 @@ def server(port=PORT, **more_settings):
         process.wait()
 
 
+def timed(token, path):
+    """Returns the reply's JSON, and the seconds that it took."""
+    began = time.monotonic()
+    return call(token, path), time.monotonic() - began
+
+
+def quickest(token, path, within=0):
+    """The best of three times, since other scripts share the machine. It stops at one that's `within`."""
+    times = []
+    while len(times) < 3 and min(times, default=within) >= within:
+        times.append(timed(token, path)[1])
+    return min(times)
+
+
+def sql(statements):
+    """Goes around the routes, to make a long history quickly."""
+    subprocess.run(["psql", os.environ["DATABASE_URL"], "-q", "-v", "ON_ERROR_STOP=1", "-c", statements], check=True)
+
+
 def enroll(name):
     return call(ADMIN, "/accounts", {"name": name, "role": "student"})["token"]
 
