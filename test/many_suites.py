@@ -1,13 +1,38 @@
 #!/usr/bin/env python3
-"""A rival's list of versions doesn't wait for setups that they never tried."""
+"""A rival's list of versions comes about as quickly as the owner's, whatever the suites list."""
 from service import ADMIN, call, enroll, quickest, server, sql
+
+PATH = "/methods/1/versions"
 
 
 def setup(suite, n):
     return {"robot": f"robot {suite}", "object": f"object {n}", "pose": "upright"}
 
 
+def add_suites(first, last, robot, obj="'object ' || n"):
+    """Each has 2,000 setups. `robot` and `obj` are SQL, which may use the suite's `id` and the setup's `n`."""
+    sql(f"""
+        insert into suite (name, name_key, quota, min_shared_per_family)
+        select id, id, 1 + id % 5, 1 from generate_series({first}, {last}) id;
+        insert into suite_setup
+        select id, n, 'rigid', {robot}, {obj}, 'upright'
+        from generate_series({first}, {last}) id, generate_series(0, 1999) n""")
+
+
+def expect_quick(lab):
+    """It has to be, both before and after the database learns what was added."""
+    for is_analyzed in [False, True]:
+        if is_analyzed:
+            sql("analyze suite, suite_setup, trial")
+        assert [(item["trials"], item["successes"]) for item in call(bo, PATH)["items"]] == [(5, 5)] * 100
+        limit = 3 * quickest(ann, PATH) + 0.5
+        took = quickest(bo, PATH, limit)
+        print(f"{lab}: {took:.2f} s", flush=True)
+        assert took < limit, f"{lab}: {took:.2f} s, for a limit of {limit:.2f}"
+
+
 with server():
+    sql("alter table suite set (autovacuum_enabled = off); alter table suite_setup set (autovacuum_enabled = off)")
     ann, bo = enroll("ann"), enroll("bo")
     call(ann, "/methods", {"name": "pinch"})
     for version in range(1, 101):
@@ -18,8 +43,11 @@ with server():
     for suite in range(1, 26):
         families = [{"name": "rigid", "setups": [setup(suite, n) for n in range(2000)]}]
         call(ADMIN, "/suites", {"name": f"suite {suite}", "quota": 5, "min_shared_per_family": 1, "families": families})
+    expect_quick("25 suites on other robots")
 
-    path = "/methods/1/versions"
-    assert [(item["trials"], item["successes"]) for item in call(bo, path)["items"]] == [(5, 5)] * 100
-    limit = 3 * quickest(ann, path) + 0.5
-    assert quickest(bo, path, limit) < limit
+    add_suites(26, 50, "'robot 1'")
+    expect_quick("and 25 that list the first one's setups again")
+    add_suites(51, 60, "'robot 1'", "rpad(id || '.' || n, 100, 'x')")
+    expect_quick("and 10 with other objects, whose names are long")
+    add_suites(61, 250, "'robot ' || id")
+    expect_quick("250 suites")
