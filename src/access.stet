@@ -163,49 +163,54 @@ pub fn valid_attempts(contest_id: Int) -> sql.Rows<ValidAttempt> {
     """
 }
 
-pub data TrackRecord is Json, Row { trials: Int, successes: Int }
+pub data Outcome is Row { version_id: Int, success: Bool }
 
-// One row, which counts the valid trials of this version of this owner's. Another student is told
-// only of the public ones, or they'd learn how a trial went by asking before and after it.
-pub fn track_record(
-  member: Member,
-  owner_id: Int,
-  version_id: Id<Versions>,
-) -> sql.Rows<TrackRecord> {
-  shown: sql.Rows<Outcome> = if member.id == owner_id or member.is_supervisor() {
-    "select success from {only_valid(visible_trials(member), version_id)}"
-  } else {
-    public_outcomes(only_valid(Trials.rows().read_only(), version_id))
-  }
-
-  "select count(*) as trials, count(*) filter (where success) as successes from {shown} shown"
-}
-
-fn only_valid(trials: sql.Rows<Trials>, version_id: Id<Versions>) -> sql.Rows<Trials> {
-  trials.where("""
-    version_id = {version_id}
-      and not exists (select 1 from {voidings()} where voiding.trial_id = trial.id)
-    """)
-}
-
-data Outcome is Row { success: Bool }
-
-// Those of one version's valid trials that count in a suite or a closed contest. Several suites may
-// list a setup, and then the largest quota decides. In a contest, every valid trial counts.
-fn public_outcomes(valid: sql.Rows<Trials>) -> sql.Rows<Outcome> {
+// The valid trials of these versions of this owner's. Another student is told only of the public
+// ones, or they'd learn how a trial went by asking before and after it.
+pub fn shown_outcomes(member: Member, owner_id: Int, version_ids: [Int]) -> sql.Rows<Outcome> {
+  if member.id != owner_id and not member.is_supervisor() { return public_outcomes(version_ids) }
   """
-    select success
-    from (
-        select robot, object, pose, max(quota) as quota
-        from {suite_setups()} join {suites()} on suite.id = suite_setup.suite_id
-        group by robot, object, pose) listed
+    select version_id, success from {only_valid(visible_trials(member))}
+    where version_id = any({version_ids})
+    """
+}
+
+fn only_valid(trials: sql.Rows<Trials>) -> sql.Rows<Trials> {
+  trials.where("not exists (select 1 from {voidings()} where voiding.trial_id = trial.id)")
+}
+
+// The valid trials that count in a suite or a closed contest. In a contest, all of them do.
+fn public_outcomes(version_ids: [Int]) -> sql.Rows<Outcome> {
+  valid = only_valid(Trials.rows().read_only())
+  """
+    select version_id, success
+    from {tried_setups(version_ids)} tried
+      cross join unnest(tried.version_ids) trier (id)
       cross join lateral (
-        select success from {valid.where(in_contest(none))}
-        where (robot, object, pose) = (listed.robot, listed.object, listed.pose)
-        order by attempt limit listed.quota) earliest
+        select version_id, success from {valid.where(in_contest(none))}
+        where version_id = trier.id
+          and (robot, object, pose) = (tried.robot, tried.object, tried.pose)
+        order by attempt limit tried.quota) earliest
     union all
-    select success from {valid} join {contests()} on contest.id = trial.contest_id
-    where status = 'closed'
+    select version_id, success from {valid}
+    where version_id = any({version_ids})
+      and contest_id = any(array(select id from {contests()} where status = 'closed'))
+    """
+}
+
+data TriedSetup is Row { robot: Text, object: Text, pose: Text, version_ids: List<Int>, quota: Int }
+
+// Each setup where some of these versions have an ordinary trial, and so an attempt 1. Its quota is
+// the largest of any suite that lists it, or else 0.
+fn tried_setups(version_ids: [Int]) -> sql.Rows<TriedSetup> {
+  """
+    select robot, object, pose, array_agg(version_id) as version_ids, (
+        select coalesce(max((select quota from {suites()} where suite.id = suite_setup.suite_id)), 0)
+        from {suite_setups()}
+        where (robot, object, pose) = (trial.robot, trial.object, trial.pose)) as quota
+    from {Trials.rows().where(in_contest(none))}
+    where version_id = any({version_ids}) and attempt = 1
+    group by robot, object, pose
     """
 }
 

@@ -193,5 +193,9 @@ pub Migrations is db.Schema {
           for each row execute function hold_contest_open()
         """,
     ),
+    db.step(
+      "index_suite_setup_by_setup",
+      "create index concurrently if not exists suite_setup_by_setup on suite_setup (robot, object, pose)",
+    ),
   ]
 }
