@@ -9,6 +9,7 @@ import urllib.request
 
 ADMIN = "the-admin-token-for-scripts"
 PORT = int(os.environ["PORT"])
+TABLES = ["method", "version", "trial", "voiding", "suite", "suite_setup", "contest", "entry"]
 
 
 def call(token, path, body=None, port=PORT, may_conflict=False):
@@ -46,23 +47,39 @@ def server(port=PORT, **more_settings):
         process.wait()
 
 
-def timed(token, path):
-    """Returns the reply's JSON, and the seconds that it took."""
-    began = time.monotonic()
-    return call(token, path), time.monotonic() - began
-
-
-def quickest(token, path, within=0):
+def quickest(token, path, within=0, port=PORT):
     """The best of three times, since other scripts share the machine. It stops at one that's `within`."""
     times = []
     while len(times) < 3 and min(times, default=within) >= within:
-        times.append(timed(token, path)[1])
+        began = time.monotonic()
+        call(token, path, port=port)
+        times.append(time.monotonic() - began)
     return min(times)
 
 
 def sql(statements):
     """Goes around the routes, to make a long history quickly."""
     subprocess.run(["psql", os.environ["DATABASE_URL"], "-q", "-v", "ON_ERROR_STOP=1", "-c", statements], check=True)
+
+
+def stop_analyzing():
+    """Keeps autovacuum away, as it stays away from a table that has grown by under a tenth."""
+    sql("".join(f"alter table {table} set (autovacuum_enabled = off);" for table in TABLES))
+
+
+def analyze():
+    """Analyzes the tables, with the worst luck.
+
+    The shares of the trials that it gives the known versions are rounded, and about half of the
+    time they leave nothing for a new one.
+    """
+    sql(f"""do $$ begin
+        for try in 1..20 loop
+            analyze {", ".join(TABLES)};
+            exit when (
+                select coalesce(sum(share::float8), 1) >= 1 from pg_stats, unnest(most_common_freqs) share
+                where (schemaname, tablename, attname) = (current_schema(), 'trial', 'version_id'));
+        end loop; end $$""")
 
 
 def enroll(name):
