@@ -65,6 +65,9 @@ fn odd_name(edit rng: random.Rng) -> Text {
   name
 }
 
+// A robot, an object or a pose can't have two spaces in a row inside it.
+fn odd_setup_name(edit rng: random.Rng) -> Text { odd_name(edit rng).replace("  ", " A") }
+
 fn post_suite(name: Str, families: [Family]) -> Int {
   body = json.object().put("name", name).put("quota", 1).put("min_shared_per_family", 1)
   admin().post("/suites", body.put("families", families).finish()).int_at("id")
@@ -74,7 +77,11 @@ test "a setup can be sent back as it's shown, in a suite or a trial, and is the 
   var rng = random.new(u64(each(0..4)))
   with_server(() => {
     typed = List.filled_by(8, _ => {
-      Setup { robot: odd_name(edit rng), object: odd_name(edit rng), pose: odd_name(edit rng) }
+      Setup {
+        robot: odd_setup_name(edit rng),
+        object: odd_setup_name(edit rng),
+        pose: odd_setup_name(edit rng),
+      }
     })
 
     id = post_suite("typed", [Family { name: odd_name(edit rng), setups: typed }])
