@@ -153,12 +153,18 @@ pub fn trials_to_score(contest_id: Int?) -> sql.Rows<Trials> {
   Trials.rows().where(in_contest(contest_id)).read_only()
 }
 
-pub data ValidAttempt is Row { version_id: Int, robot: Text, object: Text, pose: Text }
+pub data ValidAttempt is Row {
+  version_id: Int,
+  robot: Text,
+  object: Text,
+  pose: Text,
+  attempt: Int,
+}
 
 // Where a contest's valid attempts were made, but not how they went. Anyone may know that.
 pub fn valid_attempts(contest_id: Int) -> sql.Rows<ValidAttempt> {
   """
-    select version_id, robot, object, pose from {trials_to_score(contest_id)}
+    select version_id, robot, object, pose, attempt from {trials_to_score(contest_id)}
     where not exists (select 1 from {voidings()} where voiding.trial_id = trial.id)
     """
 }

@@ -4,9 +4,11 @@ import error
 import json { Json }
 import sql { Row }
 import server/db { Tx }
+import server/row
 import ./access { Trials }
 import ./comparison { Sheet }
 import ./competitions { Competition }
+import ./planner
 import ./scoresheet { Trial }
 import ./suites { Suite }
 
@@ -16,14 +18,16 @@ pub data Entrant { version: Version, sheet: Sheet }
 // A contest's entries, or every version with a valid attempt at one of a suite's setups. They're
 // oldest first.
 pub fn load_all(edit tx: Tx, competition: Competition) -> List<Entrant> {
+  planner.follow_indexes(edit tx)
   rows = if competition.contest_id is some(id) { entered(id) } else { tried(competition.suite) }
-  versions = tx.all<Version>("select * from {rows} named order by version_id")
+  versions = tx.all<Version>("select * from {rows} named").sorted_by(version => version.version_id)
   versions.map(version => with_sheet(edit tx, competition, version))
 }
 
 // Fails with 404 if there's no such version, or if a contest has no entry for it. It needn't have
 // tried a suite.
 pub fn load(edit tx: Tx, competition: Competition, version_id: Int) -> Entrant {
+  planner.follow_indexes(edit tx)
   rows = if competition.contest_id is some(id) { entered(id) } else { named_versions() }
   version =
     error.found(tx.one<Version>("select * from {rows} named where version_id = {version_id}"))
@@ -37,13 +41,15 @@ fn named_versions() -> sql.Rows<Version> {
     """
 }
 
+// No index serves `is not distinct from`. With `=`, Postgres may take a new suite for an empty one,
+// and read all of its setups again for each trial.
 fn tried(suite: Suite) -> sql.Rows<Version> {
   """
     select * from {named_versions()} named
     where version_id in (
       select trial.version_id
       from {access.trials_to_score(none)} join {access.suite_setups()} using (robot, object, pose)
-      where suite_id = {suite.id}
+      where suite_id is not distinct from {suite.id}
         and not exists (select 1 from {access.voidings()} where voiding.trial_id = trial.id))
     """
 }
@@ -89,10 +95,10 @@ fn load_trials(edit tx: Tx, competition: Competition, version_id: Int) -> List<T
 }
 
 fn most_voided_at_a_setup(edit tx: Tx, trials: sql.Rows<Trials>, version_id: Int) -> Int {
-  tx.one<Int>("""
-    select count(*) as voided
-    from {trials} join {access.voidings()} on voiding.trial_id = trial.id
-    where version_id = {version_id} group by robot, object, pose order by voided desc limit 1
-    """)
-    else 0
+  row.required(tx.one<Int>("""
+    select coalesce(max(voided), 0) from (
+      select count(*) as voided
+      from {trials} join {access.voidings()} on voiding.trial_id = trial.id
+      where version_id = {version_id} group by robot, object, pose) setups
+    """))
 }

@@ -11,6 +11,7 @@ import ./access { Member }
 import ./contests { Contest }
 import ./entrants { Version }
 import ./layout { Setup }
+import ./planner
 
 pub fn add_routes(edit router: http.Router<access.Bearer>) {
   router.change("POST /contests/:id/entries", add_entry)
@@ -51,6 +52,7 @@ data Progress is Json { entry: format.Flat<Entry>, to_run: List<ToRun> }
 fn show_entry(_: Member, edit tx: Tx, id: Int, version_id: Int) -> Progress {
   contest = contests.load(edit tx, id)
   entry = load(edit tx, contest, version_id)
+  planner.follow_indexes(edit tx)
   to_run = tx.all<ToRun>("""
     select * from {left_at_setups(contest, version_id)} setups where remaining > 0 order by position
     """)
@@ -60,11 +62,13 @@ fn show_entry(_: Member, edit tx: Tx, id: Int, version_id: Int) -> Progress {
 
 // Oldest version first.
 pub fn load_all(edit tx: Tx, contest: Contest) -> List<Entry> {
+  planner.follow_indexes(edit tx)
   tx.all<Entry>("select * from {entries_of(contest)} entries order by version_id")
 }
 
 // Fails with 404 if the version isn't entered.
 fn load(edit tx: Tx, contest: Contest, version_id: Int) -> Entry {
+  planner.follow_indexes(edit tx)
   error.found(
     tx.one<Entry>("select * from {entries_of(contest)} entries where version_id = {version_id}")
   )
@@ -85,14 +89,17 @@ fn entries_of(contest: Contest) -> sql.Rows<Entry> {
 
 data LeftAtSetup is Row { position: Int, to_run: ToRun }
 
-// Every setup of the contest's suite, with what's left of the version's quota there.
+// Every setup of the contest's suite, with what's left of the version's quota there. The order
+// is for `planner.follow_indexes`.
 fn left_at_setups(contest: Contest, version_id: Int) -> sql.Rows<LeftAtSetup> {
   """
     select position, family, robot, object, pose, quota - (
-        select count(*) from {access.valid_attempts(contest.id.value)} valid
-        where valid.version_id = {version_id}
-          and (valid.robot, valid.object, valid.pose)
-            = (suite_setup.robot, suite_setup.object, suite_setup.pose)) as remaining
+        select count(*) from (
+          select attempt from {access.valid_attempts(contest.id.value)} valid
+          where valid.version_id = {version_id}
+            and (valid.robot, valid.object, valid.pose)
+              = (suite_setup.robot, suite_setup.object, suite_setup.pose)
+          order by attempt) made) as remaining
     from {access.suite_setups()} join {access.suites()} on suite.id = suite_id
     where suite_id = {contest.suite_id}
     """

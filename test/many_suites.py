@@ -1,6 +1,6 @@
 #!/usr/bin/env python3
 """A rival's list of versions comes about as quickly as the owner's, whatever the suites list."""
-from service import ADMIN, call, enroll, quickest, server, sql
+from service import ADMIN, analyze, call, enroll, quickest, server, sql, stop_analyzing
 
 PATH = "/methods/1/versions"
 
@@ -23,7 +23,7 @@ def expect_quick(lab):
     """It has to be, both before and after the database learns what was added."""
     for is_analyzed in [False, True]:
         if is_analyzed:
-            sql("analyze suite, suite_setup, trial")
+            analyze()
         assert [(item["trials"], item["successes"]) for item in call(bo, PATH)["items"]] == [(5, 5)] * 100
         limit = 3 * quickest(ann, PATH) + 0.5
         took = quickest(bo, PATH, limit)
@@ -32,7 +32,7 @@ def expect_quick(lab):
 
 
 with server():
-    sql("alter table suite set (autovacuum_enabled = off); alter table suite_setup set (autovacuum_enabled = off)")
+    stop_analyzing()
     ann, bo = enroll("ann"), enroll("bo")
     call(ann, "/methods", {"name": "pinch"})
     for version in range(1, 101):
