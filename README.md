@@ -110,7 +110,7 @@ In a list of versions, `trials` is the number of a version's valid trials, and `
 
 A missing trial is a setup where a version's quota isn't full, and `remaining` is how many attempts are left there. It's judged as if all of those were run, and no others, so ask again after running some. The list is sorted by how many verdicts each `completes`, then by how many pairs it `advances` one step toward a verdict, then by how many opponents have attempted the setup (`shares`), and then by the fewest `remaining`. A step is one version filling one setup. One whose three counts are all 0 is left out.
 
-A new name, robot, object or pose gets 400 if it has an invisible character, which is one that Unicode calls default-ignorable, such as a zero-width space or a byte order mark. That refuses some emoji too, such as those with a joiner or a variation selector. Inside a robot, an object or a pose, the only whitespace allowed is a single plain space at a time, so two spaces or a no-break space get 400 too. Whitespace at either end is dropped. Neither check catches look-alike letters or misspellings, and a trial at a misspelled setup is accepted and counts in no results. Names that are already stored still show and count, and a setup that a suite lists still takes trials.
+A new name, robot, object or pose gets 400 if it has an invisible character, which is one that Unicode calls default-ignorable, such as a zero-width space or a byte order mark. That refuses some emoji too, such as those with a joiner or a variation selector. Inside a robot, an object or a pose, the only whitespace allowed is a single plain space at a time, so two spaces or a no-break space get 400 too. Spaces at either end are dropped. Neither check catches look-alike letters or misspellings, and a trial at a misspelled setup is accepted and counts in no results. Names that are already stored still show and count, and a setup that a suite lists still takes trials.
 
 A name has up to 100 characters. An account has up to 100 methods and 100 versions. A suite has up to 50 families and 2,000 setups, and a quota of up to 100. Reports are worked out on each request, within 2 minutes and 1 GiB. With 300 versions and 2.7 million trials in the largest suite, each took 10 to 15 seconds on four cores, apart from the quick comparison of one pair. With 300 entries and 3 million more trials in a contest, its reports took up to 16 seconds. Showing or closing it took 2 to 3, of the 30 that those are allowed. A list of versions is counted on each request too, within 2 minutes. For 100 versions with 400,000 trials in all, it took 0.1 seconds, or 1 for another student. With 20 million it took 3, or about 26 for another student. Setups that the versions never tried add nothing to that. Nobody has to analyze the tables by hand to get these times.
 
@@ -181,4 +181,4 @@ Only tested:
 - That a database from before there were contests keeps its results, and its trials are in the track records.
 - That the reports do come back, for the largest suite, for a contest on it, and for a version with more reruns than the server has memory for. So does a full page of versions that have each tried all of that suite.
 - That a rival's list of versions is about as quick as the owner's, for a few trials in a lab with 250 suites.
-- That reports, a contest's pages and lists of versions are about as quick before the database has analyzed their trials as after. That's timed on one version of Postgres, whichever is installed.
+- That reports, a contest's pages and lists of versions are about as quick before the database has analyzed their trials as after. That depends on how Postgres plans a statement, and was timed on version 15.
