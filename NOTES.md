@@ -1,30 +1,21 @@
 # Notes
 
-## Open questions about the spec
-
-None.
-
 ## Rules that must always hold
 
 1. Only my first valid attempts at a setup count, up to the suite's quota. No later attempt replaces one of them.
-2. Nobody can change or delete a trial, or log one for my method without my token. Only a supervisor can void one.
-3. What I do at a setup that my rival hasn't attempted makes no difference between us.
-4. Every task family weighs the same, however many setups or trials it has.
-5. A pair gets no verdict until both have filled the quota at the suite's minimum of setups, in every family. In a contest, that's at every setup.
-6. My wins against you are exactly your losses against me, unrun attempts included.
-7. I'm never ranked below a method that I beat.
-8. Another student can't learn how a trial of mine went while it counts in no suite and no closed contest, or why one was voided.
-9. Once my token is replaced, no change can begin with the old one, even if its request had already arrived.
-10. Where I have a verdict, running my remaining attempts at setups that I've begun never worsens it, however they go. So choosing where to repeat, or when to stop repeating, never earns a win that finishing wouldn't.
-11. In a suite with a quota of 1, every verdict, score, rank and missing trial is as it was before unrun attempts counted: a shared setup is complete, and is one round.
-12. While a contest is open, no other student can learn how my trials in it went, by any route.
-13. Once a contest is closed, its results never change, even through a request that arrives during the closing.
-14. Nothing that's logged or voided in a contest changes a suite's results or another contest's, and no ordinary trial changes a contest's.
-15. An account has one entry in a contest, which can't be withdrawn or swapped. It never has more than the quota of valid attempts at a setup.
-16. In a contest, an entry has a rank exactly when it's finished.
-17. A version's `trials` and `successes` count a trial once at most, and only for its own version. They never count a voided one. Whoever asks, they cover the same trials.
-18. Those two counts play no part in any verdict, score, rank or missing trial.
-19. A trial that's refused is logged nowhere, and uses up no attempt.
+2. Nobody can change or delete a trial, and only a supervisor can void one. One that's refused is logged nowhere, and uses up no attempt.
+3. Nobody can log a trial for my method without my token. Once that's replaced, no change can begin with the old one, even if its request had already arrived.
+4. What I do at a setup that my rival hasn't attempted makes no difference between us.
+5. Every task family weighs the same, however many setups or trials it has.
+6. A pair gets no verdict until both have filled the quota at the suite's minimum of setups, in every family. In a contest that's at every setup, and an entry has a rank exactly when it has done so.
+7. My wins against you are exactly your losses against me, unrun attempts included.
+8. I'm never ranked below a method that I beat.
+9. Where I have a verdict, running my remaining attempts at setups that I've begun never worsens it, however they go. So choosing where to repeat, or when to stop repeating, never earns a win that finishing wouldn't.
+10. By no route can another student learn how a trial of mine went while it counts in no suite and no closed contest, as when its contest is still open. Nor can they learn why one was voided.
+11. Once a contest is closed, its results never change, even through a request that arrives during the closing.
+12. Nothing that's logged or voided in a contest changes a suite's results or another contest's, and no ordinary trial changes a contest's.
+13. An account has one entry in a contest, which can't be withdrawn or swapped. It never has more than the quota of valid attempts at a setup.
+14. A version's `trials` and `successes` count a trial once at most, only for its own version, and never if it's voided. Whoever asks, they cover the same trials. They play no part in any verdict, score, rank or missing trial.
 
 ## Other rules
 
