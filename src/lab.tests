@@ -37,6 +37,19 @@ pub fn add_version(owner: TestClient, method: Str) -> Int {
   owner.post("/methods/{id}/versions", named("v1")).int_at("id")
 }
 
+pub fn trial_json(
+  version_id: Int,
+  object: Str,
+  success: Bool,
+  contest: Int? = none,
+  robot: Str = "panda",
+  pose: Str = "upright",
+) -> Text {
+  var setup = json.object().put("robot", robot).put("object", object).put("pose", pose)
+  if contest is some(id) { setup = setup.put("contest_id", id) }
+  setup.put("version_id", version_id).put("success", success).finish()
+}
+
 // Logs a trial on the robot "panda", with the object upright.
 pub fn log_trial(
   owner: TestClient,
@@ -45,9 +58,7 @@ pub fn log_trial(
   success: Bool,
   contest: Int? = none,
 ) -> Reply {
-  var setup = json.object().put("robot", "panda").put("object", object).put("pose", "upright")
-  if contest is some(id) { setup = setup.put("contest_id", id) }
-  owner.post("/trials", setup.put("version_id", version_id).put("success", success).finish())
+  owner.post("/trials", trial_json(version_id, object, success, contest))
 }
 
 // Logs trials that are written as "mug:FS towel:S".
@@ -68,12 +79,17 @@ data SetupBody is Json { robot: Text = "panda", object: Text, pose: Text = "upri
 data FamilyBody is Json { name: Text, setups: List<SetupBody> }
 
 // Each family is its name and its objects, which are set up as `log_trial` has them.
-pub fn suite_json(quota: Int, min_shared: Int, families: [(Text, List<Text>)]) -> Text {
-  bodies = families.map(((name, objects)) => {
-    FamilyBody { name, setups: objects.map(object => SetupBody { object }) }
+pub fn suite_json(
+  quota: Int,
+  min_shared: Int,
+  families: [(Text, List<Text>)],
+  name: Str = "Spring",
+) -> Text {
+  bodies = families.map(((family, objects)) => {
+    FamilyBody { name: family, setups: objects.map(object => SetupBody { object }) }
   })
 
-  suite = json.object().put("name", "Spring").put("quota", quota)
+  suite = json.object().put("name", name).put("quota", quota)
   suite.put("min_shared_per_family", min_shared).put("families", bodies).finish()
 }
 

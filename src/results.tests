@@ -116,6 +116,21 @@ test "the ranking puts the best first, and those with no verdict last" {
   })
 }
 
+// README.md warns of this.
+test "a version that has only tied can rank last, even if it tied the winner" {
+  with_server(() => {
+    add_one_family(1, 1, ["a", "b", "c"])
+    ann = enter("ann", "a:S")
+    _ = enter("bo", "a:S b:S")
+    _ = enter("cy", "b:F c:S")
+    _ = enter("di", "b:F c:F")
+    expect ranks(1) == [(2, 1), (3, 2), (1, 3), (4, 3)]
+
+    ranked = ann.get("/suites/1/ranking")
+    expect ["tied", "lost", "undecided"].map(name => ranked.int_at("ranking.2.{name}")) == [1, 0, 2]
+  })
+}
+
 test "running the first missing trial gives the verdicts that it promised" {
   with_server(() => {
     add_suite()
