@@ -1,4 +1,6 @@
 // The names that people type.
+import format
+import json { Json }
 import unicode
 
 const max_chars = 100
@@ -10,25 +12,44 @@ pub type Name = Text
   where is_visible(it), "has an invisible character",
     is_name(it), "must be 1 to 100 characters, with no control characters"
 
-// A robot, an object or a pose. These are shown as their keys, which a client may send back.
-pub type SetupName = Text
-  where is_visible(it), "has an invisible character",
-    is_single_spaced(it), "has whitespace other than single plain spaces",
-    is_setup_name(it), "must be 1 to 100 characters, with no control characters"
-
-// The same in a trial, whose route refuses an invisible character or a stray space unless a suite
-// lists the setup. The first two tests only choose the message for a name that the last would
-// refuse anyway.
-pub type TrialSetupName = Text
-  where is_visible(it) or is_setup_name(it), "has an invisible character",
-    is_single_spaced(it) or is_setup_name(it), "has whitespace other than single plain spaces",
-    is_setup_name(it), "must be 1 to 100 characters, with no control characters"
-
-// What would make this robot, object or pose look like another, which has a different key.
-pub fn hidden_flaw(name: Str) -> Literal? {
+// The rule for a robot, an object or a pose. Returns the first fault that the name has.
+fn setup_fault(name: Str) -> Literal? {
   if not is_visible(name) { return "has an invisible character" }
   if not is_single_spaced(name) { return "has whitespace other than single plain spaces" }
+  if not fits_setup(name) {
+    return "must be 1 to 100 characters, with no control characters"
+  }
+
   none
+}
+
+// A robot, an object or a pose with no fault. It's read by hand because a `where` can't take its
+// message from a function.
+pub type SetupName { pub readonly key: Text }
+
+pub SetupName is Json {
+  fn put_to(self, edit out: json.Out, _: format.Levels) { out.put_text(@key) }
+
+  fn get_from<I: format.Reader of json.In>(edit input: I, _: format.Levels) -> SetupName? {
+    name = try input.text()
+    if setup_fault(name) is some(fault) { return input.read_or_unfit(none, fault) }
+    SetupName { key: key(name) }
+  }
+}
+
+// The same in a trial, where a name that fits is read along with its fault, if it has one.
+// `NewTrial.setup` in trials.stet decides whether that's excused.
+pub type TrialSetupName { pub readonly key: Text, pub readonly fault: Literal? }
+
+pub TrialSetupName is Json {
+  fn put_to(self, edit out: json.Out, _: format.Levels) { out.put_text(@key) }
+
+  fn get_from<I: format.Reader of json.In>(edit input: I, _: format.Levels) -> TrialSetupName? {
+    name = try input.text()
+    fault = setup_fault(name)
+    if fault is some(reason) and not fits_setup(name) { return input.read_or_unfit(none, reason) }
+    TrialSetupName { key: key(name), fault }
+  }
 }
 
 // A name with an invisible character would look like another, but have a different key.
@@ -42,7 +63,8 @@ fn is_single_spaced(text: Str) -> Bool {
   not inside.contains("  ") and not inside.chars.any(char => char.is_space() and char != ' ')
 }
 
-fn is_setup_name(text: Str) -> Bool { is_name(text) or is_key(text) }
+// A setup is shown as its keys, which a client may send back.
+fn fits_setup(text: Str) -> Bool { is_name(text) or is_key(text) }
 
 fn is_name(text: Str) -> Bool { text.char_count() <= max_chars and can_be_stored(text) }
 

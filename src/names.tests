@@ -190,7 +190,7 @@ test "no route saves a name with an invisible character, and each says where it 
   })
 }
 
-// A trial's names are checked as keys, and one that's shown as its key has to be accepted again.
+// A name is checked as it's sent, and one that's shown as its key has to be accepted again.
 test "a character is invisible exactly when Unicode says so, in a name and in its key" {
   set_time_limit(2m)
   for code in 0..=0x10ffff {
@@ -315,7 +315,7 @@ test "a stored setup with a stray space still shows, counts and takes trials" {
   })
 }
 
-// A suite's names are checked as they're sent, and a trial's as keys, so the two have to agree.
+// A name is checked as it's sent, and stored as its key, so the two have to agree.
 test "a character is stray whitespace exactly when Unicode says so, in a name and in its key" {
   set_time_limit(2m)
   strays = "{blanks[1..]}{breaks}".char_list()

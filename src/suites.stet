@@ -53,7 +53,7 @@ data NewSuite is Json {
 }
 
 fn NewSetup.keyed(self) -> Setup {
-  Setup { robot: names.key(@robot), object: names.key(@object), pose: names.key(@pose) }
+  Setup { robot: @robot.key, object: @object.key, pose: @pose.key }
 }
 
 fn NewFamily.keyed(self) -> Family {
@@ -118,4 +118,13 @@ pub fn load(edit tx: Tx, id: Int) -> Suite {
     min_shared_per_family: summary.min_shared_per_family,
     families: layout.families_of(listings),
   }
+}
+
+pub fn any_lists(edit tx: Tx, setup: Setup) -> Bool {
+  listing = tx.one<Int>("""
+    select suite_id from {access.suite_setups()}
+    where robot = {setup.robot} and object = {setup.object} and pose = {setup.pose} limit 1
+    """)
+
+  listing is not none
 }

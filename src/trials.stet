@@ -18,6 +18,7 @@ import ./contests
 import ./entries
 import ./layout { Setup }
 import ./names { TrialSetupName }
+import ./suites
 
 pub fn add_routes(edit router: http.Router<access.Bearer>) {
   router.change("POST /trials", log_trial)
@@ -48,6 +49,23 @@ data NewTrial is Json {
   contest_id: Int? = none,
 }
 
+// Fails with 400 if a name has a fault, with one exception. A suite that's older than the rule in
+// names.stet may list such a setup, which then has to go on taking trials.
+fn NewTrial.setup(self, edit tx: Tx) -> Setup {
+  setup = Setup { robot: @robot.key, object: @object.key, pose: @pose.key }
+  for (field, fault) in [
+    ("robot", @robot.fault),
+    ("object", @object.fault),
+    ("pose", @pose.fault),
+  ] {
+    if fault is some(reason) and not suites.any_lists(edit tx, setup) {
+      fail error.with_field(error.bad_request("{reason}"), field)
+    }
+  }
+
+  setup
+}
+
 data Trial is Json, Row {
   id: Id<Trials>,
   version_id: Int,
@@ -64,8 +82,7 @@ data Trial is Json, Row {
 // a trial may commit after one with a higher id, and would then push that one out of the quota.
 fn log_trial(member: Member, edit tx: Tx, request: http.Request, new: NewTrial) -> Created<Trial> {
   check_params(request, [])
-  (robot, object, pose) = (names.key(new.robot), names.key(new.object), names.key(new.pose))
-  check_flawless_or_listed(edit tx, robot, object, pose)
+  setup = new.setup(edit tx)
 
   owner_id =
     error.found(tx.one<Int>("select owner_id from {access.versions()} where id = {new.version_id}"))
@@ -74,9 +91,10 @@ fn log_trial(member: Member, edit tx: Tx, request: http.Request, new: NewTrial) 
   }
 
   if new.contest_id is some(contest_id) {
-    entries.check_room(edit tx, contest_id, new.version_id, Setup { robot, object, pose })
+    entries.check_room(edit tx, contest_id, new.version_id, setup)
   }
 
+  Setup { robot, object, pose } = setup
   own = access.own_trials(member)
   attempt = row.required(tx.one<Int>("""
     select coalesce(max(attempt), 0) + 1 from {own.where(access.in_contest(new.contest_id))}
@@ -91,20 +109,6 @@ fn log_trial(member: Member, edit tx: Tx, request: http.Request, new: NewTrial) 
       {new.version_id}, {owner_id}, {new.contest_id}, {robot}, {object}, {pose}, {attempt}, {new.success})
     on conflict do nothing returning *
     """)))
-}
-
-// A setup may have an invisible character or a stray space only if a suite lists it, as an old one
-// can.
-fn check_flawless_or_listed(edit tx: Tx, robot: Str, object: Str, pose: Str) {
-  for (field, name) in [("robot", robot), ("object", object), ("pose", pose)] {
-    flaw = names.hidden_flaw(name) else continue
-    listing = tx.one<Int>("""
-      select suite_id from {access.suite_setups()}
-      where robot = {robot} and object = {object} and pose = {pose} limit 1
-      """)
-
-    _ = error.check_field(field, listing, flaw)
-  }
 }
 
 // A trial, and its voiding if it has one.
