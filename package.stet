@@ -8,6 +8,7 @@ limits src/main.stet
   // One file says which rows a statement can reach. Plain SQL can reach any (stet doc POSTGRES).
   only src/access may use server/tables
   only src/entrants may use src/access.trials_to_score
+  only src/track_records may use src/access.ordinary_trials, src/access.closed_contest_trials
   nobody may use db.unchecked
 
   // A token can be replaced after sign-in, so each route takes a caller from src/access, which is

@@ -135,16 +135,23 @@ pub fn own_trials(member: Member) -> sql.Writable<Trials, sql.Everyone> {
   Trials.rows().restrict_to("owner_id = {member.id}")
 }
 
+pub fn all_trials(_: Supervisor) -> sql.Rows<Trials> { Trials.rows().read_only() }
+
 // A student lists only their own trials, and a supervisor everyone's. That doesn't hide the
 // outcomes that count, which a rival can work out from the reports (README.md, "What's private").
 pub fn visible_trials(member: Member) -> sql.Rows<Trials> {
-  if member.role == :supervisor { return Trials.rows().read_only() }
+  if member.is_supervisor() { return Trials.rows().read_only() }
   own_trials(member).read_only()
 }
 
 // Picks out one contest's trials, or the ordinary ones if there's no contest.
 pub fn in_contest(contest_id: Int?) -> sql.Where<Trials> {
   if contest_id is some(id) { "contest_id = {id}" } else { "contest_id is null" }
+}
+
+// A trial is valid unless it's been voided.
+pub fn only_valid(trials: sql.Rows<Trials>) -> sql.Rows<Trials> {
+  trials.where("not exists (select 1 from {voidings()} where voiding.trial_id = trial.id)")
 }
 
 // Everyone's, with no caller, but never both a contest's and any others. package.stet lets only
@@ -163,61 +170,18 @@ pub data ValidAttempt is Row {
 
 // Where a contest's valid attempts were made, but not how they went. Anyone may know that.
 pub fn valid_attempts(contest_id: Int) -> sql.Rows<ValidAttempt> {
-  """
-    select version_id, robot, object, pose, attempt from {trials_to_score(contest_id)}
-    where not exists (select 1 from {voidings()} where voiding.trial_id = trial.id)
-    """
+  valid = only_valid(trials_to_score(contest_id))
+  "select version_id, robot, object, pose, attempt from {valid}"
 }
 
-pub data Outcome is Row { version_id: Int, success: Bool }
+// Everyone's trials that may be public, in two parts. package.stet lets only track_records.stet
+// call these, which picks out the ones that count. Neither has a trial of an open contest.
+pub fn ordinary_trials() -> sql.Rows<Trials> { trials_to_score(none) }
 
-// The valid trials of these versions of this owner's. Another student is told only of the public
-// ones, or they'd learn how a trial went by asking before and after it.
-pub fn shown_outcomes(member: Member, owner_id: Int, version_ids: [Int]) -> sql.Rows<Outcome> {
-  if member.id != owner_id and not member.is_supervisor() { return public_outcomes(version_ids) }
-  """
-    select version_id, success from {only_valid(visible_trials(member))}
-    where version_id = any({version_ids})
-    """
-}
-
-fn only_valid(trials: sql.Rows<Trials>) -> sql.Rows<Trials> {
-  trials.where("not exists (select 1 from {voidings()} where voiding.trial_id = trial.id)")
-}
-
-// The valid trials that count in a suite or a closed contest. In a contest, all of them do.
-fn public_outcomes(version_ids: [Int]) -> sql.Rows<Outcome> {
-  valid = only_valid(Trials.rows().read_only())
-  """
-    select version_id, success
-    from {tried_setups(version_ids)} tried
-      cross join unnest(tried.version_ids) trier (id)
-      cross join lateral (
-        select version_id, success from {valid.where(in_contest(none))}
-        where version_id = trier.id
-          and (robot, object, pose) = (tried.robot, tried.object, tried.pose)
-        order by attempt limit tried.quota) earliest
-    union all
-    select version_id, success from {valid}
-    where version_id = any({version_ids})
-      and contest_id = any(array(select id from {contests()} where status = 'closed'))
-    """
-}
-
-data TriedSetup is Row { robot: Text, object: Text, pose: Text, version_ids: List<Int>, quota: Int }
-
-// Each setup where some of these versions have an ordinary trial, and so an attempt 1. Its quota is
-// the largest of any suite that lists it, or else 0.
-fn tried_setups(version_ids: [Int]) -> sql.Rows<TriedSetup> {
-  """
-    select robot, object, pose, array_agg(version_id) as version_ids, (
-        select coalesce(max((select quota from {suites()} where suite.id = suite_setup.suite_id)), 0)
-        from {suite_setups()}
-        where (robot, object, pose) = (trial.robot, trial.object, trial.pose)) as quota
-    from {Trials.rows().where(in_contest(none))}
-    where version_id = any({version_ids}) and attempt = 1
-    group by robot, object, pose
-    """
+pub fn closed_contest_trials() -> sql.Rows<Trials> {
+  Trials.rows()
+    .where("contest_id = any(array(select id from {contests()} where status = 'closed'))")
+    .read_only()
 }
 
 pub type Voidings {}
@@ -228,8 +192,6 @@ pub fn voidings() -> sql.Rows<Voidings> { Voidings.rows().read_only() }
 pub fn own_voidings(supervisor: Supervisor) -> sql.Writable<Voidings, sql.Everyone> {
   Voidings.rows().restrict_to("voided_by = {supervisor.id}")
 }
-
-pub fn all_trials(_: Supervisor) -> sql.Rows<Trials> { Trials.rows().read_only() }
 
 // Everyone sees the suites, and only a supervisor defines one.
 pub type Suites {}

@@ -44,13 +44,13 @@ fn named_versions() -> sql.Rows<Version> {
 // No index serves `is not distinct from`. With `=`, Postgres may take a new suite for an empty one,
 // and read all of its setups again for each trial.
 fn tried(suite: Suite) -> sql.Rows<Version> {
+  valid = access.only_valid(access.trials_to_score(none))
   """
     select * from {named_versions()} named
     where version_id in (
       select trial.version_id
-      from {access.trials_to_score(none)} join {access.suite_setups()} using (robot, object, pose)
-      where suite_id is not distinct from {suite.id}
-        and not exists (select 1 from {access.voidings()} where voiding.trial_id = trial.id))
+      from {valid} join {access.suite_setups()} using (robot, object, pose)
+      where suite_id is not distinct from {suite.id})
     """
 }
 

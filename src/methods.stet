@@ -12,7 +12,7 @@ import server/row_ids { Id }
 import server/verbs { Verbs }
 import ./access { Member, Methods, Versions }
 import ./names { Name }
-import ./planner
+import ./track_records { TrackRecord }
 
 pub fn add_routes(edit router: http.Router<access.Bearer>) {
   router.change("POST /methods", add_method)
@@ -70,23 +70,13 @@ fn add_version(member: Member, edit tx: Tx, id: Int, new: Named) -> Created<Vers
   )
 }
 
-data TrackRecord is Json, Row { trials: Int = 0, successes: Int = 0 }
-data Counted is Row { version_id: Int, record: TrackRecord }
 data Listed is Json { version: format.Flat<Version>, record: format.Flat<TrackRecord> }
 
-// The trials are counted on each request, so there's no stored total that could fall behind.
 fn list_versions(member: Member, edit tx: Tx, id: Int, paging: owned.Wanted<100>) -> Page<Listed> {
   method = error.found(tx.find<Method>(access.methods(), id))
   page = tx.page<Version>(access.versions().where("method_id = {id}"), "id", paging.page())
-  shown =
-    access.shown_outcomes(member, method.owner_id, page.items.map(version => version.id.value))
-  planner.follow_indexes(edit tx)
-  counted = tx.all<Counted>("""
-    select version_id, count(*) as trials, count(*) filter (where success) as successes
-    from {shown} shown group by version_id
-    """)
-
-  records = Map.of(counted, each => (each.version_id, each.record))
+  ids = page.items.map(version => version.id.value)
+  records = track_records.load(edit tx, member, method.owner_id, ids)
   items = page.items.map(version => {
     record = records.get(version.id.value) else TrackRecord {}
     Listed { version: format.Flat(version), record: format.Flat(record) }
