@@ -165,7 +165,7 @@ pub data ValidAttempt is Row {
   robot: Text,
   object: Text,
   pose: Text,
-  attempt: Int,
+  attempt: Int,  // Planner: entries.stet orders by this to choose an index (rule 1).
 }
 
 // Where a contest's valid attempts were made, but not how they went. Anyone may know that.

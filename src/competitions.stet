@@ -3,6 +3,7 @@ import error
 import server/db { Tx }
 import ./access { Member }
 import ./contests
+import ./planner
 import ./suites { Suite }
 
 // Only this module makes one, and entrants.stet needs one to read outcomes. So no route can report
@@ -13,7 +14,7 @@ pub type Competition { pub readonly suite: Suite, pub readonly contest_id: Int? 
 pub fn of_suite(edit tx: Tx, id: Int) -> Competition {
   claim if succeeds { result.contest_id is none }
 
-  Competition { suite: suites.load(edit tx, id), contest_id: none }
+  begin_report(edit tx, id, none)
 }
 
 // Fails with 404 if there's no such contest, and with 403 if it's sealed from this member.
@@ -29,5 +30,14 @@ pub fn of_contest(edit tx: Tx, member: Member, id: Int) -> Competition {
     fail error.forbidden("a contest's results are sealed until it's closed", code: "sealed")
   }
 
-  Competition { suite: suites.load(edit tx, contest.suite_id), contest_id: id }
+  begin_report(edit tx, contest.suite_id, id)
+}
+
+// Every report passes through here, so this readies the transaction for entrants.stet.
+fn begin_report(edit tx: Tx, suite_id: Int, contest_id: Int?) -> Competition {
+  claim if succeeds { result.contest_id == contest_id }
+
+  suite = suites.load(edit tx, suite_id)
+  planner.follow_indexes(edit tx)
+  Competition { suite, contest_id }
 }

@@ -1,5 +1,7 @@
 // Reads what versions have done in a suite or a contest. Results are worked out from this for each
 // request, so there's no stored score that could fall behind a new trial or a voiding.
+//
+// Pass these functions the transaction that loaded the competition, which follows the indexes.
 import error
 import json { Json }
 import sql { Row }
@@ -8,7 +10,6 @@ import server/row
 import ./access { Trials }
 import ./comparison { Sheet }
 import ./competitions { Competition }
-import ./planner
 import ./scoresheet { Trial }
 import ./suites { Suite }
 
@@ -18,8 +19,9 @@ pub data Entrant { version: Version, sheet: Sheet }
 // A contest's entries, or every version with a valid attempt at one of a suite's setups. They're
 // oldest first.
 pub fn load_all(edit tx: Tx, competition: Competition) -> List<Entrant> {
-  planner.follow_indexes(edit tx)
   rows = if competition.contest_id is some(id) { entered(id) } else { tried(competition.suite) }
+
+  // Planner: an `order by` would leave only the plans that take the versions one by one (rule 2).
   versions = tx.all<Version>("select * from {rows} named").sorted_by(version => version.version_id)
   versions.map(version => with_sheet(edit tx, competition, version))
 }
@@ -27,7 +29,6 @@ pub fn load_all(edit tx: Tx, competition: Competition) -> List<Entrant> {
 // Fails with 404 if there's no such version, or if a contest has no entry for it. It needn't have
 // tried a suite.
 pub fn load(edit tx: Tx, competition: Competition, version_id: Int) -> Entrant {
-  planner.follow_indexes(edit tx)
   rows = if competition.contest_id is some(id) { entered(id) } else { named_versions() }
   version =
     error.found(tx.one<Version>("select * from {rows} named where version_id = {version_id}"))
@@ -41,8 +42,8 @@ fn named_versions() -> sql.Rows<Version> {
     """
 }
 
-// No index serves `is not distinct from`. With `=`, Postgres may take a new suite for an empty one,
-// and read all of its setups again for each trial.
+// Planner: no index serves `is not distinct from` (rule 3). With `=`, Postgres may take a new suite
+// for an empty one, and read all of its setups again for each trial.
 fn tried(suite: Suite) -> sql.Rows<Version> {
   valid = access.only_valid(access.trials_to_score(none))
   """
@@ -80,7 +81,7 @@ fn with_sheet(edit tx: Tx, competition: Competition, version: Version) -> Entran
 fn load_trials(edit tx: Tx, competition: Competition, version_id: Int) -> List<Trial> {
   trials = access.trials_to_score(competition.contest_id)
 
-  // As a subquery this would hide the limit from the planner, which would then plan for them all.
+  // Planner: as a subquery this would hide the limit, and Postgres would plan for every attempt.
   enough = competition.suite.quota + most_voided_at_a_setup(edit tx, trials, version_id)
   tx.all<Trial>("""
     select version_id, position, attempt, success, voiding.trial_id is not null as is_void

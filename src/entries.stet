@@ -52,7 +52,9 @@ data Progress is Json { entry: format.Flat<Entry>, to_run: List<ToRun> }
 fn show_entry(_: Member, edit tx: Tx, id: Int, version_id: Int) -> Progress {
   contest = contests.load(edit tx, id)
   entry = load(edit tx, contest, version_id)
-  planner.follow_indexes(edit tx)
+
+  // Planner: `load` has made this transaction follow the indexes, and suite_setup's key has this
+  // order (rule 2).
   to_run = tx.all<ToRun>("""
     select * from {left_at_setups(contest, version_id)} setups where remaining > 0 order by position
     """)
@@ -62,21 +64,23 @@ fn show_entry(_: Member, edit tx: Tx, id: Int, version_id: Int) -> Progress {
 
 // Oldest version first.
 pub fn load_all(edit tx: Tx, contest: Contest) -> List<Entry> {
-  planner.follow_indexes(edit tx)
-  tx.all<Entry>("select * from {entries_of(contest)} entries order by version_id")
+  entries = begin_reading(edit tx, contest)
+
+  // Planner: entry's key has this order (rule 2).
+  tx.all<Entry>("select * from {entries} entries order by version_id")
 }
 
 // Fails with 404 if the version isn't entered.
 fn load(edit tx: Tx, contest: Contest, version_id: Int) -> Entry {
-  planner.follow_indexes(edit tx)
-  error.found(
-    tx.one<Entry>("select * from {entries_of(contest)} entries where version_id = {version_id}")
-  )
+  entries = begin_reading(edit tx, contest)
+  error.found(tx.one<Entry>("select * from {entries} entries where version_id = {version_id}"))
 }
 
-// `check_room` lets in no attempt that's past the quota or outside the suite, so each valid one
-// takes one off the total.
-fn entries_of(contest: Contest) -> sql.Rows<Entry> {
+// Readies the transaction to count the contest's trials, and returns its entries. `check_room` lets
+// in no attempt that's past the quota or outside the suite, so each valid one takes one off the
+// total.
+fn begin_reading(edit tx: Tx, contest: Contest) -> sql.Rows<Entry> {
+  planner.follow_indexes(edit tx)
   """
     select entered.*,
       quota * (select count(*) from {access.suite_setups()} where suite_id = {contest.suite_id})
@@ -89,8 +93,10 @@ fn entries_of(contest: Contest) -> sql.Rows<Entry> {
 
 data LeftAtSetup is Row { position: Int, to_run: ToRun }
 
-// Every setup of the contest's suite, with what's left of the version's quota there. The order
-// is for `planner.follow_indexes`.
+// Every setup of the contest's suite, with what's left of the version's quota there.
+//
+// Planner: the count doesn't need `order by attempt`, but without it a new contest's page takes
+// seconds in place of milliseconds (rule 1).
 fn left_at_setups(contest: Contest, version_id: Int) -> sql.Rows<LeftAtSetup> {
   """
     select position, family, robot, object, pose, quota - (
@@ -115,6 +121,8 @@ pub fn check_room(edit tx: Tx, contest_id: Int, version_id: Int, setup: Setup) {
     """)
     else fail error.conflict("that version isn't entered in the contest", code: "not_entered")
 
+  // Planner: this asks about one setup, so even a bad plan makes one pass over the trials and not
+  // 2,000. `follow_indexes` would add a statement to each trial, and outlast this lookup.
   remaining = tx.one<Int>("""
     select remaining from {left_at_setups(contest, version_id)} setups
     where robot = {setup.robot} and object = {setup.object} and pose = {setup.pose}
