@@ -2,16 +2,15 @@
 """Clients fill a contest's quota, and then race its closing, through two copies of the server."""
 from concurrent.futures import ThreadPoolExecutor
 
-from service import ADMIN, PORT, add_version, call, enroll, server
+from service import ADMIN, PORT, add_suite, add_version, call, enroll, server, setup
 
-SETUPS = [{"robot": "panda", "object": f"object {n}", "pose": "upright"} for n in range(30)]
+SETUPS = [setup(f"object {n}") for n in range(30)]
 QUOTA, CONTESTS = 2, 15
 
 with server(PORT), server(PORT + 1), ThreadPoolExecutor(20) as clients:
     tokens = [enroll("ann"), enroll("bo")]
     ann, bo = [add_version(token, f"method {at}") for at, token in enumerate(tokens)]
-    families = [{"name": "rigid", "setups": SETUPS}]
-    call(ADMIN, "/suites", {"name": "race", "quota": QUOTA, "min_shared_per_family": 1, "families": families})
+    add_suite("race", QUOTA, [SETUPS])
 
     for turn in range(CONTESTS):
         contest = call(ADMIN, "/contests", {"name": f"contest {turn}", "suite_id": 1})["id"]
@@ -19,8 +18,8 @@ with server(PORT), server(PORT + 1), ThreadPoolExecutor(20) as clients:
         for token, version in zip(tokens, [ann, bo]):
             call(token, f"{path}/entries", {"version_id": version})
 
-        def log(token, version, setup, n=0):
-            trial = dict(setup, version_id=version, contest_id=contest, success=version == ann)
+        def log(token, version, place, n=0):
+            trial = dict(place, version_id=version, contest_id=contest, success=version == ann)
             return call(token, "/trials", trial, port=PORT + n % 2, may_conflict=True)
 
         def void(trial, n):
@@ -37,10 +36,10 @@ with server(PORT), server(PORT + 1), ThreadPoolExecutor(20) as clients:
         assert sorted(reply["attempt"] for reply in replies if reply != "quota_full") == [1, 2]
 
         # Bo fails twice at each setup, so each of Ann's successes is a win, even if one is voided.
-        spares = [log(tokens[1], bo, setup) for setup in SETUPS for _ in range(QUOTA)][::QUOTA]
+        spares = [log(tokens[1], bo, place) for place in SETUPS for _ in range(QUOTA)][::QUOTA]
         trials, voidings = [], []
-        for n, setup in enumerate(SETUPS[1:]):
-            trials.append(clients.submit(log, tokens[0], ann, setup, n))
+        for n, place in enumerate(SETUPS[1:]):
+            trials.append(clients.submit(log, tokens[0], ann, place, n))
             voidings.append(clients.submit(void, spares[n + 1], n))
             if n == turn:
                 closing = clients.submit(close)

@@ -1,11 +1,10 @@
 #!/usr/bin/env python3
 """A lab with a long history holds its first contest, and nobody analyzes anything once it's open."""
-from service import ADMIN, add_version, analyze, call, enroll, quickest, server, sql, stop_analyzing
+from service import ADMIN, add_suite, add_version, analyze, call, enroll, expect_no_need_to_analyze, server, setup, sql, stop_analyzing
 
 with server():
     stop_analyzing()
-    families = [{"name": "rigid", "setups": [{"robot": "panda", "object": f"object {n}", "pose": "upright"} for n in range(2000)]}]
-    call(ADMIN, "/suites", {"name": "largest", "quota": 5, "min_shared_per_family": 1, "families": families})
+    add_suite("largest", 5, [[setup(f"object {n}") for n in range(2000)]])
     tokens = [enroll(f"student {n}") for n in range(7)]
     for n in range(40):
         add_version(tokens[n % 7], f"method {n}")
@@ -30,11 +29,5 @@ with server():
 
     reports = ["ranking", "win-table", "comparisons/41/47", "entries/41"]
     paths = [f"/contests/1/{report}" for report in reports] + ["/methods/1/versions"]
-    stale = {path: quickest(tokens[1], path) for path in paths}
     assert [row["version_id"] for row in call(ADMIN, paths[0])["ranking"]] == list(range(47, 40, -1))
-
-    analyze()
-    for path, took in stale.items():
-        fresh = quickest(tokens[1], path)
-        print(f"{path}: {took:.2f} s, and {fresh:.2f} once analyzed", flush=True)
-        assert took < 3 * fresh + 0.5, path
+    expect_no_need_to_analyze("the first contest", [(tokens[1], path) for path in paths])

@@ -5,10 +5,9 @@ VERSIONS and ATTEMPTS set how many versions enter, and how often each tries a se
 """
 import math
 import os
-import subprocess
 import time
 
-from service import ADMIN, add_version, call, enroll, server
+from service import ADMIN, add_version, call, enroll, largest_families, server, setup, sql, suite_body
 
 VERSIONS = int(os.environ.get("VERSIONS", 20))
 ATTEMPTS = int(os.environ.get("ATTEMPTS", 2))
@@ -21,39 +20,34 @@ def timed(path, body=None, token=ADMIN):
     return reply
 
 
-def setup(family, n):
-    return {"robot": "🤖" * 100, "object": f"{family}.{n}".ljust(100, "🍎"), "pose": "🙃" * 100}
-
-
-def short_setup(family, n):
-    return {"robot": "panda", "object": f"{family}.{n}", "pose": "upright"}
+def long_setup(obj):
+    return setup(obj.ljust(100, "🍎"), robot="🤖" * 100, pose="🙃" * 100)
 
 
 def suite(name, make_setup, quota=100):
-    families = [{"name": f"family {f}", "setups": [make_setup(f, n) for n in range(40)]} for f in range(50)]
-    return {"name": name, "quota": quota, "min_shared_per_family": 20, "families": families}
+    return suite_body(name, quota, largest_families(make_setup), minimum=20)
 
 
-with server() as process:
-    timed("/suites", suite("short names", short_setup))
-    longest = suite("long names", setup)
+with server():
+    timed("/suites", suite("short names", setup))
+    longest = suite("long names", long_setup)
     timed("/suites", longest)
-    timed("/suites", suite("full quotas", short_setup, quota=ATTEMPTS))
+    timed("/suites", suite("full quotas", setup, quota=ATTEMPTS))
     assert timed("/suites/2")["families"] == longest["families"]
 
     tokens = [enroll(f"student {n}") for n in range(VERSIONS)]
     for n, token in enumerate(tokens):
         add_version(token, f"method {n}")
-    call(tokens[0], "/trials", dict(setup(0, 0), version_id=1, success=True))
+    call(tokens[0], "/trials", dict(long_setup("0.0"), version_id=1, success=True))
     assert len(timed("/suites/2/ranking")["ranking"]) == 1
 
     # Every version skips a tenth of the setups, and one with a higher id succeeds more often.
-    subprocess.run(["psql", os.environ["DATABASE_URL"], "-q", "-v", "ON_ERROR_STOP=1", "-c", f"""
+    sql(f"""
         insert into trial (version_id, owner_id, robot, object, pose, attempt, success)
         select version.id, owner_id, robot, object, pose, attempt, position / 10 * {VERSIONS} < version.id * 200
         from version, suite_setup, generate_series(1, {ATTEMPTS}) attempt
         where suite_id = 1 and (position + version.id) % 10 <> 0;
-        analyze trial, version, suite_setup"""], check=True)
+        analyze trial, version, suite_setup""")
 
     ranking = timed("/suites/3/ranking")["ranking"]
 
@@ -85,24 +79,24 @@ with server() as process:
     # The longest list of setups to run.
     timed("/contests", {"name": "long names", "suite_id": 2})
     assert timed("/contests/1/entries", {"version_id": 1}, tokens[0])["remaining"] == 200_000
-    assert timed("/trials", dict(setup(0, 0), version_id=1, contest_id=1, success=True), tokens[0])["attempt"] == 1
+    assert timed("/trials", dict(long_setup("0.0"), version_id=1, contest_id=1, success=True), tokens[0])["attempt"] == 1
     assert [left["remaining"] for left in timed("/contests/1/entries/1")["to_run"]] == [99] + [100] * 1999
 
     # Every version enters, with the same skill as above, and all but one attempt is run.
     timed("/contests", {"name": "full quotas", "suite_id": 3})
     for n, token in enumerate(tokens):
         call(token, "/contests/2/entries", {"version_id": n + 1})
-    subprocess.run(["psql", os.environ["DATABASE_URL"], "-q", "-v", "ON_ERROR_STOP=1", "-c", f"""
+    sql(f"""
         insert into trial (contest_id, version_id, owner_id, robot, object, pose, attempt, success)
         select 2, version.id, owner_id, robot, object, pose, attempt, position / 10 * {VERSIONS} < version.id * 200
         from version, suite_setup, generate_series(1, {ATTEMPTS}) attempt
         where suite_id = 3 and (version.id, position, attempt) <> (1, 0, {ATTEMPTS});
-        analyze trial, entry"""], check=True)
+        analyze trial, entry""")
 
     assert [entry["remaining"] for entry in timed("/contests/2")["entries"]] == [1] + [0] * (VERSIONS - 1)
     assert len(timed("/contests/2/entries/1")["to_run"]) == 1
     assert timed("/contests/2/close", {}) == "unfinished"
-    timed("/trials", dict(short_setup(0, 0), version_id=1, contest_id=2, success=True), tokens[0])
+    timed("/trials", dict(setup("0.0"), version_id=1, contest_id=2, success=True), tokens[0])
     assert timed("/contests/2/close", {})["status"] == "closed"
 
     assert [(row["rank"], row["version_id"]) for row in timed("/contests/2/ranking")["ranking"]] == expected

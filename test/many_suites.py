@@ -1,15 +1,11 @@
 #!/usr/bin/env python3
 """A rival's list of versions comes about as quickly as the owner's, whatever the suites list."""
-from service import ADMIN, analyze, call, enroll, quickest, server, sql, stop_analyzing
+from service import add_suite, analyze, call, enroll, quickest, server, setup, sql, stop_analyzing
 
 PATH = "/methods/1/versions"
 
 
-def setup(suite, n):
-    return {"robot": f"robot {suite}", "object": f"object {n}", "pose": "upright"}
-
-
-def add_suites(first, last, robot, obj="'object ' || n"):
+def insert_suites(first, last, robot, obj="'object ' || n"):
     """Each has 2,000 setups. `robot` and `obj` are SQL, which may use the suite's `id` and the setup's `n`."""
     sql(f"""
         insert into suite (name, name_key, quota, min_shared_per_family)
@@ -38,16 +34,15 @@ with server():
     for version in range(1, 101):
         call(ann, "/methods/1/versions", {"name": f"v{version}"})
         for n in range(5):
-            call(ann, "/trials", dict(setup(1, 5 * version + n), version_id=version, success=True))
+            call(ann, "/trials", dict(setup(f"object {5 * version + n}", "robot 1"), version_id=version, success=True))
 
     for suite in range(1, 26):
-        families = [{"name": "rigid", "setups": [setup(suite, n) for n in range(2000)]}]
-        call(ADMIN, "/suites", {"name": f"suite {suite}", "quota": 5, "min_shared_per_family": 1, "families": families})
+        add_suite(f"suite {suite}", 5, [[setup(f"object {n}", f"robot {suite}") for n in range(2000)]])
     expect_quick("25 suites on other robots")
 
-    add_suites(26, 50, "'robot 1'")
+    insert_suites(26, 50, "'robot 1'")
     expect_quick("and 25 that list the first one's setups again")
-    add_suites(51, 60, "'robot 1'", "rpad(id || '.' || n, 100, 'x')")
+    insert_suites(51, 60, "'robot 1'", "rpad(id || '.' || n, 100, 'x')")
     expect_quick("and 10 with other objects, whose names are long")
-    add_suites(61, 250, "'robot ' || id")
+    insert_suites(61, 250, "'robot ' || id")
     expect_quick("250 suites")

@@ -2,16 +2,15 @@
 """Sixteen clients log trials at once through two copies of the server, all at one setup."""
 from concurrent.futures import ThreadPoolExecutor
 
-from service import ADMIN, PORT, add_version, call, enroll, server
+from service import ADMIN, PORT, add_suite, add_version, call, enroll, server, setup
 
-MUG = {"robot": "panda", "object": "mug", "pose": "upright"}
+MUG = setup("mug")
 EACH, QUOTA = 200, 20
 
 with server(PORT), server(PORT + 1):
     tokens = [enroll("ann"), enroll("bo")]
     versions = [add_version(token, f"method {at}") for at, token in enumerate(tokens)]
-    families = [{"name": "rigid", "setups": [MUG]}]
-    call(ADMIN, "/suites", {"name": "race", "quota": QUOTA, "min_shared_per_family": 1, "families": families})
+    add_suite("race", QUOTA, [[MUG]])
 
     def log(n):
         trial = dict(MUG, version_id=versions[n % 2], success=n % 3 == 0)

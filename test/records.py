@@ -4,31 +4,26 @@
 ATTEMPTS sets how often each tries a setup, and has to be at least 2.
 """
 import os
-import subprocess
 import time
 
-from service import ADMIN, call, enroll, server
+from service import ADMIN, add_suite, call, enroll, largest_families, server, sql
 
 ATTEMPTS = int(os.environ.get("ATTEMPTS", 2))
 
 with server():
-    families = [
-        {"name": f"family {f}", "setups": [{"robot": "panda", "object": f"{f}.{n}", "pose": "upright"} for n in range(40)]}
-        for f in range(50)
-    ]
-    call(ADMIN, "/suites", {"name": "largest", "quota": ATTEMPTS - 1, "min_shared_per_family": 1, "families": families})
+    add_suite("largest", ATTEMPTS - 1, largest_families())
     ann, bo = enroll("ann"), enroll("bo")
     call(ann, "/methods", {"name": "pinch"})
     for n in range(100):
         call(ann, "/methods/1/versions", {"name": f"v{n + 1}"})
 
     # Version n always succeeds at n setups. Its last attempt at each is past the quota.
-    subprocess.run(["psql", os.environ["DATABASE_URL"], "-q", "-v", "ON_ERROR_STOP=1", "-c", f"""
+    sql(f"""
         insert into trial (version_id, owner_id, robot, object, pose, attempt, success)
         select version.id, owner_id, robot, object, pose, attempt, position < version.id
         from version, suite_setup, generate_series(1, {ATTEMPTS}) attempt
         order by version.id, position, attempt;
-        analyze trial, suite_setup"""], check=True)
+        analyze trial, suite_setup""")
 
     for reader, token, shown in [("owner", ann, ATTEMPTS), ("supervisor", ADMIN, ATTEMPTS), ("rival", bo, ATTEMPTS - 1)]:
         began = time.monotonic()

@@ -1,11 +1,8 @@
 #!/usr/bin/env python3
 """One version's reruns, however far past the quota, change no report and break none."""
-import os
-import subprocess
+from service import ADMIN, add_suite, add_version, call, enroll, server, setup, sql
 
-from service import ADMIN, add_version, call, enroll, server
-
-MUG = {"robot": "panda", "object": "mug", "pose": "upright"}
+MUG = setup("mug")
 RERUNS = 2_000_000
 
 
@@ -15,8 +12,7 @@ def reports():
 
 # That's too little memory to hold the reruns.
 with server(STET_MEMORY="128M"):
-    families = [{"name": "rigid", "setups": [MUG]}]
-    call(ADMIN, "/suites", {"name": "reruns", "quota": 1, "min_shared_per_family": 1, "families": families})
+    add_suite("reruns", 1, [[MUG]])
     for name, success in [("ann", False), ("bo", True)]:
         token = enroll(name)
         call(token, "/trials", dict(MUG, version_id=add_version(token, name), success=success))
@@ -24,10 +20,10 @@ with server(STET_MEMORY="128M"):
     before = reports()
     assert before[-1]["verdict"] == "loss"
 
-    subprocess.run(["psql", os.environ["DATABASE_URL"], "-q", "-v", "ON_ERROR_STOP=1", "-c", f"""
+    sql(f"""
         insert into trial (version_id, owner_id, robot, object, pose, attempt, success)
         select 1, 2, 'panda', 'mug', 'upright', 1 + rerun, true from generate_series(1, {RERUNS}) rerun;
-        analyze trial"""], check=True)
+        analyze trial""")
 
     assert reports() == before
 

@@ -82,6 +82,18 @@ def analyze():
         end loop; end $$""")
 
 
+def expect_no_need_to_analyze(name, requests, ports=(PORT,), within=0):
+    """Each (token, path) has to get the same reply, about as quickly, before `analyze` as after it."""
+    def ask():
+        return [(path, call(token, path, port=port), quickest(token, path, within, port)) for token, path in requests for port in ports]
+
+    stale = ask()
+    analyze()
+    for (path, reply, took), (_, fresh_reply, fresh) in zip(stale, ask()):
+        print(f"{name}, {path}: {took:.2f} s, and {fresh:.2f} once analyzed", flush=True)
+        assert reply == fresh_reply and took < 3 * fresh + 0.5, f"{name}, {path}"
+
+
 def enroll(name):
     return call(ADMIN, "/accounts", {"name": name, "role": "student"})["token"]
 
@@ -89,3 +101,22 @@ def enroll(name):
 def add_version(token, name):
     method = call(token, "/methods", {"name": name})["id"]
     return call(token, f"/methods/{method}/versions", {"name": "v1"})["id"]
+
+
+def setup(obj, robot="panda", pose="upright"):
+    return {"robot": robot, "object": obj, "pose": pose}
+
+
+def suite_body(name, quota, families, minimum=1):
+    """Each of `families` is a list of setups."""
+    named = [{"name": f"family {at}", "setups": setups} for at, setups in enumerate(families)]
+    return {"name": name, "quota": quota, "min_shared_per_family": minimum, "families": named}
+
+
+def add_suite(name, quota, families):
+    return call(ADMIN, "/suites", suite_body(name, quota, families))["id"]
+
+
+def largest_families(make_setup=setup):
+    """The most families and setups that a suite may have. `make_setup` is given an object's name."""
+    return [[make_setup(f"{family}.{n}") for n in range(40)] for family in range(50)]

@@ -6,7 +6,7 @@ copy of the server has each statement planned for its values, and one has it pla
 """
 import os
 
-from service import ADMIN, PORT, add_version, analyze, call, enroll, quickest, server, sql, stop_analyzing
+from service import ADMIN, PORT, add_suite, add_version, analyze, call, enroll, expect_no_need_to_analyze, server, setup, sql, stop_analyzing
 
 URL = os.environ["DATABASE_URL"]
 PLANNED = {PORT: "force_custom_plan", PORT + 1: "force_generic_plan"}
@@ -16,10 +16,8 @@ def copy_at(port):
     return server(port, DATABASE_URL=f"{URL}{'&' if '?' in URL else '?'}options=-cplan_cache_mode%3D{PLANNED[port]}")
 
 
-def add_suite(robot):
-    setups = [{"robot": robot, "object": f"object {n}".ljust(50, "x"), "pose": "upright"} for n in range(2000)]
-    families = [{"name": "rigid", "setups": setups}]
-    return call(ADMIN, "/suites", {"name": robot, "quota": 4, "min_shared_per_family": 1, "families": families})["id"]
+def suite_on(robot):
+    return add_suite(robot, 4, [[setup(f"object {n}".ljust(50, "x"), robot) for n in range(2000)]])
 
 
 def add_season(name, suite, is_contest, voidings):
@@ -47,27 +45,18 @@ def add_season(name, suite, is_contest, voidings):
     return [(tokens[1], path) for path in reports] + [(token, f"/methods/{a}/versions") for token in tokens]
 
 
-def ask(requests):
-    return [(path, call(token, path, port=port), quickest(token, path, 0.5, port)) for token, path in requests for port in PLANNED]
-
-
 def expect_quick(name, suite, is_contest, voidings=0):
-    requests = add_season(name, suite, is_contest, voidings)
-    stale = ask(requests)
-    analyze()
-    for (path, reply, took), (_, fresh_reply, fresh) in zip(stale, ask(requests)):
-        print(f"{name}, {path}: {took:.2f} s, and {fresh:.2f} once analyzed", flush=True)
-        assert reply == fresh_reply and took < 3 * fresh + 0.5, f"{name}, {path}"
+    expect_no_need_to_analyze(name, add_season(name, suite, is_contest, voidings), ports=PLANNED, within=0.5)
 
 
 with copy_at(PORT), copy_at(PORT + 1):
     stop_analyzing()
     analyze()
-    panda = add_suite("panda")
+    panda = suite_on("panda")
     expect_quick("a contest before any other trial", panda, is_contest=True, voidings=1)
     expect_quick("a second contest", panda, is_contest=True, voidings=300)
-    ur5 = add_suite("ur5")
+    ur5 = suite_on("ur5")
     expect_quick("the first ordinary trials", ur5, is_contest=False)
     expect_quick("new versions", ur5, is_contest=False)
-    expect_quick("a new suite", add_suite("kuka"), is_contest=False, voidings=2000)
-    expect_quick("a contest on a new suite", add_suite("sawyer"), is_contest=True)
+    expect_quick("a new suite", suite_on("kuka"), is_contest=False, voidings=2000)
+    expect_quick("a contest on a new suite", suite_on("sawyer"), is_contest=True)
