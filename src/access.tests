@@ -30,7 +30,7 @@ fn set_up_student(name: Str) -> Customer {
   _ = log_trial(student, second, "mug", false)
   _ = log_trial(student, second, "bowl", false)
   _ = lab.void(admin(), log_trial(student, first, "toy of {name}", false).int_at("id"))
-  _ = admin().post("/suites", suite_json(1, 1, [("rigid", ["mug"])]).replace("Spring", name))
+  _ = admin().post("/suites", suite_json(1, 1, [("rigid", ["mug"])], name))
   _ = lab.open_contest(admin(), name)
   _ = lab.enter(student, first)
   _ = log_trial(student, first, "bowl", true, contest: 1)

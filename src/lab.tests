@@ -127,6 +127,18 @@ pub fn contestant(name: Str) -> TestClient {
   student
 }
 
+// Each of suite 1's reports, in a lab that has versions 1 and 2.
+pub fn suite_reports() -> List<Text> {
+  reports: List<Text> = [
+    "win-table", "ranking", "comparisons/1/2", "missing-trials", "missing-trials?version_id=2",
+  ]
+  reports.map(report => {
+    reply = admin().get("/suites/1/{report}")
+    expect reply.status() == 200
+    reply.body
+  })
+}
+
 // A contest's ranking, as in "bo:1 ann:null".
 pub fn places(client: TestClient, contest: Int) -> Text {
   reply = client.get("/contests/{contest}/ranking")

@@ -201,14 +201,11 @@ fn add_suite(edit rng: random.Rng, id: Int, sizes: [Int]) -> Model {
 }
 
 fn post_trial(owner: TestClient, trial: Logged) -> Reply {
-  body = json.object()
-    .put("contest_id", trial.contest)
-    .put("version_id", trial.version)
-    .put("success", trial.success)
-    .put("robot", trial.setup.robot)
-    .put("object", trial.setup.object)
-    .put("pose", trial.setup.pose)
-  owner.post("/trials", body.finish())
+  Setup { robot, object, pose } = trial.setup
+  owner.post(
+    "/trials",
+    lab.trial_json(trial.version, object, trial.success, trial.contest, robot, pose),
+  )
 }
 
 // The results are compared as the log grows, from no verdicts to mostly full quotas. The two suites

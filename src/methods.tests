@@ -1,7 +1,7 @@
 import keys
 import random
 import server/scenarios { TestClient }
-import ./lab { admin, enroll, log_all, log_trial, named, records, with_server }
+import ./lab { admin, enroll, log_all, log_trial, named, records, suite_reports, with_server }
 
 with scenarios, Keys, keys.KeyChecks = lab.fake_keys()
 
@@ -55,14 +55,6 @@ fn add_pinch() -> TestClient {
   ann
 }
 
-fn suite_reports() -> List<Text> {
-  ["win-table", "ranking", "missing-trials", "comparisons/1/2"].map(name => {
-    reply = admin().get("/suites/1/{name}")
-    expect reply.status() == 200
-    reply.body
-  })
-}
-
 test "a version's track record has all of its valid trials" {
   lab.with_contest(() => {
     (ann, bo) = (add_pinch(), enroll("bo"))
@@ -109,7 +101,7 @@ test "a rival's counts have a trial only while it counts in a suite or a closed 
     expect records(bo) == "v1:2,2 v2:0,0"
 
     // A new suite lists the sponge, and has a larger quota for the mug.
-    wider = lab.suite_json(3, 1, [("all", ["mug", "sponge"])]).replace("Spring", "Summer")
+    wider = lab.suite_json(3, 1, [("all", ["mug", "sponge"])], name: "Summer")
     expect admin().post("/suites", wider).status() == 201
     expect records(bo) == "v1:4,4 v2:0,0"
 
@@ -138,7 +130,7 @@ test "a rival's two counts follow a voiding, a new suite and a closing together"
 
     expect lab.void(admin(), 2).status() == 204
     expect records(ann) == "v1:4,4" and records(bo) == "v1:2,2"
-    summer = lab.suite_json(1, 1, [("all", ["mug", "sponge"])]).replace("Spring", "Summer")
+    summer = lab.suite_json(1, 1, [("all", ["mug", "sponge"])], name: "Summer")
     expect admin().post("/suites", summer).status() == 201
     expect records(bo) == "v1:3,3"
 

@@ -4,15 +4,14 @@ import random
 import server/db
 import server/scenarios { Reply }
 import server/test_db
-import ./lab { add_version, admin, enroll, log_trial, named, suite_json, with_server }
+import ./lab { add_version, admin, enroll, log_trial, named, suite_json, trial_json, with_server }
 
 with scenarios, Keys, keys.KeyChecks = lab.fake_keys()
 
 test "a byte order mark doesn't lose a trial" {
   with_server(() => {
     ann = enroll("ann")
-    setup = json.object().put("robot", "\u{feff}panda").put("object", "mug").put("pose", "upright")
-    body = setup.put("version_id", add_version(ann, "pinch")).put("success", true).finish()
+    body = trial_json(add_version(ann, "pinch"), "mug", true, robot: "\u{feff}panda")
     expect ann.post("/trials", body).status() == 400
     expect ann.get("/trials").int_at("items.size") == 0
   })
@@ -92,8 +91,7 @@ test "an old suite excuses only trials, and only at the whole setup that it list
     scoop = add_version(ann, "scoop")
     expect log_trial(ann, scoop, "mu\u{200b}g", true).text_at("field") == "object"
     for (robot, pose) in [("ur5", "upright"), ("panda", "tipped")] {
-      setup = json.object().put("robot", robot).put("object", "m\u{200b}ug").put("pose", pose)
-      body = setup.put("version_id", scoop).put("success", true).finish()
+      body = trial_json(scoop, "m\u{200b}ug", true, robot: robot, pose: pose)
       expect ann.post("/trials", body).text_at("field") == "object"
     }
 
@@ -215,7 +213,7 @@ test "a stray space doesn't lose a trial" {
     pinch = add_version(ann, "pinch")
     for gap in ["  ", "\u{a0}", "\u{202f}", "\u{3000}"] {
       expect_stray_space(log_trial(ann, pinch, "red{gap}bowl", true), "object")
-      summer = spring.replace("Spring", "Summer").replace("red bowl", "red{gap}bowl")
+      summer = suite_json(2, 1, [("rigid", ["mug", "red{gap}bowl"])], name: "Summer")
       expect_stray_space(admin().post("/suites", summer), "families[0].setups[1].object")
     }
 
@@ -263,7 +261,7 @@ test "whitespace is dropped from a setup's ends, and other names may have it any
     ann = enroll("ann  lee")
     pinch = add_version(ann, "pinch\u{a0}2")
     family: (Text, List<Text>) = ("very  rigid", ["  a red bowl\u{3000}"])
-    suite = suite_json(100, 1, [family]).replace("Spring", "Spring\u{a0}27")
+    suite = suite_json(100, 1, [family], name: "Spring\u{a0}27")
     expect admin().post("/suites", suite).status() == 201
     for attempt in 1..=10 {
       (start, end) = (draw_blanks(edit rng, rng.below(4)), draw_blanks(edit rng, rng.below(4)))
@@ -307,9 +305,7 @@ test "a stored setup with a stray space still shows, counts and takes trials" {
     expect log_trial(ann, 1, shown, true, contest: 1).int_at("attempt") == 1
 
     // That excuses neither another setup nor a new suite.
-    tipped = json.object().put("robot", "panda").put("object", shown).put("pose", "tipped")
-    body = tipped.put("version_id", 1).put("success", true).finish()
-    expect_stray_space(ann.post("/trials", body), "object")
+    expect_stray_space(ann.post("/trials", trial_json(1, shown, true, pose: "tipped")), "object")
     again = suite_json(1, 1, [("rigid", [shown])])
     expect_stray_space(admin().post("/suites", again), "families[0].setups[0].object")
   })

@@ -11,7 +11,7 @@ fn add_suite() {
 }
 
 // Adds a student and a method, both called `name`, with these trials.
-fn enter(name: Str, trials: Str) -> TestClient {
+fn student_with(name: Str, trials: Str) -> TestClient {
   student = enroll(name)
   log_all(student, add_version(student, name), trials)
   student
@@ -19,10 +19,10 @@ fn enter(name: Str, trials: Str) -> TestClient {
 
 test "the win table compares each pair from both sides" {
   with_server(() => {
-    ann = enter("ann", "mug:SS bowl:SF ball:SS towel:FF")
-    _ = enter("bo", "mug:FS bowl:FS towel:SS")
-    _ = enter("cy", "mug:S")
-    _ = enter("di", "sponge:SS")
+    ann = student_with("ann", "mug:SS bowl:SF ball:SS towel:FF")
+    _ = student_with("bo", "mug:FS bowl:FS towel:SS")
+    _ = student_with("cy", "mug:S")
+    _ = student_with("di", "sponge:SS")
     add_suite()
 
     wins = ann.get("/suites/1/win-table")
@@ -51,8 +51,8 @@ test "the win table compares each pair from both sides" {
 test "a comparison shows each family" {
   with_server(() => {
     add_suite()
-    ann = enter("ann", "mug:SS bowl:SF ball:SS towel:F")
-    _ = enter("bo", "mug:FS bowl:FS")
+    ann = student_with("ann", "mug:SS bowl:SF ball:SS towel:F")
+    _ = student_with("bo", "mug:FS bowl:FS")
 
     pair = ann.get("/suites/1/comparisons/1/2")
     expect pair.text_at("verdict") == "no_verdict" and pair.int_at("families.1.shared_setups") == 0
@@ -67,8 +67,8 @@ test "a comparison shows each family" {
 test "reruns past the quota change nothing, until a supervisor voids an earlier attempt" {
   with_server(() => {
     add_suite()
-    ann = enter("ann", "mug:FF towel:SS")
-    _ = enter("bo", "mug:SFSS towel:SS")
+    ann = student_with("ann", "mug:FF towel:SS")
+    _ = student_with("bo", "mug:SFSS towel:SS")
     before = ann.get("/suites/1/win-table")
     expect before.text_at("rows.0.against.0.verdict") == "loss"
 
@@ -85,11 +85,10 @@ test "reruns past the quota change nothing, until a supervisor voids an earlier 
 test "the same object on another robot or in another pose is another setup" {
   with_server(() => {
     add_suite()
-    ann = enter("ann", "")
-    for place in [`"robot":"ur5","pose":"upright"`, `"robot":"panda","pose":"tipped"`] {
-      expect ann.post("/trials", "\{{place},\"version_id\":1,\"object\":\"mug\",\"success\":true}")
-          .int_at("attempt")
-        == 1
+    ann = student_with("ann", "")
+    for (robot, pose) in [("ur5", "upright"), ("panda", "tipped")] {
+      body = lab.trial_json(1, "mug", true, robot: robot, pose: pose)
+      expect ann.post("/trials", body).int_at("attempt") == 1
     }
 
     expect ann.get("/suites/1/win-table").body == `{"rows":[]}`
@@ -102,9 +101,9 @@ test "the ranking puts the best first, and those with no verdict last" {
     expect admin().get("/suites/1/ranking").body == `{"ranking":[]}`
 
     // Ann never fails, but she has only tried the easy ball.
-    ann = enter("ann", "ball:SS")
-    _ = enter("bo", "mug:SF towel:FF")
-    _ = enter("cy", "mug:SF towel:SS")
+    ann = student_with("ann", "ball:SS")
+    _ = student_with("bo", "mug:SF towel:FF")
+    _ = student_with("cy", "mug:SF towel:SS")
 
     ranked = ann.get("/suites/1/ranking")
     expect ranked.json_at("ranking.0")
@@ -120,10 +119,10 @@ test "the ranking puts the best first, and those with no verdict last" {
 test "a version that has only tied can rank last, even if it tied the winner" {
   with_server(() => {
     add_one_family(1, 1, ["a", "b", "c"])
-    ann = enter("ann", "a:S")
-    _ = enter("bo", "a:S b:S")
-    _ = enter("cy", "b:F c:S")
-    _ = enter("di", "b:F c:F")
+    ann = student_with("ann", "a:S")
+    _ = student_with("bo", "a:S b:S")
+    _ = student_with("cy", "b:F c:S")
+    _ = student_with("di", "b:F c:F")
     expect ranks(1) == [(2, 1), (3, 2), (1, 3), (4, 3)]
 
     ranked = ann.get("/suites/1/ranking")
@@ -134,9 +133,9 @@ test "a version that has only tied can rank last, even if it tied the winner" {
 test "running the first missing trial gives the verdicts that it promised" {
   with_server(() => {
     add_suite()
-    ann = enter("ann", "mug:SS")
-    _ = enter("bo", "mug:FF bowl:SS towel:SS")
-    _ = enter("cy", "mug:SS towel:FF")
+    ann = student_with("ann", "mug:SS")
+    _ = student_with("bo", "mug:FF bowl:SS towel:SS")
+    _ = student_with("cy", "mug:SS towel:FF")
 
     missing = ann.get("/suites/1/missing-trials")
     expect missing.int_at("missing_trials.size") == 3
@@ -154,9 +153,9 @@ test "running the first missing trial gives the verdicts that it promised" {
 test "one version's missing trials can be asked for, even before it has any" {
   with_server(() => {
     add_suite()
-    ann = enter("ann", "mug:SS")
-    _ = enter("bo", "mug:FF towel:SS")
-    _ = enter("cy", "")
+    ann = student_with("ann", "mug:SS")
+    _ = student_with("bo", "mug:FF towel:SS")
+    _ = student_with("cy", "")
 
     expect ann.get("/suites/1/missing-trials?version_id=2").int_at("missing_trials.size") == 0
     newcomer = ann.get("/suites/1/missing-trials?version_id=3")
@@ -171,7 +170,7 @@ test "a missing trial can be logged as it's shown, though that's longer than it 
   with_server(() => {
     typed = "Maßkrug " + "x".repeat(92)
     expect admin().post("/suites", suite_json(1, 1, [("rigid", [typed])])).status() == 201
-    (ann, bo) = (enter("ann", ""), enter("bo", ""))
+    (ann, bo) = (student_with("ann", ""), student_with("bo", ""))
     expect log_trial(bo, 2, typed, false).status() == 201
 
     shown = ann.get("/suites/1/missing-trials?version_id=1").text_at("missing_trials.0.object")
@@ -218,8 +217,8 @@ fn still_missing() -> List<Text> {
 test "repeating only an easy object doesn't turn a loss into a win" {
   with_server(() => {
     add_one_family(5, 3, ["mug", "bowl", "pan"])
-    ann = enter("ann", "mug:SSSSS bowl:F pan:F")
-    _ = enter("bo", "mug:FFFFF bowl:SSSSS pan:SSSSS")
+    ann = student_with("ann", "mug:SSSSS bowl:F pan:F")
+    _ = student_with("bo", "mug:FFFFF bowl:SSSSS pan:SSSSS")
     expect outcome() == "no_verdict null null"
     expect_counts("shared_setups=3 complete_setups=1 families.0.rounds=15")
     expect_counts("wins=5 losses=10 unrun=8 opponent_unrun=0")
@@ -237,8 +236,8 @@ test "repeating only an easy object doesn't turn a loss into a win" {
 test "nor does it where one complete setup is enough for a verdict" {
   with_server(() => {
     add_one_family(5, 1, ["mug", "bowl", "pan"])
-    ann = enter("ann", "mug:S bowl:F pan:F")
-    _ = enter("bo", "mug:FFFFF bowl:SSSSS pan:SSSSS")
+    ann = student_with("ann", "mug:S bowl:F pan:F")
+    _ = student_with("bo", "mug:FFFFF bowl:SSSSS pan:SSSSS")
     expect outcome() == "no_verdict null null"
     expect_counts("wins=1 losses=10 unrun=12")
 
@@ -252,8 +251,8 @@ test "nor does it where one complete setup is enough for a verdict" {
 test "an attempt is a failure until it's run, and again once it's voided" {
   with_server(() => {
     add_one_family(2, 1, ["mug", "bowl"])
-    ann = enter("ann", "mug:SS bowl:F")  // These are trials 1 to 3.
-    _ = enter("bo", "mug:SF bowl:SS")    // These are 4 to 7.
+    ann = student_with("ann", "mug:SS bowl:F")  // These are trials 1 to 3.
+    _ = student_with("bo", "mug:SF bowl:SS")    // These are 4 to 7.
     expect outcome() == "loss 0.5 0.75"
     expect_counts("wins=1 losses=2 unrun=1")
 
@@ -278,8 +277,8 @@ test "the scores cover every shared setup, and not one that only one side has be
   with_server(() => {
     families: List<(Text, List<Text>)> = [("rigid", ["mug", "bowl", "pan"]), ("cloth", ["towel"])]
     expect admin().post("/suites", suite_json(2, 1, families)).status() == 201
-    _ = enter("ann", "mug:SS bowl:S pan:F towel:SF")
-    _ = enter("bo", "mug:FF bowl:F towel:SS")
+    _ = student_with("ann", "mug:SS bowl:S pan:F towel:SF")
+    _ = student_with("bo", "mug:FF bowl:F towel:SS")
     expect outcome() == "win 0.625 0.5"
     expect_counts("shared_setups=3 complete_setups=2 wins=3 losses=1 unrun=1 opponent_unrun=1")
     expect_counts("families.0.rounds=4 families.1.rounds=2")
@@ -290,8 +289,8 @@ test "the scores cover every shared setup, and not one that only one side has be
 test "of two missing trials that are equally useful, the one that's nearer to full comes first" {
   with_server(() => {
     add_one_family(3, 1, ["mug", "bowl"])
-    ann = enter("ann", "mug:S bowl:SS")
-    _ = enter("bo", "mug:SSS bowl:SSS")
+    ann = student_with("ann", "mug:S bowl:SS")
+    _ = student_with("bo", "mug:SSS bowl:SSS")
     expect still_missing() == ["ann bowl 1/1/1/1", "ann mug 2/1/1/1"]
 
     ranked = ann.get("/suites/1/ranking")
@@ -312,9 +311,9 @@ fn ranks(suite: Int) -> List<(Int, Int)> {
 test "stopping one attempt short leaves no verdict in place of a loss, and keeps other wins" {
   with_server(() => {
     add_one_family(2, 1, ["mug", "bowl"])
-    ann = enter("ann", "mug:SS bowl:F")
-    _ = enter("bo", "bowl:SS")
-    _ = enter("cy", "mug:FF bowl:FF")
+    ann = student_with("ann", "mug:SS bowl:F")
+    _ = student_with("bo", "bowl:SS")
+    _ = student_with("cy", "mug:FF bowl:FF")
     expect outcome() == "no_verdict null null" and ranks(1) == [(1, 1), (2, 1), (3, 3)]
     expect still_missing()[0] == "ann bowl 1/1/1/2"
 
@@ -326,8 +325,8 @@ test "stopping one attempt short leaves no verdict in place of a loss, and keeps
 test "a method gets a fresh quota under a new version's name" {
   with_server(() => {
     add_suite()
-    ann = enter("ann", "mug:FF towel:FF")
-    _ = enter("bo", "mug:SF towel:SF")
+    ann = student_with("ann", "mug:FF towel:FF")
+    _ = student_with("bo", "mug:SF towel:SF")
     log_all(ann, ann.post("/methods/1/versions", lab.named("v2")).int_at("id"), "mug:SS towel:SS")
     expect ranks(1) == [(3, 1), (2, 2), (1, 3)]
   })
@@ -338,8 +337,8 @@ test "a throwaway version lifts its owner past a rival who tied, or level with o
     objects: List<Text> = ["mug", "bowl", "pan"]
     expect admin().post("/suites", suite_json(1, 1, [("rigid", objects)])).status() == 201
     is_tie = each(true, false)
-    ann = enter("ann", if is_tie { "mug:S pan:S" } else { "mug:F pan:S" })
-    _ = enter("bo", "mug:S bowl:F")
+    ann = student_with("ann", if is_tie { "mug:S pan:S" } else { "mug:F pan:S" })
+    _ = student_with("bo", "mug:S bowl:F")
     expect ranks(1) == if is_tie { [(1, 1), (2, 1)] } else { [(2, 1), (1, 2)] }
 
     log_all(ann, add_version(ann, "throwaway"), if is_tie { "pan:F" } else { "pan:F bowl:S" })
@@ -380,7 +379,7 @@ test "a contest's reports are sealed from students until it's closed" {
 test "a contest compares its entries alone, and has a verdict once both are finished" {
   lab.with_contest(() => {
     (ann, bo) = (lab.contestant("ann"), lab.contestant("bo"))
-    _ = enter("cy", "mug:SS")
+    _ = student_with("cy", "mug:SS")
     expect admin().get("/contests/1/win-table").int_at("rows.size") == 2
     for pair in ["1/3", "3/1", "1/9"] {
       expect admin().get("/contests/1/comparisons/{pair}").status() == 404
@@ -417,7 +416,7 @@ test "a finished entry has a rank even by itself, and an unfinished one has none
 test "in a suite, filling every quota earns no rank without a verdict" {
   with_server(() => {
     lab.add_contest_suite()
-    ann = enter("ann", "mug:SS bowl:SS towel:SS")
+    ann = student_with("ann", "mug:SS bowl:SS towel:SS")
     expect ann.get("/suites/1/ranking").json_at("ranking.0.rank") == "null"
   })
 }

@@ -180,6 +180,9 @@ test "a trial or a voiding that races a closing is in the results straight after
   })
 }
 
+// How many migrations come before "create_contest". New ones go at the end, so this doesn't change.
+const steps_before_contests = 21
+
 // Ann's version 1 and Bo's version 2 on a suite, as they were saved before there were contests.
 const old_rows: List<Sql> = [
   """
@@ -200,22 +203,27 @@ const old_rows: List<Sql> = [
 ]
 
 test "a database from before there were contests keeps its results, and can hold one" {
-  test_db.run(main.main, database.Migrations.steps[..21], inserts: old_rows, () => {
-    ann = lab.with_token("ann", admin().post("/accounts/2/token", "").text_at("token"))
-    expect ann.get("/trials").json_at("items.1")
-      == `{"id":2,"version_id":1,"robot":"panda","object":"mug","pose":"upright",`
-        + `"attempt":2,"success":true,"logged_at":"2026-01-01T00:00:00.000Z"}`
-    expect lab.records(ann) == "v1:1,1"
-    before = ann.get("/suites/1/win-table")
-    expect before.json_at("rows.0.against.0")
-      == `{"opponent_id":2,"verdict":"win","score":1,"opponent_score":0,"shared_setups":1,`
-        + `"complete_setups":1,"wins":1,"losses":0,"unrun":0,"opponent_unrun":0}`
+  test_db.run(
+    main.main,
+    database.Migrations.steps[..steps_before_contests],
+    inserts: old_rows,
+    () => {
+      ann = lab.with_token("ann", admin().post("/accounts/2/token", "").text_at("token"))
+      expect ann.get("/trials").json_at("items.1")
+        == `{"id":2,"version_id":1,"robot":"panda","object":"mug","pose":"upright",`
+          + `"attempt":2,"success":true,"logged_at":"2026-01-01T00:00:00.000Z"}`
+      expect lab.records(ann) == "v1:1,1"
+      before = ann.get("/suites/1/win-table")
+      expect before.json_at("rows.0.against.0")
+        == `{"opponent_id":2,"verdict":"win","score":1,"opponent_score":0,"shared_setups":1,`
+          + `"complete_setups":1,"wins":1,"losses":0,"unrun":0,"opponent_unrun":0}`
 
-    expect open_contest(admin(), "Spring").status() == 201
-    expect enter(ann, 1).int_at("remaining") == 1
-    expect log_trial(ann, 1, "mug", false, contest: 1).int_at("attempt") == 1
-    expect close(admin()).status() == 200 and places(ann, contest: 1) == "ann:1"
-    expect log_trial(ann, 1, "mug", false).int_at("attempt") == 3
-    expect ann.get("/suites/1/win-table").body == before.body
-  })
+      expect open_contest(admin(), "Spring").status() == 201
+      expect enter(ann, 1).int_at("remaining") == 1
+      expect log_trial(ann, 1, "mug", false, contest: 1).int_at("attempt") == 1
+      expect close(admin()).status() == 200 and places(ann, contest: 1) == "ann:1"
+      expect log_trial(ann, 1, "mug", false).int_at("attempt") == 3
+      expect ann.get("/suites/1/win-table").body == before.body
+    },
+  )
 }

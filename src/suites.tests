@@ -25,7 +25,7 @@ test "a supervisor defines a suite, and everyone can read it" {
   })
 }
 
-fn refusal(body: Str) -> Text {
+fn why_refused(body: Str) -> Text {
   reply = admin().post("/suites", body)
   expect reply.status() == 400
   reply.text_at("error")
@@ -33,15 +33,16 @@ fn refusal(body: Str) -> Text {
 
 test "a suite that couldn't be scored fairly is refused" {
   with_server(() => {
-    expect refusal(suite_json(0, 1, [("rigid", ["mug"])])).contains("quota")
-    expect refusal(suite_json(1, 0, [("rigid", ["mug"])])).contains("min_shared_per_family")
-    expect refusal(suite_json(1, 1, [])) == "a suite has 1 to 50 families"
-    expect refusal(suite_json(1, 1, [("rigid", [])])).starts_with("families[0] has fewer setups")
-    expect refusal(suite_json(1, 2, [("rigid", ["mug", "bowl"]), ("cloth", ["towel"])]))
+    expect why_refused(suite_json(0, 1, [("rigid", ["mug"])])).contains("quota")
+    expect why_refused(suite_json(1, 0, [("rigid", ["mug"])])).contains("min_shared_per_family")
+    expect why_refused(suite_json(1, 1, [])) == "a suite has 1 to 50 families"
+    expect why_refused(suite_json(1, 1, [("rigid", [])]))
+      .starts_with("families[0] has fewer setups")
+    expect why_refused(suite_json(1, 2, [("rigid", ["mug", "bowl"]), ("cloth", ["towel"])]))
       .starts_with("families[1] has fewer setups")
-    expect refusal(suite_json(1, 1, [("rigid", ["mug"]), ("Rigid", ["bowl"])]))
+    expect why_refused(suite_json(1, 1, [("rigid", ["mug"]), ("Rigid", ["bowl"])]))
       == "families[1] repeats a family's name"
-    expect refusal(suite_json(1, 1, [("rigid", ["mug"]), ("handled", ["pan", "MUG"])]))
+    expect why_refused(suite_json(1, 1, [("rigid", ["mug"]), ("handled", ["pan", "MUG"])]))
       == "families[1].setups[1] is already in the suite"
     expect admin().get("/suites").int_at("items.size") == 0
   })
@@ -50,10 +51,10 @@ test "a suite that couldn't be scored fairly is refused" {
 test "a suite over the limits is refused" {
   with_server(() => {
     objects = List.filled_by(2001, n => "object {n}")
-    expect refusal(suite_json(1, 1, [("rigid", objects)])) == "a suite has at most 2000 setups"
+    expect why_refused(suite_json(1, 1, [("rigid", objects)])) == "a suite has at most 2000 setups"
 
     families = List.filled_by(51, n => ("family {n}", copy objects[n..n + 1]))
-    expect refusal(suite_json(1, 1, families)) == "a suite has 1 to 50 families"
+    expect why_refused(suite_json(1, 1, families)) == "a suite has 1 to 50 families"
   })
 }
 
@@ -93,13 +94,8 @@ test "a setup can be sent back as it's shown, in a suite or a trial, and is the 
     for method, setups in [typed, shown[0].setups] {
       version_id = lab.add_version(ann, "method {method}")
       for setup in setups {
-        body = json.object()
-          .put("robot", setup.robot)
-          .put("object", setup.object)
-          .put("pose", setup.pose)
-          .put("version_id", version_id)
-          .put("success", true)
-        expect ann.post("/trials", body.finish()).status() == 201
+        body = lab.trial_json(version_id, setup.object, true, robot: setup.robot, pose: setup.pose)
+        expect ann.post("/trials", body).status() == 201
       }
     }
 

@@ -3,7 +3,10 @@ import random
 import tasks
 import server/scenarios
 import server/test_db
-import ./lab { add_version, admin, enroll, contestant, refusal, refused, with_contest, with_server }
+import ./lab {
+  add_version, admin, enroll, contestant, refusal, refused, suite_reports, with_contest,
+  with_server,
+}
 
 with scenarios, Keys, keys.KeyChecks = lab.fake_keys()
 
@@ -159,6 +162,16 @@ test "a contest numbers its own attempts, and its trials are listed like any oth
   })
 }
 
+test "a trial whose contest_id is null is an ordinary one" {
+  with_contest(() => {
+    ann = contestant("ann")
+    logged = ann.post("/trials", mug.replace("}", `,"contest_id":null}`))
+    expect logged.status() == 201 and not logged.contains("contest_id")
+    expect ann.get("/suites/1/win-table").int_at("rows.size") == 1
+    expect ann.get("/contests/1/entries/1").int_at("remaining") == 6
+  })
+}
+
 test "a contest's trial needs an entry, a listed setup and room, which a voiding makes" {
   with_contest(() => {
     (ann, bo) = (contestant("ann"), contestant("bo"))
@@ -192,11 +205,6 @@ test "of twenty trials that arrive at once, a contest takes just the quota" {
       .all(reply => refused(reply) == "409 quota_full")
     expect ann.get("/trials").int_at("items.size") == 2
   })
-}
-
-fn suite_reports() -> List<Text> {
-  reports: List<Text> = ["win-table", "ranking", "comparisons/1/2", "missing-trials?version_id=2"]
-  reports.map(report => admin().get("/suites/1/{report}").body)
 }
 
 test "nothing that's logged or voided in a contest changes its suite's reports" {
