@@ -45,9 +45,9 @@ fn list_contests(_: Member, paging: owned.Wanted<100>) -> Page<Contest> {
   db.page<Contest>(access.contests(), "id", paging.page())
 }
 
-data Detail is Json { contest: format.Flat<Contest>, entries: List<Entry> }
+data ContestDetail is Json { contest: format.Flat<Contest>, entries: List<Entry> }
 
-fn show_contest(_: Member, edit tx: Tx, id: Int) -> Detail { load_detail(edit tx, id) }
+fn show_contest(_: Member, edit tx: Tx, id: Int) -> ContestDetail { load_detail(edit tx, id) }
 
 data Closing is Json { force: Bool = false }
 
@@ -67,11 +67,11 @@ fn close_contest(
   http.Noted { note: (), reply: id }
 }
 
-fn show_closed(_: Supervisor, edit tx: Tx, id: Int) -> Detail? { load_detail(edit tx, id) }
+fn show_closed(_: Supervisor, edit tx: Tx, id: Int) -> ContestDetail? { load_detail(edit tx, id) }
 
-fn load_detail(edit tx: Tx, id: Int) -> Detail {
+fn load_detail(edit tx: Tx, id: Int) -> ContestDetail {
   contest = load(edit tx, id)
-  Detail { contest: format.Flat(contest), entries: entries.load_all(edit tx, contest) }
+  ContestDetail { contest: format.Flat(contest), entries: entries.load_all(edit tx, contest) }
 }
 
 // Fails with 404 if there's no such contest.

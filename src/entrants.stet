@@ -10,11 +10,11 @@ import server/row
 import ./access { Trials }
 import ./comparison { Sheet }
 import ./competitions { Competition }
-import ./scoresheet { Trial }
+import ./scoresheet { PlacedTrial }
 import ./suites { Suite }
 
-pub data Version is Json, Row { version_id: Int, method: Text, version: Text, owner_id: Int }
-pub data Entrant { version: Version, sheet: Sheet }
+pub data NamedVersion is Json, Row { version_id: Int, method: Text, version: Text, owner_id: Int }
+pub data Entrant { version: NamedVersion, sheet: Sheet }
 
 // A contest's entries, or every version with a valid attempt at one of a suite's setups. They're
 // oldest first.
@@ -22,7 +22,8 @@ pub fn load_all(edit tx: Tx, competition: Competition) -> List<Entrant> {
   rows = if competition.contest_id is some(id) { entered(id) } else { tried(competition.suite) }
 
   // Planner: an `order by` would leave only the plans that take the versions one by one (rule 2).
-  versions = tx.all<Version>("select * from {rows} named").sorted_by(version => version.version_id)
+  versions =
+    tx.all<NamedVersion>("select * from {rows} named").sorted_by(version => version.version_id)
   versions.map(version => with_sheet(edit tx, competition, version))
 }
 
@@ -31,11 +32,11 @@ pub fn load_all(edit tx: Tx, competition: Competition) -> List<Entrant> {
 pub fn load(edit tx: Tx, competition: Competition, version_id: Int) -> Entrant {
   rows = if competition.contest_id is some(id) { entered(id) } else { named_versions() }
   version =
-    error.found(tx.one<Version>("select * from {rows} named where version_id = {version_id}"))
+    error.found(tx.one<NamedVersion>("select * from {rows} named where version_id = {version_id}"))
   with_sheet(edit tx, competition, version)
 }
 
-fn named_versions() -> sql.Rows<Version> {
+fn named_versions() -> sql.Rows<NamedVersion> {
   """
     select version.id as version_id, method.name as method, version.name as version, version.owner_id
     from {access.versions()} join {access.methods()} on method.id = version.method_id
@@ -44,7 +45,7 @@ fn named_versions() -> sql.Rows<Version> {
 
 // Planner: no index serves `is not distinct from` (rule 3). With `=`, Postgres may take a new suite
 // for an empty one, and read all of its setups again for each trial.
-fn tried(suite: Suite) -> sql.Rows<Version> {
+fn tried(suite: Suite) -> sql.Rows<NamedVersion> {
   valid = access.only_valid(access.trials_to_score(none))
   """
     select * from {named_versions()} named
@@ -55,14 +56,14 @@ fn tried(suite: Suite) -> sql.Rows<Version> {
     """
 }
 
-pub fn entered(contest_id: Int) -> sql.Rows<Version> {
+pub fn entered(contest_id: Int) -> sql.Rows<NamedVersion> {
   """
     select named.* from {named_versions()} named join {access.entries()} using (version_id)
     where contest_id = {contest_id}
     """
 }
 
-fn with_sheet(edit tx: Tx, competition: Competition, version: Version) -> Entrant {
+fn with_sheet(edit tx: Tx, competition: Competition, version: NamedVersion) -> Entrant {
   claim if succeeds {
     result.version == version and any load_trials(_, source, version_id) returned log {
       source == competition
@@ -78,12 +79,12 @@ fn with_sheet(edit tx: Tx, competition: Competition, version: Version) -> Entran
 // Enough of the version's earliest attempts at each setup to fill the quota, since reruns have no
 // limit. No proof can see what a statement returns, so this one leaves the rules to
 // `scoresheet.fill`.
-fn load_trials(edit tx: Tx, competition: Competition, version_id: Int) -> List<Trial> {
+fn load_trials(edit tx: Tx, competition: Competition, version_id: Int) -> List<PlacedTrial> {
   trials = access.trials_to_score(competition.contest_id)
 
   // Planner: as a subquery this would hide the limit, and Postgres would plan for every attempt.
   enough = competition.suite.quota + most_voided_at_a_setup(edit tx, trials, version_id)
-  tx.all<Trial>("""
+  tx.all<PlacedTrial>("""
     select version_id, position, attempt, success, voiding.trial_id is not null as is_void
     from {access.suite_setups()} cross join lateral (
         select id, version_id, attempt, success from {trials}

@@ -9,8 +9,9 @@ import server/row_ids
 import server/verbs { Verbs }
 import ./access { Member }
 import ./contests { Contest }
-import ./entrants { Version }
+import ./entrants { NamedVersion }
 import ./layout { Setup }
+import ./methods
 import ./planner
 
 pub fn add_routes(edit router: http.Router<access.Bearer>) {
@@ -19,7 +20,7 @@ pub fn add_routes(edit router: http.Router<access.Bearer>) {
 }
 
 // `remaining` is how many attempts it has left in all.
-pub data Entry is Json, Row { version: format.Flat<Version>, remaining: Int }
+pub data Entry is Json, Row { version: format.Flat<NamedVersion>, remaining: Int }
 
 // A version is never removed, so a retry may always show its names.
 pub Entry is row_ids.Searchable { skip version }
@@ -29,13 +30,11 @@ data NewEntry is Json { version_id: Int }
 fn add_entry(member: Member, edit tx: Tx, id: Int, new: NewEntry) -> Created<Entry> {
   own = access.own_entries(member)
   contest = contests.load(edit tx, id)
-  owner_id =
-    error.found(tx.one<Int>("select owner_id from {access.versions()} where id = {new.version_id}"))
-  if owner_id != member.id { fail error.forbidden("only a version's owner can enter it") }
+  methods.check_owns_version(edit tx, member, new.version_id, "only a version's owner can enter it")
 
   contest.check_open()
   added = tx.execute_and_count("""
-    insert into {own} (contest_id, version_id, owner_id) values ({id}, {new.version_id}, {owner_id})
+    insert into {own} (contest_id, version_id, owner_id) values ({id}, {new.version_id}, {member.id})
     on conflict do nothing
     """)
 
@@ -76,9 +75,9 @@ fn load(edit tx: Tx, contest: Contest, version_id: Int) -> Entry {
   error.found(tx.one<Entry>("select * from {entries} entries where version_id = {version_id}"))
 }
 
-// Readies the transaction to count the contest's trials, and returns its entries. `check_room` lets
-// in no attempt that's past the quota or outside the suite, so each valid one takes one off the
-// total.
+// Readies the transaction to count the contest's trials, and returns its entries.
+// `check_may_attempt` lets in no attempt that's past the quota or outside the suite, so each valid
+// one takes one off the total.
 fn begin_reading(edit tx: Tx, contest: Contest) -> sql.Rows<Entry> {
   planner.follow_indexes(edit tx)
   """
@@ -112,7 +111,7 @@ fn left_at_setups(contest: Contest, version_id: Int) -> sql.Rows<LeftAtSetup> {
 }
 
 // Fails unless the version may make another attempt at this setup in the contest.
-pub fn check_room(edit tx: Tx, contest_id: Int, version_id: Int, setup: Setup) {
+pub fn check_may_attempt(edit tx: Tx, contest_id: Int, version_id: Int, setup: Setup) {
   contest = contests.load(edit tx, contest_id)
   contest.check_open()
   _ = tx.one<Int>("""

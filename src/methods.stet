@@ -35,7 +35,7 @@ data Version is Json, Row { id: Id<Versions>, method_id: Int, name: Text }
 
 fn add_method(member: Member, edit tx: Tx, new: Named) -> Created<Method> {
   own = access.own_methods(member)
-  check_room(row.required(tx.one<Int>("select count(*) from {own}")))
+  check_account_limit(row.required(tx.one<Int>("select count(*) from {own}")))
 
   Created(
     tx.execute_one<Method>("""
@@ -58,7 +58,7 @@ fn add_version(member: Member, edit tx: Tx, id: Int, new: Named) -> Created<Vers
   }
 
   own = access.own_versions(member)
-  check_room(row.required(tx.one<Int>("select count(*) from {own}")))
+  check_account_limit(row.required(tx.one<Int>("select count(*) from {own}")))
 
   Created(
     tx.execute_one<Version>("""
@@ -70,22 +70,39 @@ fn add_version(member: Member, edit tx: Tx, id: Int, new: Named) -> Created<Vers
   )
 }
 
-data Listed is Json { version: format.Flat<Version>, record: format.Flat<TrackRecord> }
+// Fails with 404 if there's no such version, and with a 403 that says `refusal` if it's another's.
+pub fn check_owns_version(
+  edit tx: Tx,
+  member: Member,
+  version_id: Int,
+  take refusal: error.Sentence,
+) {
+  owner_id =
+    error.found(tx.one<Int>("select owner_id from {access.versions()} where id = {version_id}"))
+  if owner_id != member.id { fail error.forbidden(refusal) }
+}
 
-fn list_versions(member: Member, edit tx: Tx, id: Int, paging: owned.Wanted<100>) -> Page<Listed> {
+data ListedVersion is Json { version: format.Flat<Version>, record: format.Flat<TrackRecord> }
+
+fn list_versions(
+  member: Member,
+  edit tx: Tx,
+  id: Int,
+  paging: owned.Wanted<100>,
+) -> Page<ListedVersion> {
   method = error.found(tx.find<Method>(access.methods(), id))
   page = tx.page<Version>(access.versions().where("method_id = {id}"), "id", paging.page())
   ids = page.items.map(version => version.id.value)
   records = track_records.load(edit tx, member, method.owner_id, ids)
   items = page.items.map(version => {
     record = records.get(version.id.value) else TrackRecord {}
-    Listed { version: format.Flat(version), record: format.Flat(record) }
+    ListedVersion { version: format.Flat(version), record: format.Flat(record) }
   })
 
   Page { items, next: page.next }
 }
 
-fn check_room(used: Int) {
+fn check_account_limit(used: Int) {
   if used >= max_per_account {
     fail error.conflict("an account can have {max_per_account} of these", code: "over_quota")
   }

@@ -11,7 +11,7 @@ import server/verbs { Verbs }
 import ./access { Member }
 import ./comparison { Comparison, Rules, Verdict }
 import ./competitions { Competition }
-import ./entrants { Entrant, Version }
+import ./entrants { Entrant, NamedVersion }
 import ./gaps
 import ./layout { Setup }
 import ./ranking
@@ -108,7 +108,7 @@ fn as_float(part: Integer, whole: Integer) -> F64 {
   part.divide_to_float(whole) else panic("a pair with scores has a round in every family")
 }
 
-data TableRow is Json { version: format.Flat<Version>, against: List<Cell> }
+data TableRow is Json { version: format.Flat<NamedVersion>, against: List<Cell> }
 data WinTable is Json { rows: List<TableRow> }
 
 fn show_win_table(member: Member, request: http.Request, id: Int) -> http.Response {
@@ -154,7 +154,7 @@ fn table_row(competition: Competition, all: [Entrant], own: Int) -> TableRow {
 // `won`, `lost`, `tied` and `undecided` count opponents.
 data Standing {
   rank: Int?,
-  version: format.Flat<Version>,
+  version: format.Flat<NamedVersion>,
   outranks: Int,
   won: Int,
   lost: Int,
@@ -248,7 +248,7 @@ type Limit = Int where 1 <= it <= 1000
 data Wanted is http.Query { version_id: Int? = none, limit: Limit = 20 }
 
 data MissingTrial is Json {
-  version: format.Flat<Version>,
+  version: format.Flat<NamedVersion>,
   family: Text,
   setup: format.Flat<Setup>,
   remaining: Int,
@@ -304,9 +304,15 @@ data FamilyDetail is Json {
   opponent_unrun: Int,
 }
 
-data Detail is Json { version_id: Int, cell: format.Flat<Cell>, families: List<FamilyDetail> }
+data PairDetail is Json { version_id: Int, cell: format.Flat<Cell>, families: List<FamilyDetail> }
 
-fn show_comparison(_: Member, edit tx: Tx, id: Int, version_id: Int, opponent_id: Int) -> Detail {
+fn show_comparison(
+  _: Member,
+  edit tx: Tx,
+  id: Int,
+  version_id: Int,
+  opponent_id: Int,
+) -> PairDetail {
   check_two_versions(version_id, opponent_id)
   detail_of(edit tx, competitions.of_suite(edit tx, id), version_id, opponent_id)
 }
@@ -317,7 +323,7 @@ fn show_contest_comparison(
   id: Int,
   version_id: Int,
   opponent_id: Int,
-) -> Detail {
+) -> PairDetail {
   contest = competitions.of_contest(edit tx, member, id)
   check_two_versions(version_id, opponent_id)
   detail_of(edit tx, contest, version_id, opponent_id)
@@ -327,7 +333,12 @@ fn check_two_versions(version_id: Int, opponent_id: Int) {
   error.check(version_id != opponent_id, "a version can't be compared with itself")
 }
 
-fn detail_of(edit tx: Tx, competition: Competition, version_id: Int, opponent_id: Int) -> Detail {
+fn detail_of(
+  edit tx: Tx,
+  competition: Competition,
+  version_id: Int,
+  opponent_id: Int,
+) -> PairDetail {
   opponent = entrants.load(edit tx, competition, opponent_id)
   found = compare(competition, entrants.load(edit tx, competition, version_id), opponent)
 
@@ -347,5 +358,5 @@ fn detail_of(edit tx: Tx, competition: Competition, version_id: Int, opponent_id
     })
   }
 
-  Detail { version_id, cell: format.Flat(Cell(opponent, found)), families }
+  PairDetail { version_id, cell: format.Flat(Cell(opponent, found)), families }
 }

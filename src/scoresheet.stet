@@ -8,9 +8,15 @@ import ./layout
 import ./suites { Suite }
 
 // A trial at the suite's setup with this `position`. `attempt` is 1 for a version's first there.
-pub data Trial is Row { version_id: Int, position: Int, attempt: Int, success: Bool, is_void: Bool }
+pub data PlacedTrial is Row {
+  version_id: Int,
+  position: Int,
+  attempt: Int,
+  success: Bool,
+  is_void: Bool,
+}
 
-pub fn fill(log: [Trial], version_id: Int, suite: Suite) -> Sheet {
+pub fn fill(log: [PlacedTrial], version_id: Int, suite: Suite) -> Sheet {
   claim is_sheet_of(result, log, version_id, suite)
 
   var in_order = copy log
@@ -40,7 +46,7 @@ pub fn fill(log: [Trial], version_id: Int, suite: Suite) -> Sheet {
 }
 
 // The version's attempts at each of `size` positions, in the order that `log` has them.
-fn by_position(log: [Trial], version_id: Int, size: Size) -> List<List<Attempt>> {
+fn by_position(log: [PlacedTrial], version_id: Int, size: Size) -> List<List<Attempt>> {
   claim result.size == size
   claim every position in 0..size {
     counting.valid_outcomes(result[position]) == outcomes_in(log, version_id, position)

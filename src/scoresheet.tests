@@ -12,12 +12,12 @@ fn suite() -> Suite {
   Suite { id: 1, name: "Spring", quota: 2, min_shared_per_family: 1, families }
 }
 
-fn trial(position: Int, attempt: Int, success: Bool, is_void: Bool = false) -> Trial {
-  Trial { version_id: 7, position, attempt, success, is_void }
+fn trial(position: Int, attempt: Int, success: Bool, is_void: Bool = false) -> PlacedTrial {
+  PlacedTrial { version_id: 7, position, attempt, success, is_void }
 }
 
 test "a sheet has the first valid attempts, in whatever order the rows come" {
-  var log: List<Trial> = [
+  var log: List<PlacedTrial> = [
     trial(2, 3, true),
     trial(0, 4, false),
     trial(0, 3, true),

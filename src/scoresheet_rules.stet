@@ -4,7 +4,7 @@ part of scoresheet
 // ## What the claims mean
 
 // The sheet has the suite's shape, and each of its places has the attempts at that setup.
-pub spec fn is_sheet_of(sheet: Sheet, log: [Trial], version_id: Int, suite: Suite) -> Bool {
+pub spec fn is_sheet_of(sheet: Sheet, log: [PlacedTrial], version_id: Int, suite: Suite) -> Bool {
   sheet.size == suite.families.size and every family in 0..sheet.size {
     is_family_of(sheet[family], log, version_id, suite, family)
   }
@@ -12,7 +12,7 @@ pub spec fn is_sheet_of(sheet: Sheet, log: [Trial], version_id: Int, suite: Suit
 
 spec fn is_family_of(
   row: [List<Bool>],
-  log: [Trial],
+  log: [PlacedTrial],
   version_id: Int,
   suite: Suite,
   family: Int,
@@ -29,7 +29,7 @@ spec fn is_family_of(
 // attempt with none before it, the second that of the one with one before it, and so on.
 spec fn are_counted(
   outcomes: [Bool],
-  log: [Trial],
+  log: [PlacedTrial],
   version_id: Int,
   position: Int,
   quota: Int,
@@ -47,16 +47,16 @@ spec fn are_counted(
     }
 }
 
-spec fn is_valid_at(trial: Trial, version_id: Int, position: Int) -> Bool {
+spec fn is_valid_at(trial: PlacedTrial, version_id: Int, position: Int) -> Bool {
   trial.version_id == version_id and trial.position == position and not trial.is_void
 }
 
-spec fn valid_before(log: [Trial], version_id: Int, position: Int, attempt: Int) -> Int {
+spec fn valid_before(log: [PlacedTrial], version_id: Int, position: Int, attempt: Int) -> Int {
   log.count(trial => is_valid_at(trial, version_id, position) and trial.attempt < attempt)
 }
 
 // The database makes sure of this, by a unique index.
-spec fn are_numbered_apart(log: [Trial], version_id: Int, position: Int) -> Bool {
+spec fn are_numbered_apart(log: [PlacedTrial], version_id: Int, position: Int) -> Bool {
   every attempt: Int {
     log.count(trial => is_valid_at(trial, version_id, position) and trial.attempt == attempt) <= 1
   }
@@ -67,8 +67,8 @@ spec fn are_numbered_apart(log: [Trial], version_id: Int, position: Int) -> Bool
 // An attempt that counts goes on counting, in the same place, whatever is logged later. A later
 // trial leaves no trace at all if it's past the quota, void, at another setup or someone else's.
 pub proof fn later_trials_replace_nothing(
-  log: [Trial],
-  later: [Trial],
+  log: [PlacedTrial],
+  later: [PlacedTrial],
   version_id: Int,
   position: Int,
   quota: Int,
@@ -106,11 +106,11 @@ pub proof fn later_trials_replace_nothing(
 }
 
 proof fn one_trial_in_each_place(
-  log: [Trial],
+  log: [PlacedTrial],
   version_id: Int,
   position: Int,
-  first: Trial,
-  second: Trial,
+  first: PlacedTrial,
+  second: PlacedTrial,
 ) {
   require are_numbered_apart(log, version_id, position), log.has(first), log.has(second)
   require is_valid_at(first, version_id, position), is_valid_at(second, version_id, position)
@@ -129,8 +129,8 @@ proof fn one_trial_in_each_place(
 // Changing the outcomes of trials that don't count leaves the sheet as it was. The reports are made
 // from sheets, so they can't show how a voided trial or a rerun past the quota went.
 pub proof fn uncounted_outcomes_are_hidden(
-  log: [Trial],
-  other: [Trial],
+  log: [PlacedTrial],
+  other: [PlacedTrial],
   version_id: Int,
   suite: Suite,
   first: Sheet,
@@ -165,25 +165,25 @@ pub proof fn uncounted_outcomes_are_hidden(
 }
 
 spec fn differ_only_in_uncounted(
-  log: [Trial],
-  other: [Trial],
+  log: [PlacedTrial],
+  other: [PlacedTrial],
   version_id: Int,
   quota: Int,
 ) -> Bool {
   log.size == other.size and every at, trial in log {
-    other[at] == Trial { ..trial, success: other[at].success }
+    other[at] == PlacedTrial { ..trial, success: other[at].success }
       and if is_counted(trial, log, version_id, quota) { other[at].success == trial.success }
   }
 }
 
-spec fn is_counted(trial: Trial, log: [Trial], version_id: Int, quota: Int) -> Bool {
+spec fn is_counted(trial: PlacedTrial, log: [PlacedTrial], version_id: Int, quota: Int) -> Bool {
   is_valid_at(trial, version_id, trial.position)
     and valid_before(log, version_id, trial.position, trial.attempt) < quota
 }
 
 proof fn same_outcomes_count(
-  log: [Trial],
-  other: [Trial],
+  log: [PlacedTrial],
+  other: [PlacedTrial],
   version_id: Int,
   position: Int,
   quota: Int,
@@ -220,11 +220,11 @@ proof fn same_outcomes_count(
 
 // ## Why sorting finds them
 
-spec fn outcomes_in(log: [Trial], version_id: Int, position: Int) -> [Bool] {
+spec fn outcomes_in(log: [PlacedTrial], version_id: Int, position: Int) -> [Bool] {
   log.filter(trial => is_valid_at(trial, version_id, position)).map(trial => trial.success)
 }
 
-spec fn is_in_order(log: [Trial]) -> Bool {
+spec fn is_in_order(log: [PlacedTrial]) -> Bool {
   every later in 0..log.size {
     every at in 0..later { log[at].attempt <= log[later].attempt }
   }
@@ -232,8 +232,8 @@ spec fn is_in_order(log: [Trial]) -> Bool {
 
 proof fn first_in_order_count(
   outcomes: [Bool],
-  log: [Trial],
-  in_order: [Trial],
+  log: [PlacedTrial],
+  in_order: [PlacedTrial],
   version_id: Int,
   position: Int,
   quota: Int,
@@ -266,7 +266,7 @@ proof fn first_in_order_count(
 }
 
 // Where the valid attempt is that has `count` others ahead of it in the log.
-spec fn index_of_valid(log: [Trial], version_id: Int, position: Int, count: Int) -> Int {
+spec fn index_of_valid(log: [PlacedTrial], version_id: Int, position: Int, count: Int) -> Int {
   claim if 0 <= count < outcomes_in(log, version_id, position).size {
     0 <= result < log.size
       and is_valid_at(log[result], version_id, position)
@@ -283,7 +283,7 @@ spec fn index_of_valid(log: [Trial], version_id: Int, position: Int, count: Int)
   }
 }
 
-proof fn earlier_come_first(log: [Trial], version_id: Int, position: Int, index: Int) {
+proof fn earlier_come_first(log: [PlacedTrial], version_id: Int, position: Int, index: Int) {
   require is_in_order(log), 0 <= index < log.size, is_valid_at(log[index], version_id, position)
 
   spec attempt = log[index].attempt

@@ -17,6 +17,7 @@ import ./access { Member, Supervisor, Trials }
 import ./contests
 import ./entries
 import ./layout { Setup }
+import ./methods
 import ./names { TrialSetupName }
 import ./suites
 
@@ -83,15 +84,15 @@ data Trial is Json, Row {
 fn log_trial(member: Member, edit tx: Tx, request: http.Request, new: NewTrial) -> Created<Trial> {
   check_params(request, [])
   setup = new.setup(edit tx)
-
-  owner_id =
-    error.found(tx.one<Int>("select owner_id from {access.versions()} where id = {new.version_id}"))
-  if owner_id != member.id {
-    fail error.forbidden("only a method's owner can log its trials")
-  }
+  methods.check_owns_version(
+    edit tx,
+    member,
+    new.version_id,
+    "only a method's owner can log its trials",
+  )
 
   if new.contest_id is some(contest_id) {
-    entries.check_room(edit tx, contest_id, new.version_id, setup)
+    entries.check_may_attempt(edit tx, contest_id, new.version_id, setup)
   }
 
   Setup { robot, object, pose } = setup
@@ -106,13 +107,13 @@ fn log_trial(member: Member, edit tx: Tx, request: http.Request, new: NewTrial) 
   Created(row.required(tx.execute_one<Trial>("""
     insert into {own} (version_id, owner_id, contest_id, robot, object, pose, attempt, success)
     values (
-      {new.version_id}, {owner_id}, {new.contest_id}, {robot}, {object}, {pose}, {attempt}, {new.success})
+      {new.version_id}, {member.id}, {new.contest_id}, {robot}, {object}, {pose}, {attempt}, {new.success})
     on conflict do nothing returning *
     """)))
 }
 
 // A trial, and its voiding if it has one.
-data Entry is Json, Row {
+data ListedTrial is Json, Row {
   trial: format.Flat<Trial>,
   voided_by: Int?,
   voided_at: Moment?,
@@ -126,13 +127,13 @@ fn list_trials(
   request: http.Request,
   filter: Filter,
   paging: owned.Wanted<100>,
-) -> Page<Entry> {
+) -> Page<ListedTrial> {
   check_params(request, ["version_id", "limit", "after"])
   var trials = access.visible_trials(member)
   if filter.version_id is some(version_id) { trials = trials.where("version_id = {version_id}") }
-  entries: sql.Rows<Entry> =
+  listed: sql.Rows<ListedTrial> =
     "select * from {trials} left join {access.voidings()} on voiding.trial_id = trial.id"
-  db.page<Entry>(entries, "id", paging.page())
+  db.page<ListedTrial>(listed, "id", paging.page())
 }
 
 type Reason = Text
