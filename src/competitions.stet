@@ -10,6 +10,15 @@ import ./suites { Suite }
 // on a contest without passing its seal.
 pub type Competition { pub readonly suite: Suite, pub readonly contest_id: Int? }
 
+pub type CompetitionId = suite(Int) | contest(Int)
+
+pub fn load(edit tx: Tx, member: Member, which: CompetitionId) -> Competition {
+  match which {
+    :suite(id) => of_suite(edit tx, id)
+    :contest(id) => of_contest(edit tx, member, id)
+  }
+}
+
 // Fails with 404 if there's no such suite.
 pub fn of_suite(edit tx: Tx, id: Int) -> Competition {
   claim if succeeds { result.contest_id is none }

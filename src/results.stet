@@ -10,7 +10,7 @@ import server/http
 import server/verbs { Verbs }
 import ./access { Member }
 import ./comparison { Comparison, Rules, Verdict }
-import ./competitions { Competition }
+import ./competitions { Competition, CompetitionId }
 import ./entrants { Entrant, NamedVersion }
 import ./gaps
 import ./layout { Setup }
@@ -30,8 +30,6 @@ pub fn add_routes(edit router: http.Router<access.Bearer>) {
   })
 }
 
-type CompetitionId = suite(Int) | contest(Int)
-
 // The competition and its entrants, which include `newcomer` even if it hasn't tried the suite. A
 // report on them can take seconds, so it's made in `request.compute`, after the connection is given
 // back.
@@ -41,11 +39,7 @@ fn load(
   newcomer: Int? = none,
 ) -> (Competition, List<Entrant>) {
   db.snapshot(tx => {
-    competition = match which {
-      :suite(id) => competitions.of_suite(edit tx, id)
-      :contest(id) => competitions.of_contest(edit tx, member, id)
-    }
-
+    competition = competitions.load(edit tx, member, which)
     var all = entrants.load_all(edit tx, competition)
     if newcomer is some(id) and not all.any(entrant => entrant.version.version_id == id) {
       all.push(entrants.load(edit tx, competition, id))
@@ -307,14 +301,15 @@ data FamilyDetail is Json {
 data PairDetail is Json { version_id: Int, cell: format.Flat<Cell>, families: List<FamilyDetail> }
 
 fn show_comparison(
-  _: Member,
+  member: Member,
   edit tx: Tx,
   id: Int,
   version_id: Int,
   opponent_id: Int,
 ) -> PairDetail {
+  // This 400 comes ahead of a suite's 404, but after a contest's 404 and its seal.
   check_two_versions(version_id, opponent_id)
-  detail_of(edit tx, competitions.of_suite(edit tx, id), version_id, opponent_id)
+  detail_of(member, edit tx, :suite(id), version_id, opponent_id)
 }
 
 fn show_contest_comparison(
@@ -324,9 +319,7 @@ fn show_contest_comparison(
   version_id: Int,
   opponent_id: Int,
 ) -> PairDetail {
-  contest = competitions.of_contest(edit tx, member, id)
-  check_two_versions(version_id, opponent_id)
-  detail_of(edit tx, contest, version_id, opponent_id)
+  detail_of(member, edit tx, :contest(id), version_id, opponent_id)
 }
 
 fn check_two_versions(version_id: Int, opponent_id: Int) {
@@ -334,11 +327,14 @@ fn check_two_versions(version_id: Int, opponent_id: Int) {
 }
 
 fn detail_of(
+  member: Member,
   edit tx: Tx,
-  competition: Competition,
+  which: CompetitionId,
   version_id: Int,
   opponent_id: Int,
 ) -> PairDetail {
+  competition = competitions.load(edit tx, member, which)
+  check_two_versions(version_id, opponent_id)
   opponent = entrants.load(edit tx, competition, opponent_id)
   found = compare(competition, entrants.load(edit tx, competition, version_id), opponent)
 
