@@ -13,10 +13,13 @@ import ./accounts
 import ./contests
 import ./database
 import ./entries
+import ./head_to_head
 import ./methods
-import ./results
+import ./missing_trials
+import ./standings
 import ./suites
 import ./trials
+import ./win_table
 
 fn add_routes(edit router: http.Router<access.Bearer>) {
   accounts.add_routes(edit router)
@@ -25,7 +28,10 @@ fn add_routes(edit router: http.Router<access.Bearer>) {
   suites.add_routes(edit router)
   contests.add_routes(edit router)
   entries.add_routes(edit router)
-  results.add_routes(edit router)
+  win_table.add_routes(edit router)
+  standings.add_routes(edit router)
+  missing_trials.add_routes(edit router)
+  head_to_head.add_routes(edit router)
   router.health("/healthz", () => true)
 }
 

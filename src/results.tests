@@ -1,3 +1,4 @@
+// The four reports, through their routes.
 import keys
 import server/scenarios { Reply, TestClient, anonymous, kill, start }
 import ./lab { add_version, admin, enroll, log_all, log_trial, suite_json, with_server }
