@@ -37,7 +37,7 @@ pub spec fn is_finished(sheet: Sheet, quota: Int) -> Bool {
   }
 }
 
-spec fn have_same_setups(a: Sheet, b: Sheet) -> Bool {
+pub spec fn have_same_setups(a: Sheet, b: Sheet) -> Bool {
   a.size == b.size and every at in 0..a.size { a[at].size == b[at].size }
 }
 

@@ -19,7 +19,8 @@ pub fn counted(attempts: [Attempt], quota: Size) -> Outcomes {
 }
 
 // Whatever is logged later, an attempt that counts goes on counting, in the same place. And once
-// the quota is full, nothing that's logged later matters.
+// the quota is full, nothing that's logged later matters. `later_trials_replace_nothing`
+// says the like of a sheet, but only where the attempts are numbered apart, and not of `counted`.
 pub proof fn reruns_replace_nothing(first: [Attempt], all: [Attempt], quota: Size) {
   require first.size <= all.size and all[..first.size] == first
 

@@ -3,7 +3,8 @@
 part gaps_rules
 
 import ./comparison {
-  Comparison, Rules, Sheet, complete_in, complete_needed, have_enough_overlap, is_comparison_of,
+  Comparison, Rules, Sheet, complete_in, complete_needed, have_enough_overlap, have_same_setups,
+  is_comparison_of,
 }
 import ./counting { Outcomes }
 
@@ -83,14 +84,14 @@ fn best_of_both(first: [Gap], second: [Gap], limit: Size) -> List<Gap> {
 }
 
 fn have_same_shape(a: Sheet, b: Sheet) -> Bool {
-  claim result == are_same_shape(a, b)
+  claim result == have_same_setups(a, b)
 
   a.size == b.size and every family in 0..a.size { a[family].size == b[family].size }
 }
 
 // The gaps that would help at least one pair, in the suite's order.
 fn gaps_of(sheets: [Sheet], entrant: Int, rules: Rules) -> List<Gap> {
-  proved require every sheet in sheets { are_same_shape(sheet, sheets[0]) }
+  proved require every sheet in sheets { have_same_setups(sheet, sheets[0]) }
 
   claim every gap: Gap {
     result.count_of(gap) == Int(gap.entrant == entrant and is_useful(gap, sheets, rules))

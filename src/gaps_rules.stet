@@ -102,10 +102,6 @@ spec fn is_crowded_out(gap: Gap, listed: [Gap], limit: Int) -> Bool {
   listed.size == limit and every other in listed { is_as_good(other, gap) }
 }
 
-spec fn are_same_shape(a: Sheet, b: Sheet) -> Bool {
-  a.size == b.size and every family in 0..a.size { a[family].size == b[family].size }
-}
-
 // ## What's proved of every gap
 
 // Running a gap's remaining attempts gives exactly as many new verdicts as it `completes`, however
@@ -120,7 +116,7 @@ pub proof fn trial_gives_promised_verdicts(
   now: [Comparison],
 ) {
   require is_gap_of(gap, sheets, rules)
-  require every sheet in sheets { are_same_shape(sheet, sheets[0]) }
+  require every sheet in sheets { have_same_setups(sheet, sheets[0]) }
 
   spec own = sheets[gap.entrant]
   spec after = with_outcomes(own, gap.family, gap.setup, full)
@@ -196,7 +192,7 @@ proof fn effect_of_step(
   full: Outcomes,
   rules: Rules,
 ) {
-  require are_same_shape(own, opponent), is_open(own, family, setup, rules.quota)
+  require have_same_setups(own, opponent), is_open(own, family, setup, rules.quota)
   require full.size == rules.quota
 
   spec after = with_outcomes(own, family, setup, full)
@@ -308,7 +304,7 @@ proof fn one_more_opponent(
   spec own = sheets[entrant]
   spec opponent = sheets[other]
 
-  require are_same_shape(own, opponent), is_need_of(lack, own[family], opponent[family], rules)
+  require have_same_setups(own, opponent), is_need_of(lack, own[family], opponent[family], rules)
   require are_raised(
     before,
     after,

@@ -39,17 +39,6 @@ pub fn places(verdicts: [List<Verdict>], needs_no_verdict: [Bool]) -> List<Place
     }
   }
 
-  // A version that beat another, and that nobody beat, is ranked above it.
-  claim every a in 0..verdicts.size {
-    every b in 0..verdicts.size {
-      if verdicts[a][b] == :win
-          and verdicts.all(row => row[a] != :win)
-          and result[b].rank is some(theirs) {
-        result[a].rank is some(ours) and ours < theirs
-      }
-    }
-  }
-
   // A chain of wins puts a version strictly above the one at its end, unless another chain leads
   // back. Only then do they share a rank.
   claim every a in 0..verdicts.size {

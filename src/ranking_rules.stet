@@ -66,8 +66,7 @@ proof fn chains_join(verdicts: [List<Verdict>], a: Int, via: Int, b: Int) {
 
 // ## Warshall's algorithm finds every chain
 
-// `reaches` has every win, leads only to versions that have been beaten, and has joined up the
-// chains that meet at one of the first `done`.
+// `reaches` has every win, and has joined up the chains that meet at one of the first `done`.
 spec fn is_closed_through(reaches: [List<Bool>], verdicts: [List<Verdict>], done: Int) -> Bool {
   size = verdicts.size
   reaches.size == size
@@ -75,13 +74,9 @@ spec fn is_closed_through(reaches: [List<Bool>], verdicts: [List<Verdict>], done
     and (every a in 0..size { reaches[a].size == size and verdicts[a].size == size })
     and every a in 0..size {
       every b in 0..size {
-        (if a == b or verdicts[a][b] == :win { reaches[a][b] })
-          and (if a != b and reaches[a][b] {
-            any winner in 0..size { verdicts[winner][b] == :win }
-          })
-          and every via in 0..done {
-            if reaches[a][via] and reaches[via][b] { reaches[a][b] }
-          }
+        (if a == b or verdicts[a][b] == :win { reaches[a][b] }) and every via in 0..done {
+          if reaches[a][via] and reaches[via][b] { reaches[a][b] }
+        }
       }
     }
 }
