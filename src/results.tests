@@ -300,7 +300,7 @@ test "of two missing trials that are equally useful, the one that's nearer to fu
 }
 
 // ## What a student can still gain
-// NOTES.md records each of these.
+// README.md warns of each of these.
 
 fn ranks(suite: Int) -> List<(Int, Int)> {
   reply = admin().get("/suites/{suite}/ranking")
