@@ -174,8 +174,8 @@ pub fn valid_attempts(contest_id: Int) -> sql.Rows<ValidAttempt> {
   "select version_id, robot, object, pose, attempt from {valid}"
 }
 
-// Everyone's trials that may be public, in two parts. package.stet lets only track_records.stet
-// call these, which picks out the ones that count. Neither has a trial of an open contest.
+// Everyone's trials that may be public, in two parts, neither of which has an open contest's.
+// package.stet lets only track_records.stet call these, and it picks out the trials that count.
 pub fn ordinary_trials() -> sql.Rows<Trials> { trials_to_score(none) }
 
 pub fn closed_contest_trials() -> sql.Rows<Trials> {

@@ -14,7 +14,7 @@
 //    are off, so an order chooses the plan. Otherwise the program sorts the rows.
 // 3. Where the wrong index would look free, the condition is written so that no index serves it.
 //
-// Breaking one changes no answer, so only a timing can notice. After simplifying one, run
+// A marked oddity is there for speed, so the scenes may pass without it. After simplifying one, run
 // test/statistics_lag.py, test/first_contest.py and test/many_suites.py.
 import server/db { Tx }
 
