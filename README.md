@@ -199,6 +199,7 @@ Results are worked out on each request. These times are from four cores and Post
 | A win table | 2,000 versions | 14 |
 | A contest's reports | 300 entries and 3 million trials | Up to 16 |
 | Showing or closing that contest | The same | 2 to 3 |
+| Showing or closing a contest | 100 entries and 600,000 trials, in a later run | 5 to 10 |
 | A list of 100 versions | 400,000 trials | 0.1, or 1 for another student |
 | A list of 100 versions | 20 million trials | 3, or 26 for another student |
 
